@@ -1,0 +1,47 @@
+# Notes
+
+## Open questions for the owner
+1. **Does the last piece of a bar lose the saw's width?** Today it doesn't. If a bar covers the length that's asked for, but has no room for the blade as well, nothing is sawn and the asker gets the whole bar. Every piece that is sawn off costs the saw's full width.
+2. **Do near-equivalent grades match,** such as EN19 and AISI 4140? Today they don't. A grade matches only itself, and is picked from a fixed list (share/grades.stet), so that spelling can't hide a bar.
+3. **Should somebody approve a new shop?** Today anyone with an account can set one up, and then sees the board.
+4. **Is the steel paid for?** The brief has no prices, so shops settle that by phone.
+
+## Rules that must always hold
+
+### Who may see and do what
+| Person | Sees | May |
+|-|-|-|
+| A visitor | The sign-in form | Create an account |
+| Someone with no shop, or waiting to be let in | The shops' names and towns | Set up a shop, or ask to join one |
+| A machinist | Every shop's bars and phone number, their own shop's people, and the requests that it made or was sent | Search, ask for a length, withdraw their shop's waiting requests, and leave |
+| A storekeeper | The same | All that, and for their own shop: list and correct bars, answer requests, set the saw's width, and let people in or remove them |
+| The exchange's staff and admins | Also every account, and who works at each shop | Invite and disable accounts, and manage any shop's people, as when its only storekeeper has gone |
+
+### Steel
+- A bar is suggested only if its grade matches, and its diameter and length both cover the shaft plus its allowance.
+- The bar from which the least metal would be shaved away comes first.
+- Every agreed cut takes the length that was asked for and the width of the owning shop's saw. The remainder stays listed at its new size.
+- Two requests are never granted from the same length of metal. Each has a cut of its own, and a bar's cuts never add up to more than the bar.
+- An agreed cut is never undone. Once a bar has one, its grade and diameter are fixed, and it can only get shorter.
+- Nobody is granted a different grade or diameter from the one that they asked for, or a shorter piece.
+
+### People
+- Only a shop's storekeeper lists or changes its bars, changes its details, or answers a request for its steel.
+- Nobody asks in the name of another person or shop, and what was asked for is never altered.
+- A request is answered once. Only the shop that made it can withdraw it, and only while it waits.
+- A request is seen only by the two shops that it's between.
+- Nobody lets themselves into a shop or promotes themselves, and nobody is put in a shop that they didn't ask to join.
+- A shop always has a storekeeper.
+
+## Other rules that a user would notice
+- Sizes are in millimeters, to a hundredth. Diameters go up to 1,000 mm, lengths to 12,000 mm, allowances to 500 mm, and a saw's width from 0.1 to 20 mm.
+- An allowance is the total that's added to the diameter or the length, and isn't per side or per end.
+- The metal that's shaved away is all that leaves the bar, with the saw's width, less the finished shaft. The remainder isn't waste. Weights take all steel as 7.85 g/cm³.
+- Of two bars that waste the same, the shorter comes first, to save long bars for long shafts, and then the older.
+- A search shows the best 20 bars, and says how many more would do.
+- A waiting request holds no metal. If its bar gets too short, is corrected to another grade or diameter, or is taken off the board, both shops see why it can't be agreed.
+- A shop may ask for its own steel, and its storekeeper may agree to their own request. That's how a shop books out what it uses itself.
+- If an agreed piece won't be collected, the storekeeper calls it off. It doesn't grow back onto its bar, but can be listed as a new one.
+- A bar that's used up leaves the board. Bars are never deleted, so a bar's number is never reused.
+- A person works at one shop at a time. Their requests belong to that shop, and stay with it if they leave.
+- No two shops have the same name.
