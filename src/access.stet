@@ -1,7 +1,38 @@
 // Who may see and do what. Queries and mutations get their rows from these functions, and don't
 // test the user themselves.
+import calls
 import server/backend { User }
+import ./shop_rows { Job, Shop }
 import ./state { State }
+
+// Someone who has been let into a shop. Only this file can make one, so no export can skip the
+// test.
+pub check Member { pub readonly user_id: Text, pub readonly shop_id: Text, job: Job }
+
+pub fn member(db: State, user: User) -> Member {
+  worker =
+    db.workers.get(user.id) else fail no_shop("Join a shop, or set one up, to use the exchange.")
+  if worker.job is :applicant {
+    fail no_shop("Your shop's storekeeper hasn't let you in yet.")
+  }
+
+  Member { user_id: user.id, shop_id: worker.shop_id, job: worker.job }
+}
+
+// The page goes by this code to offer the shops that they could join.
+fn no_shop(message: Str) -> calls.CallError { calls.forbidden(message).with_code("no_shop") }
+
+pub fn storekeeper(db: State, user: User) -> Member {
+  viewer = member(db, user)
+  if viewer.job is not :storekeeper { fail calls.forbidden("Only a storekeeper can do that.") }
+  viewer
+}
+
+pub fn Member.keeps_store_of(self, shop_id: Str) -> Bool {
+  @job is :storekeeper and @shop_id == shop_id
+}
+
+// ## Shops
 
 // All that someone may know of a shop before they've been let into one.
 pub data ShopEntry { key id: Text, name: Text, town: Text }
@@ -10,5 +41,23 @@ pub fn directory(db: State, _user: User) -> List<ShopEntry> {
   db.shops
     .all_by(it => it.name)
     .to_list()
-    .map(((id, shop)) => ShopEntry { id, name: shop.name, town: shop.town })
+    .map(((id, saved)) => ShopEntry { id, name: saved.name, town: saved.town })
+}
+
+pub data Workplace { shop: ShopEntry, job: Job }
+
+pub fn workplace(db: State, user: User) -> Workplace? {
+  worker = try db.workers.get(user.id)
+  Shop { name, town, .. } = try db.shops.get(worker.shop_id)
+  Workplace { shop: ShopEntry { id: worker.shop_id, name, town }, job: worker.job }
+}
+
+pub fn check_has_no_shop(db: State, user: User) {
+  if db.workers.has(user.id) {
+    fail calls.invalid("You've already chosen a shop. Leave that one first.")
+  }
+}
+
+pub fn shop(db: State, _viewer: Member, id: Str) -> Shop {
+  db.shops.get(id) else fail calls.not_found("There's no such shop.")
 }

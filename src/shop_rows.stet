@@ -19,3 +19,18 @@ pub data ShopIndexes { name: store.Index<Text> }
 pub ShopIndexes is store.Indexes<Text, Shop> {
   fn add_keys(edit self, _id: Text, shop: Shop) { @name.add_unique(unicode.name_key(shop.name)) }
 }
+
+// An applicant has asked to join, and sees nothing of the shop until they're given another job.
+pub type Job = applicant | machinist | storekeeper
+
+pub data Worker { shop_id: Text, job: Job }
+
+// Both are by shop id.
+pub data WorkerIndexes { shop: store.Index<Text>, storekeepers: store.Index<Text> }
+
+pub WorkerIndexes is store.Indexes<Text, Worker> {
+  fn add_keys(edit self, _user_id: Text, worker: Worker) {
+    @shop.add(worker.shop_id)
+    if worker.job is :storekeeper { @storekeepers.add(worker.shop_id) }
+  }
+}

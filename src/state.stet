@@ -4,7 +4,8 @@ import server/members
 import server/saved_state
 import server/store
 import ./roles { Role }
-import ./shop_rows { Shop, ShopIndexes }
+import ./shop_rows { Shop, ShopIndexes, Worker, WorkerIndexes }
+import ./shop_rules
 
 // A form shows the message that follows each `where`.
 pub type UserName = Text
@@ -13,7 +14,8 @@ pub type UserName = Text
 pub type State {
   // By user id. Show these to others, and not email addresses.
   pub names: store.Table<Text, UserName> = store.Table(),
-  pub shops: store.Table<Text, Shop, store.InMemory, ShopIndexes> = store.Table(),  // by id
+  pub shops: store.Table<Text, Shop, store.InMemory, ShopIndexes> = store.Table(),        // by id
+  pub workers: store.Table<Text, Worker, store.InMemory, WorkerIndexes> = store.Table(),  // by user
 }
 
 pub State is store.Tables
@@ -40,12 +42,36 @@ pub State is saved_state.Stored {
   // nothing is saved. Each `proved require` has `stet prove` show that no mutation breaks its rule.
   fn rules(before: State, after: State, edit tx: saved_state.Tx) {
     // A new table won't compile until it's listed here.
-    State { names, shops: _ } = after
+    State { names, shops: _, workers: _ } = after
 
     only_own_name = names.all_changes(before.names, (member_id, _, _) => member_id == tx.user_id)
     tx.guard_rule(
       "only staff can set someone else's name",
       only_own_name or tx.role >= Role.staff.rank(),
     )
+
+    kept_shops = tx.keeps_rule(
+      "only its storekeeper changes a shop",
+      shop_rules.only_storekeepers_edit(before, after, tx),
+    )
+    proved require kept_shops
+
+    kept_own_job = tx.keeps_rule(
+      "nobody lets themselves in or promotes themselves",
+      shop_rules.nobody_promotes_themselves(before, after, tx),
+    )
+    proved require kept_own_job
+
+    kept_other_jobs = tx.keeps_rule(
+      "only a storekeeper or staff changes a shop's people",
+      shop_rules.only_managers_change_others(before, after, tx),
+    )
+    proved require kept_other_jobs
+
+    kept_storekeeper = tx.keeps_rule(
+      "a shop always has a storekeeper",
+      shop_rules.each_has_a_storekeeper(before, after),
+    )
+    proved require kept_storekeeper
   }
 }

@@ -1,9 +1,29 @@
 // These tests break each rule in `State.rules` on purpose. The mutations never do, so nothing else
 // would notice if a rule were weakened or removed.
 
-// Returns whether the rules let `user_id` make this edit.
-fn is_allowed(user_id: Str, role: Int = 0, make_edit: fn(edit State)) -> Bool {
-  before = State {}
+import ./shop_rows { Job }
+
+// Kay is the storekeeper at North, where Max is a machinist and Abe has asked to join. Sam is the
+// storekeeper at South.
+fn sample_state() -> State {
+  var db = State {}
+  for id in ["north", "south"] { db.shops.put(id, shop_named(id)) }
+  employ(edit db, "kay", "north", :storekeeper)
+  employ(edit db, "max", "north", :machinist)
+  employ(edit db, "abe", "north", :applicant)
+  employ(edit db, "sam", "south", :storekeeper)
+  db
+}
+
+pub fn shop_named(name: Str) -> Shop { Shop { name, town: "Sangli", phone: "1", saw_width: 3 } }
+
+pub fn employ(edit db: State, user_id: Str, shop_id: Str, job: Job) {
+  db.workers.put(user_id, Worker { shop_id, job })
+}
+
+// Returns whether the rules let `user_id` make this edit to the sample.
+pub fn is_allowed(user_id: Str, role: Int = 0, make_edit: fn(edit State)) -> Bool {
+  before = sample_state()
   var after = copy before, tx = saved_state.fake_tx(user_id, Moment.epoch(), role)
   make_edit(edit after)
   saved_state.run_rules(before, after, edit tx)

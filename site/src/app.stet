@@ -6,8 +6,9 @@ import ./layout { Layout }
 import ./account_screen
 import ./people_screen
 import ./reset_screens
+import ./shop_screen
 import ./sign_in { SignInForm }
-import ./start_screen
+import ./start_screen { StartScreen }
 
 // The page's settings, which an ordinary app leaves as they are.
 const config = site.Config {}
@@ -18,6 +19,8 @@ view ErrorPage(error: CallError) at else in Layout {
   // If a session has just ended, the layout is already offering a sign-in.
   if error.kind is :signed_out and not Server.session_ended {
     <main class="flow narrow"><SignInForm/></main>
+  } else if error.code == "no_shop" {
+    <StartScreen/>
   } else {
     <main class="flow narrow">
       <h1>{error.message}</h1>

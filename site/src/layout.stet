@@ -2,6 +2,7 @@
 import avatar { Avatar }
 import icons { Icon }
 import router
+import widgets/toasts
 import ../../src/account
 import ./sign_in { SignInAgain }
 
@@ -28,7 +29,7 @@ pub view Shell(children: view()) in Layout {
     <header>
       <a class="brand" href="/"><Icon name={icons.cylinder}/>"Offcut Exchange"</a>
       <nav>
-        <NavLink section=""><Icon name={icons.factory}/>"Shops"</NavLink>
+        <NavLink section=""><Icon name={icons.factory}/>"Shop"</NavLink>
         if @is_staff {
           <NavLink section="people"><Icon name={icons.users}/>"People"</NavLink>
         }
@@ -49,6 +50,7 @@ pub view Shell(children: view()) in Layout {
       </div>
     </header>
     children()
+    <toasts.ToastList/>
   </div>
 }
 
@@ -63,3 +65,16 @@ view NavLink(section: Str, children: view()) {
 // An input and its label. If what's typed is refused, Stet puts the reason after the label, inside
 // the div.
 pub view Field(label: Str, ...input) {<div><label>{label} <input .../></label></div>}
+
+pub view SizeField(label: Str, hint: Str = "", ...input) {
+  <div>
+    <label>
+      {label}
+      <span class="input">
+        <input aria-label={label} inputmode="decimal" autocomplete="off" required .../>
+        "mm"
+      </span>
+      if not hint.is_empty() { <small>{hint}</small> }
+    </label>
+  </div>
+}

@@ -1,0 +1,48 @@
+// The rules about shops and their people. `State.rules` applies each to every change.
+import server/saved_state { Tx }
+import ./roles { Role }
+import ./shop_rows { Worker }
+import ./state { State }
+
+pub fn is_storekeeper(db: State, user_id: Str, shop_id: Str) -> Bool {
+  db.workers.get(user_id) == Worker { shop_id, job: :storekeeper }
+}
+
+pub fn only_storekeepers_edit(before: State, after: State, tx: Tx) -> Bool {
+  after.shops.all_changes(before.shops, (id, old_shop, new_shop) => {
+    old_shop is none or (new_shop is not none and is_storekeeper(before, tx.user_id, id))
+  })
+}
+
+pub fn nobody_promotes_themselves(before: State, after: State, tx: Tx) -> Bool {
+  after.workers.all_changes(before.workers, (id, _, new_worker) => {
+    worker = new_worker else return true
+    is_founder = not before.shops.has(worker.shop_id)
+    id != tx.user_id
+      or worker.job is :applicant
+      or is_founder
+      or is_storekeeper(before, id, worker.shop_id)
+  })
+}
+
+// A manager can't put someone in a shop either, since that person has to ask first.
+pub fn only_managers_change_others(before: State, after: State, tx: Tx) -> Bool {
+  after.workers.all_changes(before.workers, (id, old_worker, new_worker) => {
+    if id == tx.user_id { return true }
+    was = old_worker else return false
+    if new_worker is some(worker) and worker.shop_id != was.shop_id { return false }
+    is_storekeeper(before, tx.user_id, was.shop_id) or tx.role >= Role.staff.rank()
+  })
+}
+
+pub fn each_has_a_storekeeper(before: State, after: State) -> Bool {
+  starts_with_one = after.shops.all_changes(before.shops, (id, old_shop, _) => {
+    old_shop is not none or after.workers.count_by(it => it.storekeepers, id) > 0
+  })
+
+  keeps_one = after.workers.all_old_rows(before.workers, was => {
+    was.job is not :storekeeper or after.workers.count_by(it => it.storekeepers, was.shop_id) > 0
+  })
+
+  starts_with_one and keeps_one
+}
