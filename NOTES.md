@@ -14,7 +14,7 @@
 | A visitor | The sign-in form | Create an account |
 | Someone with no shop, or waiting to be let in | The shops' names and towns | Set up a shop, or ask to join one |
 | A machinist | Every shop's bars and phone number, their own shop's people, and the requests that it made or was sent | Search, ask for a length, withdraw their shop's waiting requests, and leave |
-| A storekeeper | The same | All that, and for their own shop: list and correct bars, answer requests, set the saw's width, and let people in or remove them |
+| A storekeeper | The same, and the email addresses of their shop's people | All that, and for their own shop: list and correct bars, answer requests, set the saw's width, and let people in or remove them |
 | The exchange's staff and admins | Also every account, and who works at each shop | Invite and disable accounts, and manage any shop's people, as when its only storekeeper has gone |
 
 ### Steel

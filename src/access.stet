@@ -2,7 +2,8 @@
 // test the user themselves.
 import calls
 import server/backend { User }
-import ./shop_rows { Job, Shop }
+import ./roles { Role }
+import ./shop_rows { Job, Shop, Worker }
 import ./state { State }
 
 // Someone who has been let into a shop. Only this file can make one, so no export can skip the
@@ -60,4 +61,26 @@ pub fn check_has_no_shop(db: State, user: User) {
 
 pub fn shop(db: State, _viewer: Member, id: Str) -> Shop {
   db.shops.get(id) else fail calls.not_found("There's no such shop.")
+}
+
+// ## A shop's people
+
+// The exchange's staff can step in, as when a shop's only storekeeper has gone.
+pub fn manages(db: State, user: User, shop_id: Str) -> Bool {
+  user.role >= Role.staff.rank() or db.workers.get(user.id) == Worker { shop_id, job: :storekeeper }
+}
+
+// Gives each worker with their user id.
+pub fn crew(db: State, user: User, shop_id: Str) -> List<(Text, Worker)> {
+  if not manages(db, user, shop_id) and member(db, user).shop_id != shop_id {
+    fail calls.forbidden("Only a shop's own people can see who works there.")
+  }
+
+  db.workers.all_with_key(it => it.shop, shop_id).to_list()
+}
+
+pub fn worker_to_manage(db: State, user: User, id: Str) -> Worker {
+  if id == user.id { fail calls.forbidden("You can't change your own job.") }
+  if db.workers.get(id) is some(worker) and manages(db, user, worker.shop_id) { return worker }
+  fail calls.not_found("That person isn't at a shop whose store you keep.")
 }

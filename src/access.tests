@@ -2,6 +2,7 @@ import server/access_test { Customer }
 import server/scenarios { anonymous }
 import server/two_worlds
 import ./account { joined, signed_in }
+import ./crew { hired, post_of }
 import ./main { play }
 import ./people { invited }
 import ./shops { set_up_shop }
@@ -14,6 +15,7 @@ test "each route keeps users apart" with scenarios {
     :shared("/_calls/account/join"),
     :shared("/_calls/reset/*"),
     :shared("/_calls/shops/directory"),
+    :shared("/_calls/crew/ask_to_join"),
   ])
 }
 
@@ -30,6 +32,8 @@ test "only staff can tell what a member's email address is" with scenarios {
       () => admin.post_call(Server.people.invite("Ann", "ann@example.com", :member)),
       () => admin.post_call(Server.people.invite("Ann", "amy@example.com", :member)),
     )
+
+    bo.send(Server.crew.ask_to_join(set_up_shop(admin, "North Mill")))
   })
 }
 
@@ -44,14 +48,23 @@ const only_for_admins = """
 fn set_up_users(name: Str) -> Customer {
   (user, signed_out, admin) = (joined(name), joined("old-{name}"), signed_in("admin"))
   expect signed_out.post("/_calls/sign_out", "").status() == 204
-  ((clerk, _), (leaver, leaver_id)) =
-    (invited("clerk-{name}", :staff), invited("left-{name}", :staff))
+  (clerk, _) = invited("clerk-{name}", :staff)
   _ = set_up_shop(user, "{name} mill")
+  _ = hired(user, "gone-{name}")
+  user.send(Server.crew.remove(post_of(user, "gone-{name}")))
+  (disabled, removed) =
+    (hired(user, "disabled-{name}", :storekeeper), hired(user, "removed-{name}", :storekeeper))
+  disabled_id = copy post_of(user, "disabled-{name}").value.user_id
+  (leaver, leaver_id) = invited("left-{name}", :staff)
   Customer {
-    people: [user],
+    people: [copy user, hired(user, "turner-{name}")],
     staff: [copy admin, copy clerk],  // They may see every user's data.
     staff_only: ["/_calls/people/*"],
     refused: [(signed_out, "/_calls/account/my_name"), (clerk, only_for_admins)],
-    leavers: [(leaver, admin.new_call(Server.people.set_disabled(leaver_id, true)))],
+    leavers: [
+      (leaver, admin.new_call(Server.people.set_disabled(leaver_id, true))),
+      (disabled, admin.new_call(Server.people.set_disabled(disabled_id, true))),
+      (removed, user.new_call(Server.crew.remove(post_of(user, "removed-{name}")))),
+    ],
   }
 }

@@ -13,7 +13,7 @@ pub fn set_up_shop(founder: TestClient, name: Str, saw_width: SawWidth = 3) -> T
 
 test "the first person to join sets up a shop, and then changes its saw" with test_tabs {
   play(() => {
-    tab = open_tab("/")
+    tab = open_tab("/shop")
     join_by_form(tab, "kay")
     expect tab.is_visible("There are no shops yet. Yours can be the first.")
     tab.type("Shop name", "North Mill")

@@ -8,6 +8,7 @@ import ./people_screen
 import ./reset_screens
 import ./shop_screen
 import ./sign_in { SignInForm }
+import ./staff_screens
 import ./start_screen { StartScreen }
 
 // The page's settings, which an ordinary app leaves as they are.

@@ -2,6 +2,7 @@
 import avatar { Avatar }
 import icons { Icon }
 import router
+import widgets/dialog
 import widgets/toasts
 import ../../src/account
 import ./sign_in { SignInAgain }
@@ -29,7 +30,7 @@ pub view Shell(children: view()) in Layout {
     <header>
       <a class="brand" href="/"><Icon name={icons.cylinder}/>"Offcut Exchange"</a>
       <nav>
-        <NavLink section=""><Icon name={icons.factory}/>"Shop"</NavLink>
+        <NavLink section="shop"><Icon name={icons.factory}/>"Shop"</NavLink>
         if @is_staff {
           <NavLink section="people"><Icon name={icons.users}/>"People"</NavLink>
         }
@@ -50,6 +51,7 @@ pub view Shell(children: view()) in Layout {
       </div>
     </header>
     children()
+    <dialog.ConfirmDialog/>
     <toasts.ToastList/>
   </div>
 }

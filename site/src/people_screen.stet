@@ -10,7 +10,7 @@ view PeopleScreen() at "/people" in Shell {
 
   <title>"People"</title>
   <main class="flow">
-    <h1>"People"</h1>
+    <header><h1>"People"</h1><a class="button" href="/people/shops">"By shop"</a></header>
     <ul class="list">
       for person in @everyone { <PersonRow person={person} is_admin={@is_admin}/> }
     </ul>

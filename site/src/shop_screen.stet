@@ -1,13 +1,36 @@
 // A person's own shop.
 import editing { Draft }
+import widgets/dialog
 import widgets/toasts
 import ../../share/sizes { mm }
+import ../../src/crew
 import ../../src/shops { OwnShop, Details }
+import ./crew_list { CrewList }
 import ./layout { Field, Shell, SizeField }
 
-view ShopScreen() at "/" in Shell {
+view Home() at "/" in Shell {
+  live shop = await Server.shops.mine()
+
+  <main class="flow"><h1><a href="/shop">{@shop.details.name}</a></h1></main>
+}
+
+view ShopScreen() at "/shop" in Shell {
   live shop = await Server.shops.mine()
   live details = @shop.details
+  live colleagues = Server.crew.list(@shop.id)
+
+  fn leave() {
+    id = copy @shop.id
+    detail = "You'll need a storekeeper to let you back in."
+    if await dialog.confirm(
+      "Leave {@details.name}?",
+      detail: detail,
+      accept: "Leave",
+      is_destructive: true,
+    ) {
+      await Server.crew.leave(id)
+    }
+  }
 
   <title>{@details.name}</title>
   <main class="flow">
@@ -16,8 +39,16 @@ view ShopScreen() at "/" in Shell {
         <h1>{@details.name}</h1>
         <p>"{@details.town} · {@details.phone} · {mm(@details.saw_width)} saw"</p>
       </hgroup>
+      <button class="ghost" on.click={await leave()}>"Leave this shop"</button>
     </header>
     <div class="columns">
+      <section class="wide">
+        <hgroup>
+          <h2>"Who works here"</h2>
+          <p>"To join, a colleague creates an account on this site and picks this shop."</p>
+        </hgroup>
+        if @colleagues is some(colleagues) { <CrewList colleagues={colleagues}/> }
+      </section>
       if @shop.may_edit { <ShopEditor shop={@shop}/> }
     </div>
   </main>

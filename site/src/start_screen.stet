@@ -1,10 +1,11 @@
 // What someone sees in place of any screen until they've been let into a shop.
 import editing { Draft }
-import ../../src/shops { Details }
+import ../../src/crew
+import ../../src/shops { Details, ShopEntry }
 import ./shop_screen { ShopFields }
 
 pub view StartScreen() {
-  live directory = Server.shops.directory()
+  live workplace = Server.shops.my_workplace()
 
   task live { await Server.follow_changes() }
 
@@ -18,23 +19,46 @@ pub view StartScreen() {
       <a class="button ghost" href="/account">"Your account"</a>
       <button class="ghost" on.click={Server.sign_out("/")}>"Sign out"</button>
     </header>
-    <div class="columns">
-      <section class="card stack">
-        <h2>"Join your shop"</h2>
-        if @directory is some(directory) {
-          if directory.is_empty() {
-            <p class="empty">"There are no shops yet. Yours can be the first."</p>
-          }
-          <ul class="list">
-            for shop in directory {
-              <li><div>{shop.name}<small>{shop.town}</small></div></li>
-            }
-          </ul>
-        }
-      </section>
-      <NewShopForm/>
-    </div>
+    match @workplace {
+      some(some(chosen)) => <Waiting shop={chosen.shop}/>
+      some(none) => <div class="columns"><Directory/><NewShopForm/></div>
+      none => <div class="skeleton"></div>
+    }
   </main>
+}
+
+view Waiting(shop: ShopEntry) {
+  <section class="card stack">
+    <h2>"Waiting for {shop.name}"</h2>
+    <p>
+      "Ask its storekeeper to let you in from their Shop screen. This page will then open by itself."
+    </p>
+    <div><button on.click={await Server.crew.leave(shop.id)}>"Choose another shop"</button></div>
+  </section>
+}
+
+view Directory() {
+  live directory = Server.shops.directory()
+
+  <section class="card stack">
+    <hgroup><h2>"Join your shop"</h2><p>"Its storekeeper will let you in."</p></hgroup>
+    if @directory?.is_empty() == true {
+      <p class="empty">"There are no shops yet. Yours can be the first."</p>
+    }
+    <ul class="list">
+      for shop in (@directory else []) {
+        <li>
+          <div>{shop.name}<small>{shop.town}</small></div>
+          <button
+            aria-label="Ask to join {shop.name}"
+            on.click={await Server.crew.ask_to_join(shop.id)}
+          >
+            "Ask to join"
+          </button>
+        </li>
+      }
+    </ul>
+  </section>
 }
 
 view NewShopForm() {

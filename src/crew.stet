@@ -1,0 +1,70 @@
+// Who works at a shop: asking to join, being let in, and leaving.
+import calls { Seen }
+import server/backend { User }
+import ./access
+import ./account
+import ./shop_rows { Worker }
+import ./state { database, State }
+
+pub type Job = shop_rows.Job
+
+// What a decision about someone rests on.
+pub data Post { user_id: Text, shop_id: Text, job: Job }
+
+// Anyone can choose any name, so those who let people in also get their confirmed address.
+pub data Colleague { post: Post, name: Text, email: Text?, may_change: Bool }
+
+// Those who are waiting come first.
+export query list(user: User, shop_id: Text) -> List<Colleague> {
+  db = database.state()
+  is_manager = access.manages(db, user, shop_id)
+  colleagues = access.crew(db, user, shop_id).map(((user_id, worker)) => Colleague {
+    post: Post { user_id, shop_id, job: worker.job },
+    name: account.name_of(db, user_id),
+    email: if is_manager { database.members().get(user_id)?.name } else { none },
+    may_change: is_manager and user_id != user.id,
+  })
+
+  colleagues.sorted_by(colleague => (colleague.post.job is not :applicant, colleague.name[..]))
+}
+
+export mutation ask_to_join(user: User, edit db: State, shop_id: Text) {
+  access.check_has_no_shop(db, user)
+  if not db.shops.has(shop_id) { fail calls.not_found("There's no such shop.") }
+  db.workers.insert(user.id, Worker { shop_id, job: :applicant })
+}
+
+// This names the shop, so that a screen that's out of date can't take someone out of their next
+// one.
+export mutation leave(user: User, edit db: State, shop_id: Text) {
+  if db.workers.get(user.id)?.shop_id != shop_id { return }
+  db.workers.remove(user.id)
+  check_has_storekeeper(db, shop_id)
+}
+
+export mutation set_job(user: User, edit db: State, seen: Seen<Post>, job: Job) {
+  Post { user_id, shop_id, .. } = current_post(db, user, seen)
+  db.workers.put(user_id, Worker { shop_id, job })
+  check_has_storekeeper(db, shop_id)
+}
+
+export mutation remove(user: User, edit db: State, seen: Seen<Post>) {
+  Post { user_id, shop_id, .. } = current_post(db, user, seen)
+  db.workers.remove(user_id)
+  check_has_storekeeper(db, shop_id)
+}
+
+fn current_post(db: State, user: User, seen: Seen<Post>) -> Post {
+  user_id = seen.value.user_id
+  Worker { shop_id, job } = access.worker_to_manage(db, user, user_id)
+  post = Post { user_id, shop_id, job }
+  seen.check_unchanged(post)
+  post
+}
+
+// Failing here undoes the mutation's edit.
+fn check_has_storekeeper(db: State, shop_id: Str) {
+  if db.workers.count_by(it => it.storekeepers, shop_id) == 0 {
+    fail calls.invalid("A shop needs a storekeeper. Give someone else that job first.")
+  }
+}

@@ -1,0 +1,104 @@
+import tasks
+import test_tabs { css }
+import server/scenarios { TestClient, becomes_true }
+import ./account { joined, signed_in }
+import ./main { play }
+import ./shops { set_up_shop }
+
+with scenarios
+
+fn colleagues_of(member: TestClient) -> List<Colleague> {
+  member.send(Server.crew.list(member.send(Server.shops.mine()).id))
+}
+
+pub fn post_of(member: TestClient, name: Str) -> Seen<Post> {
+  Seen.of((colleagues_of(member).first_where(it => it.name == name) else panic("not listed")).post)
+}
+
+// Has someone join the storekeeper's shop.
+pub fn hired(keeper: TestClient, name: Str, job: Job = :machinist) -> TestClient {
+  newcomer = joined(name)
+  newcomer.send(Server.crew.ask_to_join(keeper.send(Server.shops.mine()).id))
+  keeper.send(Server.crew.set_job(post_of(keeper, name), job))
+  newcomer
+}
+
+test "a machinist asks to join, is let in, and leaves" with test_tabs {
+  play(() => {
+    kay = joined("kay")
+    _ = set_up_shop(kay, "North Mill")
+    tab = joined("max").open_tab("/shop")
+    tab.click("Ask to join North Mill")
+    expect tab.is_visible("Waiting for North Mill")
+
+    store = kay.open_tab("/shop")
+    expect store.texts(css(".crew small")) == ["max@example.com", "kay@example.com"]
+    store.click("Let in: max")
+    expect becomes_true(15s, () => tab.texts(css(".crew strong")) == ["kay", "max"])
+    expect tab.texts(css(".crew .badge")) == ["Storekeeper", "Machinist"]
+    expect tab.count(css(".crew button")) == 0 and not tab.is_visible("Save")
+    expect not tab.received_text().contains("kay@example.com")
+
+    tab.click("Leave this shop")
+    tab.click("Leave")
+    expect tab.is_visible("Where do you work?")
+  })
+}
+
+test "only a shop's own storekeeper manages it" {
+  play(() => {
+    (kay, sam, abe) = (joined("kay"), joined("sam"), joined("abe"))
+    (north, _) = (set_up_shop(kay, "North Mill"), set_up_shop(sam, "South Mill"))
+    mia = hired(kay, "mia")
+    abe.send(Server.crew.ask_to_join(north))
+    for outsider in [copy abe, copy sam] {
+      expect outsider.send(Server.crew.list(north)) fails e and e.kind is :forbidden
+    }
+
+    expect abe.send(Server.crew.set_job(post_of(kay, "abe"), :machinist)) fails e
+      and e.kind is :forbidden
+    for other in [copy mia, sam] {
+      expect other.send(Server.crew.set_job(post_of(kay, "abe"), :machinist)) fails e
+        and e.kind is :not_found
+      expect other.send(Server.crew.remove(post_of(kay, "abe"))) fails e and e.kind is :not_found
+    }
+
+    details = mia.send(Server.shops.mine()).details
+    expect mia.send(Server.shops.update(calls.Edit.of(details, details))) fails e
+      and e.kind is :forbidden
+  })
+}
+
+test "a screen that's out of date can't turn away someone who has since been let in" {
+  play(() => {
+    kay = joined("kay")
+    joined("abe").send(Server.crew.ask_to_join(set_up_shop(kay, "North Mill")))
+    as_applicant = post_of(kay, "abe")
+    kay.send(Server.crew.set_job(as_applicant, :machinist))
+    expect kay.send(Server.crew.remove(as_applicant)) fails e and e.code == "changed_elsewhere"
+  })
+}
+
+test "when both storekeepers leave at once, one has to stay" {
+  play(() => {
+    kay = joined("kay")
+    north = set_up_shop(kay, "North Mill")
+    keepers = [hired(kay, "kit", :storekeeper), kay]
+    simulate(only: [], () => {
+      replies = tasks.map_index(2, i => keepers[i].post_call(Server.crew.leave(north)))
+      expect replies.count(reply => reply.contains("A shop needs a storekeeper.")) == 1
+    })
+  })
+}
+
+test "an admin gives a shop a new storekeeper" with test_tabs {
+  play(() => {
+    kay = joined("kay")
+    _ = set_up_shop(kay, "North Mill")
+    (mia, office) = (hired(kay, "mia"), signed_in("admin").open_tab("/people"))
+    office.click("By shop")
+    office.click("North Mill")
+    office.click("Make storekeeper: mia")
+    expect mia.send(Server.shops.mine()).may_edit
+  })
+}
