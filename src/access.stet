@@ -2,6 +2,7 @@
 // test the user themselves.
 import calls
 import server/backend { User }
+import ./bar_rows { Bar }
 import ./roles { Role }
 import ./shop_rows { Job, Shop, Worker }
 import ./state { State }
@@ -83,4 +84,26 @@ pub fn worker_to_manage(db: State, user: User, id: Str) -> Worker {
   if id == user.id { fail calls.forbidden("You can't change your own job.") }
   if db.workers.get(id) is some(worker) and manages(db, user, worker.shop_id) { return worker }
   fail calls.not_found("That person isn't at a shop whose store you keep.")
+}
+
+// ## Bars
+// Every member may read every bar. Each list gives the bars with their numbers.
+
+pub fn bar(db: State, _viewer: Member, number: Int) -> Bar {
+  db.bars.get(number) else fail calls.not_found("There's no bar with that number.")
+}
+
+pub fn board(db: State, _viewer: Member) -> List<(Int, Bar)> {
+  db.bars.all_by(it => it.on_board).to_list()
+}
+
+pub fn rack(db: State, viewer: Member) -> List<(Int, Bar)> {
+  db.bars.all_with_key(it => it.shop, viewer.shop_id).to_list()
+}
+
+pub fn bar_to_change(db: State, user: User, number: Int) -> Bar {
+  keeper = storekeeper(db, user)
+  saved = bar(db, keeper, number)
+  if saved.shop_id != keeper.shop_id { fail calls.forbidden("That bar is another shop's.") }
+  saved
 }

@@ -16,6 +16,8 @@ test "each route keeps users apart" with scenarios {
     :shared("/_calls/reset/*"),
     :shared("/_calls/shops/directory"),
     :shared("/_calls/crew/ask_to_join"),
+    :shared("/_calls/bars/board"),
+    :shared("/_calls/bars/one"),
   ])
 }
 
@@ -50,21 +52,23 @@ fn set_up_users(name: Str) -> Customer {
   expect signed_out.post("/_calls/sign_out", "").status() == 204
   (clerk, _) = invited("clerk-{name}", :staff)
   _ = set_up_shop(user, "{name} mill")
-  _ = hired(user, "gone-{name}")
-  user.send(Server.crew.remove(post_of(user, "gone-{name}")))
   (disabled, removed) =
     (hired(user, "disabled-{name}", :storekeeper), hired(user, "removed-{name}", :storekeeper))
   disabled_id = copy post_of(user, "disabled-{name}").value.user_id
   (leaver, leaver_id) = invited("left-{name}", :staff)
+  machinist = hired(user, "turner-{name}")
+  removal = user.new_call(Server.crew.remove(post_of(user, "removed-{name}")))
+  _ = hired(user, "gone-{name}")
+  user.send(Server.crew.remove(post_of(user, "gone-{name}")))
   Customer {
-    people: [copy user, hired(user, "turner-{name}")],
+    people: [user, machinist],
     staff: [copy admin, copy clerk],  // They may see every user's data.
     staff_only: ["/_calls/people/*"],
     refused: [(signed_out, "/_calls/account/my_name"), (clerk, only_for_admins)],
     leavers: [
       (leaver, admin.new_call(Server.people.set_disabled(leaver_id, true))),
       (disabled, admin.new_call(Server.people.set_disabled(disabled_id, true))),
-      (removed, user.new_call(Server.crew.remove(post_of(user, "removed-{name}")))),
+      (removed, removal),
     ],
   }
 }

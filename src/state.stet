@@ -3,6 +3,8 @@
 import server/members
 import server/saved_state
 import server/store
+import ./bar_rows { Bar, BarIndexes }
+import ./bar_rules
 import ./roles { Role }
 import ./shop_rows { Shop, ShopIndexes, Worker, WorkerIndexes }
 import ./shop_rules
@@ -14,8 +16,9 @@ pub type UserName = Text
 pub type State {
   // By user id. Show these to others, and not email addresses.
   pub names: store.Table<Text, UserName> = store.Table(),
-  pub shops: store.Table<Text, Shop, store.InMemory, ShopIndexes> = store.Table(),        // by id
+  pub shops: store.Table<Text, Shop, store.InMemory, ShopIndexes> = store.Table(),  // by id
   pub workers: store.Table<Text, Worker, store.InMemory, WorkerIndexes> = store.Table(),  // by user
+  pub bars: store.Table<Int, Bar, store.InMemory, BarIndexes> = store.Table(),  // by number
 }
 
 pub State is store.Tables
@@ -42,7 +45,7 @@ pub State is saved_state.Stored {
   // nothing is saved. Each `proved require` has `stet prove` show that no mutation breaks its rule.
   fn rules(before: State, after: State, edit tx: saved_state.Tx) {
     // A new table won't compile until it's listed here.
-    State { names, shops: _, workers: _ } = after
+    State { names, shops: _, workers: _, bars: _ } = after
 
     only_own_name = names.all_changes(before.names, (member_id, _, _) => member_id == tx.user_id)
     tx.guard_rule(
@@ -73,5 +76,11 @@ pub State is saved_state.Stored {
       shop_rules.each_has_a_storekeeper(before, after),
     )
     proved require kept_storekeeper
+
+    kept_bars = tx.keeps_rule(
+      "only its shop's storekeeper lists or changes a bar",
+      bar_rules.only_storekeepers_edit(before, after, tx),
+    )
+    proved require kept_bars
   }
 }

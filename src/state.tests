@@ -4,7 +4,7 @@
 import ./shop_rows { Job }
 
 // Kay is the storekeeper at North, where Max is a machinist and Abe has asked to join. Sam is the
-// storekeeper at South.
+// storekeeper at South. Bar 1 is North's.
 fn sample_state() -> State {
   var db = State {}
   for id in ["north", "south"] { db.shops.put(id, shop_named(id)) }
@@ -12,7 +12,20 @@ fn sample_state() -> State {
   employ(edit db, "max", "north", :machinist)
   employ(edit db, "abe", "north", :applicant)
   employ(edit db, "sam", "south", :storekeeper)
+  db.bars.put(1, north_bar())
   db
+}
+
+pub fn north_bar() -> Bar {
+  Bar {
+    shop_id: "north",
+    grade: :en8,
+    diameter: 80,
+    length: 1000,
+    place: "",
+    note: "",
+    listed_at: Moment.epoch(),
+  }
 }
 
 pub fn shop_named(name: Str) -> Shop { Shop { name, town: "Sangli", phone: "1", saw_width: 3 } }

@@ -1,0 +1,39 @@
+// What's saved about a leftover bar.
+import server/store
+import ../share/cutting { Stock }
+import ../share/grades { Grade }
+import ../share/sizes { Diameter, Stretch }
+
+pub type Place = Text where it.char_count() <= 40, "Keep this to 40 characters."
+pub type Note = Text where it.char_count() <= 300, "Keep this to 300 characters."
+
+pub data Bar {
+  shop_id: Text,
+  grade: Grade,
+  diameter: Diameter,
+  length: Stretch,  // what's left to give
+  place: Place,
+  note: Note,
+  listed_at: Moment,
+  is_held_back: Bool = false,
+}
+
+pub fn Bar.stock(self) -> Stock {
+  Stock { grade: @grade, diameter: @diameter, length: @length }
+}
+
+pub type Availability = on_board | held_back | used_up
+
+pub fn Bar.availability(self) -> Availability {
+  if @length == 0 { :used_up } else if @is_held_back { :held_back } else { :on_board }
+}
+
+// `on_board` is by the grade's name.
+pub data BarIndexes { shop: store.Index<Text>, on_board: store.Index<Text> }
+
+pub BarIndexes is store.Indexes<Int, Bar> {
+  fn add_keys(edit self, _number: Int, bar: Bar) {
+    @shop.add(bar.shop_id)
+    if bar.availability() is :on_board { @on_board.add(bar.grade.name) }
+  }
+}

@@ -1,0 +1,96 @@
+// The bars that shops have listed.
+import calls { Edit, Seen }
+import server/backend { Now, User }
+import ../share/cutting { Stock }
+import ../share/grades { Grade }
+import ../share/sizes { Diameter, Length }
+import ./access { Member }
+import ./bar_rows { Bar, Note, Place }
+import ./shops
+import ./state { State }
+
+pub type Availability = bar_rows.Availability
+
+// What a storekeeper says about a bar.
+pub data BarDetails {
+  grade: Grade,
+  diameter: Diameter,
+  length: Length,
+  place: Place = "",
+  note: Note = "",
+}
+
+pub data Listing {
+  key number: Int,
+  stock: Stock,
+  availability: Availability,
+  place: Place,
+  note: Note,
+  listed_at: Moment,
+  shop: shops.Details,
+  is_ours: Bool,
+  may_edit: Bool,
+}
+
+pub fn listing(db: State, viewer: Member, number: Int, bar: Bar) -> Listing {
+  Listing {
+    number,
+    stock: bar.stock(),
+    availability: bar.availability(),
+    place: bar.place,
+    note: bar.note,
+    listed_at: bar.listed_at,
+    shop: shops.details_of(db, viewer, bar.shop_id),
+    is_ours: bar.shop_id == viewer.shop_id,
+    may_edit: viewer.keeps_store_of(bar.shop_id) and bar.availability() is not :used_up,
+  }
+}
+
+export query board(user: User, db: State) -> List<Listing> {
+  viewer = access.member(db, user)
+  access.board(db, viewer).map(((number, bar)) => listing(db, viewer, number, bar))
+}
+
+// All of the user's shop's bars, including those that aren't on the board.
+export query rack(user: User, db: State) -> List<Listing> {
+  viewer = access.member(db, user)
+  access.rack(db, viewer).map(((number, bar)) => listing(db, viewer, number, bar))
+}
+
+export query one(user: User, db: State, number: Int) -> Listing {
+  viewer = access.member(db, user)
+  listing(db, viewer, number, access.bar(db, viewer, number))
+}
+
+// Returns the bar's number, which is short enough to chalk on its end.
+export mutation add(user: User, now: Now, edit db: State, details: BarDetails) -> Int {
+  shop_id = copy access.storekeeper(db, user).shop_id
+  BarDetails { grade, diameter, length, place, note } = details
+  number = db.bars.size() + 1
+  db.bars.insert(number, Bar { shop_id, grade, diameter, length, place, note, listed_at: now })
+  number
+}
+
+export mutation correct(
+  user: User,
+  edit db: State,
+  number: Int,
+  change: Edit<BarDetails>,
+) -> BarDetails {
+  saved = access.bar_to_change(db, user, number)
+  if saved.length == 0 { fail calls.invalid("This bar has been used up.") }
+  details = change.over(details_of(saved))
+  BarDetails { grade, diameter, length, place, note } = details
+  db.bars.put(number, Bar { ..saved, grade, diameter, length, place, note })
+  details
+}
+
+fn details_of(bar: Bar) -> BarDetails {
+  Bar { grade, diameter, length, place, note, .. } = bar
+  BarDetails { grade, diameter, length, place, note }
+}
+
+export mutation set_held_back(user: User, edit db: State, number: Int, is_held_back: Bool) {
+  saved = access.bar_to_change(db, user, number)
+  db.bars.put(number, Bar { ..saved, is_held_back })
+}

@@ -1,0 +1,32 @@
+// The people and the steps that most scenes start with.
+import server/scenarios { TestClient }
+import ../share/grades { Grade }
+import ../share/sizes { Diameter, Length, Stretch }
+import ./account { joined }
+import ./bars { BarDetails }
+import ./crew { hired }
+import ./shops { set_up_shop }
+
+// Kay is the storekeeper at North Mill, whose saw is 3 mm wide. Sam is the storekeeper at South
+// Mill, whose saw is 5 mm wide, and Mia is a machinist there.
+pub data Mills { kay: TestClient, sam: TestClient, mia: TestClient }
+
+pub fn two_mills() -> Mills {
+  (kay, sam) = (joined("kay"), joined("sam"))
+  _ = set_up_shop(kay, "North Mill", saw_width: 3)
+  _ = set_up_shop(sam, "South Mill", saw_width: 5)
+  Mills { kay, mia: hired(sam, "mia"), sam }
+}
+
+pub fn list_bar(
+  keeper: TestClient,
+  diameter: Diameter,
+  length: Length,
+  grade: Grade = :en8,
+) -> Int {
+  keeper.send(Server.bars.add(BarDetails { grade, diameter, length }))
+}
+
+pub fn length_of(member: TestClient, number: Int) -> Stretch {
+  member.send(Server.bars.one(number)).stock.length
+}
