@@ -10,3 +10,13 @@
 .sign-in-again > .row { order: -1 }
 .sign-in-again::backdrop { background: var(--background) }
 fieldset[name=code] { display: contents }
+
+.account > a { display: flex; flex: 1; align-items: center; gap: .5rem; min-width: 0; color: inherit; text-decoration: none }
+
+.fields { display: grid; grid-template-columns: repeat(auto-fit, minmax(9rem, 1fr)); gap: 1rem; align-items: start }
+.fields input, .fields select { min-width: 0; width: 100% }
+
+.facts { display: flex; flex-wrap: wrap; gap: 1rem 3rem }
+.facts dt { color: var(--muted-foreground); font-size: .85rem }
+.facts dd { margin: 0; font-weight: 500; overflow-wrap: anywhere }
+.facts .whole-row { flex-basis: 100% }

@@ -29,10 +29,11 @@ pub data Listing {
   listed_at: Moment,
   shop: shops.Details,
   is_ours: Bool,
-  may_edit: Bool,
+  editable: BarDetails?,  // none unless the viewer may correct it
 }
 
 pub fn listing(db: State, viewer: Member, number: Int, bar: Bar) -> Listing {
+  may_edit = viewer.keeps_store_of(bar.shop_id) and bar.length > 0
   Listing {
     number,
     stock: bar.stock(),
@@ -42,7 +43,7 @@ pub fn listing(db: State, viewer: Member, number: Int, bar: Bar) -> Listing {
     listed_at: bar.listed_at,
     shop: shops.details_of(db, viewer, bar.shop_id),
     is_ours: bar.shop_id == viewer.shop_id,
-    may_edit: viewer.keeps_store_of(bar.shop_id) and bar.availability() is not :used_up,
+    editable: if may_edit { details_of(bar) } else { none },
   }
 }
 

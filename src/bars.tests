@@ -1,3 +1,4 @@
+import test_tabs { css, role }
 import server/scenarios { anonymous, kill, start }
 import ./account { joined }
 import ./crew
@@ -28,7 +29,7 @@ test "a machinist and another shop's storekeeper can't change a bar" {
     shortening = Server.bars.correct(number, Edit.of(offcut, BarDetails { ..offcut, length: 5 }))
     expect mia.send(Server.bars.add(offcut)) fails e and e.kind is :forbidden
     for other in [kay, mia] {
-      expect not other.send(Server.bars.one(number)).may_edit
+      expect other.send(Server.bars.one(number)).editable is none
       expect other.send(shortening) fails e and e.kind is :forbidden
       expect other.send(Server.bars.set_held_back(number, true)) fails e and e.kind is :forbidden
     }
@@ -59,5 +60,52 @@ test "the server refuses an impossible size that the page would never send" {
       body: Text = `{"details":{"grade":"en8","diameter":80,"length":` + length + "}}"
       expect kay.post("/_calls/bars/add", body).status() == status
     }
+  })
+}
+
+// ## Through the page
+
+test "a storekeeper lists a bar, corrects it, and takes it off the board" with test_tabs {
+  play(() => {
+    Mills { kay, mia, .. } = two_mills()
+    tab = kay.open_tab("/rack")
+    expect tab.is_visible("Your shop has no bars listed.")
+    tab.type(role(:field, "Grade"), "en19")
+    tab.type(role(:field, "Diameter"), "63.5")
+    tab.type(role(:field, "Length"), "0")
+    tab.click("List it")
+    expect tab.is_visible("Enter a length above 0, up to 12,000 mm.")
+    tab.type(role(:field, "Length"), "1000")
+    tab.type(role(:field, "Kept at"), "Rack B")
+    tab.click("List it")
+    expect tab.texts(css("tbody td"))
+      == ["Bar 1", "EN19", "Ø63.5 mm", "1000 mm", "24.9 kg", "Rack B", "On the board"]
+
+    tab.click("Bar 1")
+    tab.click("Correct")
+    tab.type(role(:field, "Length"), "400")
+    tab.click("Save")
+    expect tab.texts(css("h1")) == ["EN19 Ø63.5 × 400 mm"]
+    expect tab.texts(css(".facts dd")) == ["9.94 kg", "3 mm", "555 0101", "Mar 1, 2027", "Rack B"]
+
+    tab.click("Take off the board")
+    expect mia.send(Server.bars.board()).is_empty()
+    tab.click("Put back on the board")
+    expect mia.send(Server.bars.board()).size == 1
+  })
+}
+
+test "the board and the rack add up only what's on offer" with test_tabs {
+  play(() => {
+    Mills { kay, sam, mia } = two_mills()
+    _ = [list_bar(kay, 100, 1000, grade: :en24), list_bar(sam, 100, 500), list_bar(kay, 50, 2000)]
+    sam.send(Server.bars.set_held_back(list_bar(sam, 200, 1000), true))
+
+    tab = mia.open_tab("/bars")
+    expect tab.texts(css(".stats dd")) == ["3", "123.3 kg", "2"]
+    expect tab.texts(css("tbody a")) == ["Bar 3", "Bar 2", "Bar 1"]
+    tab.click("Our rack")
+    expect tab.is_visible("South Mill has 1 bar on the board, weighing 30.8 kg.")
+    expect tab.texts(css("tbody a")) == ["Bar 2", "Bar 4"] and not tab.is_visible("List it")
   })
 }

@@ -4,12 +4,14 @@ import calls { CallError }
 import site
 import ./layout { Layout }
 import ./account_screen
+import ./bar_screen
 import ./people_screen
 import ./reset_screens
 import ./shop_screen
 import ./sign_in { SignInForm }
 import ./staff_screens
 import ./start_screen { StartScreen }
+import ./stock_screens
 
 // The page's settings, which an ordinary app leaves as they are.
 const config = site.Config {}

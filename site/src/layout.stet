@@ -30,6 +30,8 @@ pub view Shell(children: view()) in Layout {
     <header>
       <a class="brand" href="/"><Icon name={icons.cylinder}/>"Offcut Exchange"</a>
       <nav>
+        <NavLink section="bars"><Icon name={icons.rows_3}/>"Board"</NavLink>
+        <NavLink section="rack"><Icon name={icons.warehouse}/>"Our rack"</NavLink>
         <NavLink section="shop"><Icon name={icons.factory}/>"Shop"</NavLink>
         if @is_staff {
           <NavLink section="people"><Icon name={icons.users}/>"People"</NavLink>

@@ -1,0 +1,60 @@
+// The board, which has every shop's bars, and the rack, which has the person's own shop's.
+import extra/data_table
+import ../../src/bars
+import ../../src/shops
+import ./bar_forms { NewBarForm }
+import ./bar_table { BarTable }
+import ./layout { Shell }
+import ./steel_text { kg }
+
+view BoardScreen() at "/bars" in Shell {
+  live listings = await Server.bars.board()
+
+  <title>"The board"</title>
+  <main class="flow">
+    <hgroup><h1>"The board"</h1><p>"Every round bar that a shop can spare."</p></hgroup>
+    <dl class="stats">
+      <div><dt>"Bars"</dt><dd>"{@listings.size.with_commas()}"</dd></div>
+      <div><dt>"Steel on offer"</dt><dd>{kg(@listings.sum(it => it.stock.kilograms()))}</dd></div>
+      <div>
+        <dt>"Shops offering"</dt><dd>"{Set.of(@listings.map(it => it.shop.name)).size}"</dd>
+      </div>
+    </dl>
+    <BarTable
+      listings={@listings}
+      more_columns={[
+        data_table.column("shop", "Shop", filter: true),
+        data_table.column("town", "Town", filter: true),
+      ]}
+      label="Bars on the board"
+      empty="No bars are listed. Storekeepers list them from their rack."
+    />
+  </main>
+}
+
+view RackScreen() at "/rack" in Shell {
+  live listings = await Server.bars.rack()
+  live shop = await Server.shops.mine()
+  live offered = @listings.filter(it => it.availability is :on_board)
+
+  <title>"Our rack"</title>
+  <main class="flow">
+    <hgroup>
+      <h1>"Our rack"</h1>
+      weight = kg(@offered.sum(it => it.stock.kilograms()))
+      <p>
+        "{@shop.details.name} has {@offered.size.with_noun("bar", "bars")} on the board, weighing {weight}."
+      </p>
+    </hgroup>
+    if @shop.may_edit { <NewBarForm/> }
+    <BarTable
+      listings={@listings.filter(it => it.availability is not :used_up)}
+      more_columns={[
+        data_table.column("place", "Kept at"),
+        data_table.column("status", "Status", filter: true),
+      ]}
+      label="Our bars"
+      empty="Your shop has no bars listed."
+    />
+  </main>
+}
