@@ -20,3 +20,13 @@ fieldset[name=code] { display: contents }
 .facts dt { color: var(--muted-foreground); font-size: .85rem }
 .facts dd { margin: 0; font-weight: 500; overflow-wrap: anywhere }
 .facts .whole-row { flex-basis: 100% }
+
+.input > input { min-width: 0; width: 100% }
+.unit { padding-inline-end: .4rem; color: var(--muted-foreground) }
+
+/* The top of a card, which has a title at one end and a figure or a badge at the other. */
+.heading { display: flex; justify-content: space-between; align-items: start; gap: 1rem }
+.heading h3 { display: flex; flex-wrap: wrap; align-items: center; gap: .25rem .5rem; margin: 0; font-size: 1.05rem }
+.heading h3 a { color: inherit; text-decoration: none }
+.heading h3 a:hover { text-decoration: underline }
+.heading small { color: var(--muted-foreground) }

@@ -2,6 +2,7 @@
 // test the user themselves.
 import calls
 import server/backend { User }
+import ../share/grades { Grade }
 import ./bar_rows { Bar }
 import ./roles { Role }
 import ./shop_rows { Job, Shop, Worker }
@@ -95,6 +96,10 @@ pub fn bar(db: State, _viewer: Member, number: Int) -> Bar {
 
 pub fn board(db: State, _viewer: Member) -> List<(Int, Bar)> {
   db.bars.all_by(it => it.on_board).to_list()
+}
+
+pub fn board_of_grade(db: State, _viewer: Member, grade: Grade) -> List<(Int, Bar)> {
+  db.bars.all_with_key(it => it.on_board, grade.name).to_list()
 }
 
 pub fn rack(db: State, viewer: Member) -> List<(Int, Bar)> {

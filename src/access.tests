@@ -18,6 +18,7 @@ test "each route keeps users apart" with scenarios {
     :shared("/_calls/crew/ask_to_join"),
     :shared("/_calls/bars/board"),
     :shared("/_calls/bars/one"),
+    :shared("/_calls/search/*"),
   ])
 }
 

@@ -7,6 +7,7 @@ import ./bars
 import ./crew
 import ./people
 import ./reset
+import ./search
 import ./shops
 import ./state { database }
 
@@ -24,6 +25,7 @@ pub fn add(edit router: backend.Router) {
   crew.add_routes(edit router)
   people.add_routes(edit router)
   reset.add_routes(edit router)
+  search.add_routes(edit router)
   shops.add_routes(edit router)
   backend.add_sign_out(edit router, database)
   router.background(() => account_mail.send_codes(database))

@@ -5,6 +5,7 @@ import site
 import ./layout { Layout }
 import ./account_screen
 import ./bar_screen
+import ./find_screen
 import ./people_screen
 import ./reset_screens
 import ./shop_screen

@@ -30,6 +30,7 @@ pub view Shell(children: view()) in Layout {
     <header>
       <a class="brand" href="/"><Icon name={icons.cylinder}/>"Offcut Exchange"</a>
       <nav>
+        <NavLink section=""><Icon name={icons.search}/>"Find steel"</NavLink>
         <NavLink section="bars"><Icon name={icons.rows_3}/>"Board"</NavLink>
         <NavLink section="rack"><Icon name={icons.warehouse}/>"Our rack"</NavLink>
         <NavLink section="shop"><Icon name={icons.factory}/>"Shop"</NavLink>
@@ -76,7 +77,7 @@ pub view SizeField(label: Str, hint: Str = "", ...input) {
       {label}
       <span class="input">
         <input aria-label={label} inputmode="decimal" autocomplete="off" required .../>
-        "mm"
+        <span class="unit">"mm"</span>
       </span>
       if not hint.is_empty() { <small>{hint}</small> }
     </label>

@@ -8,12 +8,6 @@ import ../../src/shops { OwnShop, Details }
 import ./crew_list { CrewList }
 import ./layout { Field, Shell, SizeField }
 
-view Home() at "/" in Shell {
-  live shop = await Server.shops.mine()
-
-  <main class="flow"><h1><a href="/shop">{@shop.details.name}</a></h1></main>
-}
-
 view ShopScreen() at "/shop" in Shell {
   live shop = await Server.shops.mine()
   live details = @shop.details

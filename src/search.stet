@@ -1,0 +1,62 @@
+// Finding the bars that a shaft could come from.
+import server/backend { User }
+import ../share/cutting { Shaft, Split }
+import ../share/grades { Grade }
+import ../share/sizes { Diameter, Stretch }
+import ./access
+import ./bars { Listing }
+import ./ranking { Candidate }
+import ./state { State }
+
+const most_suggestions = 20
+
+pub data Suggestion { listing: Listing, split: Split, shaved_kilograms: F64 }
+
+// The counts are of the grade's other bars, and explain a short list.
+pub data Found {
+  suggestions: List<Suggestion> = [],
+  more: Int = 0,
+  too_thin: Int = 0,
+  too_short: Int = 0,
+}
+
+// The search screen calls this with none until its form has been filled in.
+export query suggest(user: User, db: State, wanted: Shaft?) -> Found {
+  viewer = access.member(db, user)
+  shaft = wanted else return Found {}
+  candidates = access.board_of_grade(db, viewer, shaft.grade).map(((number, bar)) => Candidate {
+    number,
+    stock: bar.stock(),
+    saw_width: access.shop(db, viewer, bar.shop_id).saw_width,
+  })
+
+  fits = ranking.rank(candidates, shaft)
+  shown = min(fits.size, most_suggestions)
+  Found {
+    suggestions: fits[..shown].map(fit => suggestion(db, viewer, fit)),
+    more: fits.size - shown,
+    too_thin: candidates.count(it => cutting.shortfall(it.stock, shaft) == :too_thin),
+    too_short: candidates.count(it => cutting.shortfall(it.stock, shaft) == :too_short),
+  }
+}
+
+fn suggestion(db: State, viewer: access.Member, fit: ranking.Fit) -> Suggestion {
+  number = fit.candidate.number
+  Suggestion {
+    listing: bars.listing(db, viewer, number, access.bar(db, viewer, number)),
+    split: fit.split,
+    shaved_kilograms: cutting.kilograms(fit.shaved),
+  }
+}
+
+pub data GradeOnOffer { key grade: Grade, count: Int, thickest: Diameter, longest: Stretch }
+
+export query grades_on_offer(user: User, db: State) -> List<GradeOnOffer> {
+  viewer = access.member(db, user)
+  Grade.all.filter_map(grade => {
+    stocks = access.board_of_grade(db, viewer, grade).map(((_, bar)) => bar.stock())
+    thickest = try stocks.map(it => it.diameter).max()
+    longest = try stocks.map(it => it.length).max()
+    some(GradeOnOffer { grade, count: stocks.size, thickest, longest })
+  })
+}

@@ -1,0 +1,93 @@
+import test_tabs { css }
+import server/scenarios
+import ./account { joined }
+import ./main { play }
+import ./mills { Mills, list_bar, two_mills }
+
+with scenarios
+
+// This searches for an EN8 shaft of Ø75 × 600 mm, which needs Ø80 × 610 mm.
+pub const pump_search = "/?grade=en8&diameter=75&length=600&turn=5&cut=10"
+
+test "a machinist gets the bars that cover a shaft, least waste first" with test_tabs {
+  play(() => {
+    Mills { kay, sam, mia } = two_mills()
+    _ = [list_bar(sam, 100, 700), list_bar(kay, 80, 2000), list_bar(kay, 90, 611)]
+    _ = [list_bar(kay, 79, 900), list_bar(kay, 75, 900), list_bar(kay, 120, 609)]
+    _ = list_bar(kay, 80, 610, grade: :en9)
+    kay.send(Server.bars.set_held_back(list_bar(kay, 80, 610), true))
+
+    tab = mia.open_tab("/")
+    expect tab.texts(css(".offers strong")) == ["EN8, 6 bars", "EN9, 1 bar"]
+    expect tab.is_visible("Thickest Ø120 mm, longest 2000 mm")
+    tab.type("Grade", "en8")
+    tab.type("Diameter", "75")
+    tab.type("Length", "600")
+    tab.click("Find bars")
+    expect tab.address() == pump_search
+    expect tab.is_visible("You need EN8, at least Ø80 × 610 mm.")
+    expect tab.texts(css(".suggestion a"))
+      == ["EN8 Ø80 × 2000 mm", "EN8 Ø90 × 611 mm", "EN8 Ø100 × 700 mm"]
+    expect tab.texts(css(".suggestion .badge")) == ["Least waste", "Your own rack"]
+    expect tab.is_visible("Other EN8 bars: 2 too thin, 1 too short.")
+
+    // The shaft weighs 20.81 kg, and Ø80 × 613, Ø90 × 611 and Ø100 × 615 weigh 24.19, 30.51 and
+    // 37.92.
+    expect tab.texts(css(".waste strong")) == ["3.38 kg", "9.70 kg", "17.1 kg"]
+    expect tab.texts(css(".waste small"))
+      == ["shaved away (14%)", "shaved away (32%)", "shaved away (45%)"]
+    expect tab.is_visible("The whole bar, 611 mm, with no cut")
+      and tab.is_visible("85 mm stays listed")
+  })
+}
+
+test "a suggestion is drawn to scale" with test_tabs {
+  play(() => {
+    Mills { kay, mia, .. } = two_mills()
+    _ = list_bar(kay, 100, 1000)
+    tab = mia.open_tab(pump_search)
+    expect tab.texts(css("figcaption span"))
+      == ["Shaft", "Piece 610 mm", "Saw 3 mm", "387 mm stays listed"]
+    for (part, size) in [
+      ("piece", "width: 61%"), ("steel", "width: 38.7%"), ("shaft", "width: 98.4%"),
+      ("shaft", "height: 75%"),
+    ] {
+      expect (tab.attribute(css(".bar .{part}"), "style") else "").contains(size)
+    }
+  })
+}
+
+test "a larger allowance rules a bar out, and Back returns to the earlier search" with test_tabs {
+  play(() => {
+    Mills { kay, mia, .. } = two_mills()
+    _ = list_bar(kay, 80, 620)
+    tab = mia.open_tab(pump_search)
+    (field, was, typed) = each(("For turning", "5", "5.5"), ("For cutting", "10", "21"))
+    tab.type(field, typed)
+    tab.click("Find bars")
+    expect tab.is_visible("No bar will do")
+    tab.back()
+    expect tab.is_visible("1 bar will do")
+      and tab.value(field) == was
+      and tab.value("Grade") == "en8"
+  })
+}
+
+test "a long list keeps its best twenty, and a stranger gets none" {
+  play(() => {
+    kay = two_mills().kay
+    for extra in reverse 0..23 { _ = list_bar(kay, sizes.Millimeters(80 + extra), 1000) }
+    shaft = Shaft {
+      grade: :en8,
+      diameter: 75,
+      length: 600,
+      turning_allowance: 5,
+      cutting_allowance: 10,
+    }
+
+    found = kay.send(Server.search.suggest(shaft))
+    expect found.suggestions.size == 20 and found.more == 3
+    expect found.suggestions[0].listing.number == 23 and found.suggestions[19].listing.number == 4
+    expect joined("mal").send(Server.search.suggest(shaft)) fails e and e.kind is :forbidden
+  })
+}
