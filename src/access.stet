@@ -2,8 +2,10 @@
 // test the user themselves.
 import calls
 import server/backend { User }
+import server/private_rows { Private }
 import ../share/grades { Grade }
 import ./bar_rows { Bar }
+import ./request_rows { Request }
 import ./roles { Role }
 import ./shop_rows { Job, Shop, Worker }
 import ./state { State }
@@ -111,4 +113,57 @@ pub fn bar_to_change(db: State, user: User, number: Int) -> Bar {
   saved = bar(db, keeper, number)
   if saved.shop_id != keeper.shop_id { fail calls.forbidden("That bar is another shop's.") }
   saved
+}
+
+// ## Requests
+// A request tells of a breakdown, so it's private to the two shops that it's between.
+
+pub data Dealing { id: Text, asking_shop_id: Text, request: Request }
+
+pub fn read_request(viewer: Member, id: Str, stored: Private<Request>) -> Dealing? {
+  claim if result is some(dealing) {
+    viewer.shop_id == stored.owner or viewer.shop_id == dealing.request.ask.supplier_id
+  }
+
+  request = try stored.read(private_rows.read_as(stored.owner))
+  if viewer.shop_id != stored.owner and viewer.shop_id != request.ask.supplier_id { return none }
+  Dealing { id, asking_shop_id: stored.owner, request }
+}
+
+pub fn open_requests(db: State, viewer: Member) -> List<Dealing> {
+  rows = db.requests.all_with_key(it => it.open, viewer.shop_id).to_list()
+  rows.filter_map(((id, stored)) => read_request(viewer, id, stored))
+}
+
+pub fn closed_requests(db: State, viewer: Member) -> List<Dealing> {
+  rows = db.requests.all_with_key(it => it.closed, viewer.shop_id).to_list()
+  rows.filter_map(((id, stored)) => read_request(viewer, id, stored))
+}
+
+fn find_request(db: State, viewer: Member, id: Str) -> Dealing {
+  if db.requests.get(id) is some(stored) and read_request(viewer, id, stored) is some(dealing) {
+    return dealing
+  }
+
+  fail calls.not_found("Your shop has no such request.")
+}
+
+pub fn request_to_withdraw(db: State, user: User, id: Str) -> Dealing {
+  viewer = member(db, user)
+  dealing = find_request(db, viewer, id)
+  if dealing.asking_shop_id != viewer.shop_id {
+    fail calls.forbidden("Only the shop that made a request can withdraw it.")
+  }
+
+  dealing
+}
+
+pub fn request_to_answer(db: State, user: User, id: Str) -> Dealing {
+  viewer = member(db, user)
+  dealing = find_request(db, viewer, id)
+  if not viewer.keeps_store_of(dealing.request.ask.supplier_id) {
+    fail calls.forbidden("Only the storekeeper who has the bar can do that.")
+  }
+
+  dealing
 }

@@ -4,8 +4,10 @@ import server/two_worlds
 import ./account { joined, signed_in }
 import ./crew { hired, post_of }
 import ./main { play }
+import ./mills { Mills, ask_for, asking, list_bar, two_mills }
 import ./people { invited }
 import ./shops { set_up_shop }
+import ./requests
 
 // This fails if a user can see or change what's another's, or use what's only for staff. It finds
 // each export by itself. What the app is meant to share is listed here.
@@ -19,12 +21,12 @@ test "each route keeps users apart" with scenarios {
     :shared("/_calls/bars/board"),
     :shared("/_calls/bars/one"),
     :shared("/_calls/search/*"),
+    :shared("/_calls/requests/ask"),
   ])
 }
 
 // The test above lets a `:shared` route send anything. This one plays a scene twice, changing only
-// a secret, and fails if any route then sends an outsider something different. Copy it for each
-// thing that your app hides, such as a private title or a bid.
+// a secret, and fails if any route then sends an outsider something different.
 test "only staff can tell what a member's email address is" with scenarios {
   set_time_limit(5m)
   two_worlds.run(play, worlds => {
@@ -37,6 +39,22 @@ test "only staff can tell what a member's email address is" with scenarios {
     )
 
     bo.send(Server.crew.ask_to_join(set_up_shop(admin, "North Mill")))
+  })
+}
+
+test "a third shop and the admin can't tell that one shop has asked another for steel"
+    with scenarios {
+  set_time_limit(5m)
+  two_worlds.run(play, worlds => {
+    (Mills { kay, mia, .. }, eve) = (two_mills(), joined("eve"))
+    (_, number) = (set_up_shop(eve, "East Mill"), list_bar(kay, 80, 1000))
+    call = asking(mia, number, 600)
+    _ = worlds.secretly(
+      owner: mia,
+      outsiders: [copy eve, signed_in("admin"), anonymous()],
+      () => mia.post_call(call),
+    )
+    eve.send(Server.requests.withdraw(ask_for(eve, number, 1000)))
   })
 }
 

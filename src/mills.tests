@@ -1,4 +1,5 @@
 // The people and the steps that most scenes start with.
+import calls { ExportCall, Seen }
 import server/scenarios { TestClient }
 import ../share/grades { Grade }
 import ../share/sizes { Diameter, Length, Stretch }
@@ -6,6 +7,7 @@ import ./account { joined }
 import ./bars { BarDetails }
 import ./crew { hired }
 import ./shops { set_up_shop }
+import ./requests
 
 // Kay is the storekeeper at North Mill, whose saw is 3 mm wide. Sam is the storekeeper at South
 // Mill, whose saw is 5 mm wide, and Mia is a machinist there.
@@ -29,4 +31,22 @@ pub fn list_bar(
 
 pub fn length_of(member: TestClient, number: Int) -> Stretch {
   member.send(Server.bars.one(number)).stock.length
+}
+
+// The call that asks for a length of a bar, as the member sees that bar now.
+pub fn asking(
+  member: TestClient,
+  number: Int,
+  length: Length,
+  purpose: Str = "Pump shaft",
+  is_urgent: Bool = false,
+) -> ExportCall<Text> {
+  stock = member.send(Server.bars.one(number)).stock
+  seen = Seen.of(requests.Choice { number, grade: stock.grade, diameter: stock.diameter })
+  Server.requests.ask(seen, none, requests.Wanted { length, purpose, is_urgent })
+}
+
+// Returns the request's id.
+pub fn ask_for(member: TestClient, number: Int, length: Length) -> Text {
+  member.send(asking(member, number, length))
 }

@@ -6,6 +6,8 @@ import ./account_mail
 import ./bars
 import ./crew
 import ./people
+import ./request_lists
+import ./requests
 import ./reset
 import ./search
 import ./shops
@@ -24,6 +26,8 @@ pub fn add(edit router: backend.Router) {
   bars.add_routes(edit router)
   crew.add_routes(edit router)
   people.add_routes(edit router)
+  request_lists.add_routes(edit router)
+  requests.add_routes(edit router)
   reset.add_routes(edit router)
   search.add_routes(edit router)
   shops.add_routes(edit router)

@@ -1,10 +1,13 @@
 // What the server saves, and the rules that it follows. Rows are held in memory, and each change is
 // synced to a log on disk before the reply is sent.
 import server/members
+import server/private_rows { Private }
 import server/saved_state
 import server/store
 import ./bar_rows { Bar, BarIndexes }
 import ./bar_rules
+import ./request_rows { Request, RequestIndexes }
+import ./request_rules
 import ./roles { Role }
 import ./shop_rows { Shop, ShopIndexes, Worker, WorkerIndexes }
 import ./shop_rules
@@ -13,15 +16,24 @@ import ./shop_rules
 pub type UserName = Text
   where not it.is_blank() and it.char_count() <= 100, "Enter a name of up to 100 characters."
 
+// access.stet says who may see which of these rows.
 pub type State {
   // By user id. Show these to others, and not email addresses.
   pub names: store.Table<Text, UserName> = store.Table(),
   pub shops: store.Table<Text, Shop, store.InMemory, ShopIndexes> = store.Table(),  // by id
   pub workers: store.Table<Text, Worker, store.InMemory, WorkerIndexes> = store.Table(),  // by user
   pub bars: store.Table<Int, Bar, store.InMemory, BarIndexes> = store.Table(),  // by number
+
+  // By id. Each row's owner is the shop that asked.
+  pub requests: store.Table<Text, Private<Request>, store.InMemory, RequestIndexes> = store.Table(),
 }
 
 pub State is store.Tables
+
+// Only the rules may call this, as main.stet claims.
+fn unseal(stored: Private<Request>) -> Request {
+  stored.read(private_rows.read_as(stored.owner)) else panic("an owner can read their own row")
+}
 
 pub const database = saved_state.Database<State>.new()
 
@@ -45,7 +57,7 @@ pub State is saved_state.Stored {
   // nothing is saved. Each `proved require` has `stet prove` show that no mutation breaks its rule.
   fn rules(before: State, after: State, edit tx: saved_state.Tx) {
     // A new table won't compile until it's listed here.
-    State { names, shops: _, workers: _, bars: _ } = after
+    State { names, shops: _, workers: _, bars: _, requests } = after
 
     only_own_name = names.all_changes(before.names, (member_id, _, _) => member_id == tx.user_id)
     tx.guard_rule(
@@ -82,5 +94,15 @@ pub State is saved_state.Stored {
       bar_rules.only_storekeepers_edit(before, after, tx),
     )
     proved require kept_bars
+
+    is_fair = requests.all_changes(before.requests, (_, old_row, new_row) => {
+      row = new_row else return false
+      was = old_row else return request_rules.is_honest_ask(before, tx, row.owner, unseal(row))
+      row.owner == was.owner
+        and request_rules.is_fair_step(before, tx, row.owner, unseal(was), unseal(row))
+    })
+
+    kept_requests = tx.keeps_rule("each side of a request takes only its own steps", is_fair)
+    proved require kept_requests
   }
 }

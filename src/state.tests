@@ -1,10 +1,11 @@
 // These tests break each rule in `State.rules` on purpose. The mutations never do, so nothing else
 // would notice if a rule were weakened or removed.
 
+import ./request_rows { Ask, Status }
 import ./shop_rows { Job }
 
 // Kay is the storekeeper at North, where Max is a machinist and Abe has asked to join. Sam is the
-// storekeeper at South. Bar 1 is North's.
+// storekeeper at South. Bar 1 is North's, and Sam has twice asked for 600 mm of it.
 fn sample_state() -> State {
   var db = State {}
   for id in ["north", "south"] { db.shops.put(id, shop_named(id)) }
@@ -13,7 +14,25 @@ fn sample_state() -> State {
   employ(edit db, "abe", "north", :applicant)
   employ(edit db, "sam", "south", :storekeeper)
   db.bars.put(1, north_bar())
+  for id in ["first", "second"] { set_request(edit db, id, :waiting) }
   db
+}
+
+pub const sams_ask: Ask = Ask {
+  asker_id: "sam",
+  supplier_id: "north",
+  bar_number: 1,
+  grade: :en8,
+  diameter: 80,
+  length: 600,
+  shaft: none,
+  purpose: "Pump shaft",
+  is_urgent: false,
+  at: Moment.epoch(),
+}
+
+pub fn set_request(edit db: State, id: Str, status: Status, ask: Ask = sams_ask) {
+  db.requests.put(id, Private("south", Request { ask, status, updated_at: Moment.epoch() }))
 }
 
 pub fn north_bar() -> Bar {

@@ -1,0 +1,26 @@
+// Whether a bar, as it is now, can meet a request.
+import ../share/cutting { Split }
+import ../share/sizes { SawWidth, mm }
+import ./bar_rows { Bar }
+import ./request_rows { Ask }
+
+pub type Outlook = fits(Split) | blocked(reason: Text)
+
+pub fn of(ask: Ask, bar: Bar, saw_width: SawWidth) -> Outlook {
+  // The rules would all hold if every request were blocked, so this says exactly when one isn't.
+  claim (result is :fits(_))
+    == (not bar.is_held_back
+      and bar.grade == ask.grade
+      and bar.diameter == ask.diameter
+      and bar.length >= ask.length)
+
+  if bar.length == 0 { return :blocked("This bar has been used up.") }
+  if bar.is_held_back { return :blocked("This bar has been taken off the board.") }
+  if bar.grade != ask.grade or bar.diameter != ask.diameter {
+    return :blocked("This bar turned out to be {bar.grade.label} Ø{mm(bar.diameter)}.")
+  }
+
+  split = cutting.split(bar.length, ask.length, saw_width)
+    else return :blocked("Only {mm(bar.length)} of this bar is left.")
+  :fits(split)
+}

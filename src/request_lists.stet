@@ -1,0 +1,71 @@
+// The requests that a shop has made and been sent, as its people see them.
+import server/backend { User }
+import ../share/cutting { Shaft, Stock }
+import ./access { Dealing, Member }
+import ./account
+import ./outlook
+import ./request_rows
+import ./shops
+import ./state { State }
+
+pub type Status = request_rows.Status
+
+pub data ShownRequest {
+  key id: Text,
+  status: Status,
+  bar_number: Int,
+  bar: Stock,
+  piece: Stock,
+  shaft: Shaft?,
+  outlook: outlook.Outlook?,  // none unless it's waiting
+  purpose: Text,
+  is_urgent: Bool,
+  reply: Text,
+  asker: Text,
+  asking_shop: shops.Details,
+  supplier: shops.Details,
+  asked_at: Moment,
+  updated_at: Moment,
+  is_from_us: Bool,
+  is_to_us: Bool,
+  may_answer: Bool,
+}
+
+// Stopped mills come first, and then whoever has waited longest.
+export query open(user: User, db: State) -> List<ShownRequest> {
+  viewer = access.member(db, user)
+  access.open_requests(db, viewer)
+    .map(dealing => shown(db, viewer, dealing))
+    .sorted_by(request => (not request.is_urgent, request.asked_at))
+}
+
+export query closed(user: User, db: State) -> List<ShownRequest> {
+  viewer = access.member(db, user)
+  access.closed_requests(db, viewer).map(dealing => shown(db, viewer, dealing))
+}
+
+fn shown(db: State, viewer: Member, dealing: Dealing) -> ShownRequest {
+  request_rows.Request { ask, status, reply, updated_at } = dealing.request
+  bar = access.bar(db, viewer, ask.bar_number)
+  supplier = shops.details_of(db, viewer, ask.supplier_id)
+  ShownRequest {
+    id: dealing.id,
+    status,
+    bar_number: ask.bar_number,
+    bar: bar.stock(),
+    piece: Stock { grade: ask.grade, diameter: ask.diameter, length: ask.length },
+    shaft: ask.shaft,
+    outlook: if status is :waiting { outlook.of(ask, bar, supplier.saw_width) } else { none },
+    purpose: ask.purpose,
+    is_urgent: ask.is_urgent,
+    reply,
+    asker: account.name_of(db, ask.asker_id),
+    asking_shop: shops.details_of(db, viewer, dealing.asking_shop_id),
+    supplier,
+    asked_at: ask.at,
+    updated_at,
+    is_from_us: dealing.asking_shop_id == viewer.shop_id,
+    is_to_us: ask.supplier_id == viewer.shop_id,
+    may_answer: viewer.keeps_store_of(ask.supplier_id),
+  }
+}

@@ -1,0 +1,43 @@
+// What's saved about a request for a length of a bar.
+import server/private_rows { Private }
+import server/store
+import ../share/cutting { Shaft }
+import ../share/grades { Grade }
+import ../share/sizes { Diameter, Length }
+import ./bar_rows { Note }
+
+pub type Purpose = Text
+  where not it.is_blank() and it.char_count() <= 100, "Say what it's for, in up to 100 characters."
+
+// The part of a request that never changes. It has the bar's grade and diameter as the asker saw
+// them, since the listing may be corrected afterward.
+pub data Ask {
+  asker_id: Text,
+  supplier_id: Text,
+  bar_number: Int,
+  grade: Grade,
+  diameter: Diameter,
+  length: Length,
+  shaft: Shaft?,
+  purpose: Purpose,
+  is_urgent: Bool,
+  at: Moment,
+}
+
+pub type Status = waiting | agreed | declined | withdrawn | collected | called_off
+
+pub fn Status.is_open(self) -> Bool { self is :waiting | :agreed }
+
+pub data Request { ask: Ask, status: Status = :waiting, reply: Note = "", updated_at: Moment }
+
+// A request is in one of these, under the id of each shop that it's between.
+pub data RequestIndexes { open: store.Index<Text>, closed: store.Index<Text> }
+
+pub RequestIndexes is store.Indexes<Text, Private<Request>> {
+  fn add_keys(edit self, _id: Text, stored: Private<Request>) {
+    request = stored.read_for_index(@open)
+    edit index = if request.status.is_open() { @open } else { @closed }
+    index.add(stored.owner)
+    if request.ask.supplier_id != stored.owner { index.add(request.ask.supplier_id) }
+  }
+}

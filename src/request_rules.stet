@@ -1,0 +1,28 @@
+// The rules about requests. `State.rules` applies each to every request that a change touches.
+import server/saved_state { Tx }
+import ./request_rows { Request }
+import ./shop_rules { is_storekeeper }
+import ./state { State }
+
+fn works_at(db: State, user_id: Str, shop_id: Str) -> Bool {
+  db.workers.get(user_id) is some(worker)
+    and worker.shop_id == shop_id
+    and worker.job is not :applicant
+}
+
+// A new request waits, is in the name of whoever makes it, and goes to the shop that has the bar.
+pub fn is_honest_ask(before: State, tx: Tx, shop_id: Str, request: Request) -> Bool {
+  request.status is :waiting
+    and request.ask.asker_id == tx.user_id
+    and works_at(before, tx.user_id, shop_id)
+    and before.bars.get(request.ask.bar_number)?.shop_id == request.ask.supplier_id
+}
+
+pub fn is_fair_step(before: State, tx: Tx, shop_id: Str, was: Request, request: Request) -> Bool {
+  if request.ask != was.ask { return false }
+  match (was.status, request.status) {
+    (:waiting, :withdrawn) => works_at(before, tx.user_id, shop_id)
+    (:waiting, :declined) => is_storekeeper(before, tx.user_id, was.ask.supplier_id)
+    else => false
+  }
+}

@@ -1,0 +1,96 @@
+// Asking for a length of a bar, and answering. What was asked never changes, and a status never
+// comes back, so an answer needs only the request's id to be safe from a screen that's out of date.
+import calls { Seen }
+import server/backend { Now, Tx, User }
+import server/private_rows { Private }
+import ../share/cutting { Shaft, Stock }
+import ../share/grades { Grade }
+import ../share/sizes { Diameter, Length, mm }
+import ./access { Dealing }
+import ./bar_rows { Note }
+import ./outlook
+import ./request_rows { Ask, Purpose, Request, Status }
+import ./state { State }
+
+// What an asker relies on. The bar's length may change harmlessly, as long as it's still enough.
+pub data Choice { number: Int, grade: Grade, diameter: Diameter }
+
+pub data Wanted { length: Length, purpose: Purpose, is_urgent: Bool = false }
+
+export mutation ask(
+  user: User,
+  now: Now,
+  edit db: State,
+  edit tx: Tx,
+  seen: Seen<Choice>,
+  shaft: Shaft?,
+  wanted: Wanted,
+) -> Text {
+  viewer = access.member(db, user)
+  Choice { number, grade, diameter } = seen.value
+  bar = access.bar(db, viewer, number)
+  seen.check_unchanged(Choice { number, grade: bar.grade, diameter: bar.diameter })
+
+  Wanted { length, purpose, is_urgent } = wanted
+  if shaft is some(finished) { check_covers(Stock { grade, diameter, length }, finished) }
+  new_ask = Ask {
+    asker_id: user.id,
+    supplier_id: bar.shop_id,
+    bar_number: number,
+    grade,
+    diameter,
+    length,
+    shaft,
+    purpose,
+    is_urgent,
+    at: now,
+  }
+
+  if outlook.of(new_ask, bar, access.shop(db, viewer, bar.shop_id).saw_width) is :blocked(reason) {
+    fail calls.invalid(reason)
+  }
+
+  id = tx.new_id()
+  db.requests.insert(id, Private(viewer.shop_id, Request { ask: new_ask, updated_at: now }))
+  id
+}
+
+fn check_covers(piece: Stock, shaft: Shaft) {
+  match cutting.shortfall(piece, shaft) {
+    none => {}
+    some(:too_short) =>
+      fail calls.invalid("Your shaft needs at least {mm(shaft.rough_length())}.", field: "length")
+    some(_) => fail calls.invalid("Your shaft can't be made from this bar.")
+  }
+}
+
+export mutation withdraw(user: User, now: Now, edit db: State, id: Text) {
+  dealing = access.request_to_withdraw(db, user, id)
+  check_status(dealing, :waiting)
+  move_on(edit db, dealing, :withdrawn, "", now)
+}
+
+export mutation decline(user: User, now: Now, edit db: State, id: Text, reply: Note) {
+  dealing = access.request_to_answer(db, user, id)
+  check_status(dealing, :waiting)
+  move_on(edit db, dealing, :declined, reply, now)
+}
+
+fn move_on(edit db: State, dealing: Dealing, status: Status, reply: Note, now: Moment) {
+  request = Request { ask: dealing.request.ask, status, reply, updated_at: now }
+  db.requests.put(dealing.id, Private(dealing.asking_shop_id, request))
+}
+
+fn check_status(dealing: Dealing, expected: Status) {
+  status = dealing.request.status
+  if status != expected { fail calls.invalid(what_happened(status)) }
+}
+
+table what_happened(status: Status) -> Str {
+  :waiting    => "That request hasn't been agreed yet."
+  :agreed     => "That request has already been agreed."
+  :declined   => "That request has already been declined."
+  :withdrawn  => "That request has been withdrawn."
+  :collected  => "That piece has already been collected."
+  :called_off => "That request has been called off."
+}
