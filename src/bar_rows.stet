@@ -2,21 +2,26 @@
 import server/store
 import ../share/cutting { Stock }
 import ../share/grades { Grade }
-import ../share/sizes { Diameter, Stretch }
+import ../share/sizes { Diameter, Length, Stretch }
 
 pub type Place = Text where it.char_count() <= 40, "Keep this to 40 characters."
 pub type Note = Text where it.char_count() <= 300, "Keep this to 300 characters."
+
+// The metal that one agreed request was given. Nothing is sawn away if that was the whole bar.
+pub data Cut { request_id: Text, piece: Length, sawn_away: Stretch, at: Moment }
 
 pub data Bar {
   shop_id: Text,
   grade: Grade,
   diameter: Diameter,
   length: Stretch,  // what's left to give
+  uncut_length: Length,
+  cuts: List<Cut> = [],
   place: Place,
   note: Note,
   listed_at: Moment,
   is_held_back: Bool = false,
-}
+} where length.units + cuts.sum(cut => cut.piece.units + cut.sawn_away.units) <= uncut_length.units
 
 pub fn Bar.stock(self) -> Stock {
   Stock { grade: @grade, diameter: @diameter, length: @length }

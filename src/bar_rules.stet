@@ -1,5 +1,6 @@
 // The rules about bars. `State.rules` applies each to every change.
 import server/saved_state { Tx }
+import ./bar_rows { Bar }
 import ./shop_rules { is_storekeeper }
 import ./state { State }
 
@@ -10,4 +11,30 @@ pub fn only_storekeepers_edit(before: State, after: State, tx: Tx) -> Bool {
     if old_bar is some(was) and was.shop_id != bar.shop_id { return false }
     is_storekeeper(before, tx.user_id, bar.shop_id)
   })
+}
+
+pub fn metal_is_accounted_for(before: State, after: State) -> Bool {
+  after.bars.all_changes(before.bars, (_, old_bar, new_bar) => {
+    bar = new_bar else return false
+    was = old_bar else return bar.cuts.is_empty()
+    if was.cuts.is_empty() and bar.cuts.is_empty() { return true }
+    is_same_steel(was, bar)
+      and if bar.cuts == was.cuts {
+        bar.length <= was.length
+      } else {
+        has_one_more_cut(before, was, bar)
+      }
+  })
+}
+
+fn is_same_steel(was: Bar, bar: Bar) -> Bool {
+  bar.grade == was.grade and bar.diameter == was.diameter and bar.uncut_length == was.uncut_length
+}
+
+fn has_one_more_cut(before: State, was: Bar, bar: Bar) -> Bool {
+  cut = bar.cuts.last() else return false
+  is_whole_bar = cut.piece == was.length
+  bar.cuts[..bar.cuts.size - 1] == was.cuts
+    and bar.length == was.length - cut.piece - cut.sawn_away
+    and (is_whole_bar or before.shops.get(was.shop_id)?.saw_width.units == cut.sawn_away.units)
 }

@@ -1,9 +1,9 @@
 // The bars that shops have listed.
-import calls { Edit, Seen }
+import calls { Edit }
 import server/backend { Now, User }
 import ../share/cutting { Stock }
 import ../share/grades { Grade }
-import ../share/sizes { Diameter, Length }
+import ../share/sizes { Diameter, Length, mm }
 import ./access { Member }
 import ./bar_rows { Bar, Note, Place }
 import ./shops
@@ -68,7 +68,17 @@ export mutation add(user: User, now: Now, edit db: State, details: BarDetails) -
   shop_id = copy access.storekeeper(db, user).shop_id
   BarDetails { grade, diameter, length, place, note } = details
   number = db.bars.size() + 1
-  db.bars.insert(number, Bar { shop_id, grade, diameter, length, place, note, listed_at: now })
+  db.bars.insert(number, Bar {
+    shop_id,
+    grade,
+    diameter,
+    length,
+    uncut_length: length,
+    place,
+    note,
+    listed_at: now,
+  })
+
   number
 }
 
@@ -82,8 +92,27 @@ export mutation correct(
   if saved.length == 0 { fail calls.invalid("This bar has been used up.") }
   details = change.over(details_of(saved))
   BarDetails { grade, diameter, length, place, note } = details
-  db.bars.put(number, Bar { ..saved, grade, diameter, length, place, note })
+  if not saved.cuts.is_empty() { check_keeps_promises(saved, details) }
+  uncut_length = if saved.cuts.is_empty() { length } else { saved.uncut_length }
+  db.bars.put(number, Bar { ..saved, grade, diameter, length, uncut_length, place, note })
   details
+}
+
+// An agreed piece may still be on the bar. If the storekeeper measured that too, it could be
+// granted a second time.
+fn check_keeps_promises(bar: Bar, details: BarDetails) {
+  if details.length > bar.length {
+    fail calls.invalid(
+      "Agreed cuts leave {mm(bar.length)} of this bar, so it can't be longer.",
+      field: "length",
+    )
+  }
+
+  if details.grade != bar.grade or details.diameter != bar.diameter {
+    fail calls.invalid(
+      "A cut has been agreed, so this bar's grade and diameter are fixed. Take it off the board, and list it again."
+    )
+  }
 }
 
 fn details_of(bar: Bar) -> BarDetails {

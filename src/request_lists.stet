@@ -48,12 +48,15 @@ fn shown(db: State, viewer: Member, dealing: Dealing) -> ShownRequest {
   request_rows.Request { ask, status, reply, updated_at } = dealing.request
   bar = access.bar(db, viewer, ask.bar_number)
   supplier = shops.details_of(db, viewer, ask.supplier_id)
+
+  // Someone who is given a whole bar gets a little more than they asked for.
+  length = bar.cuts.first_where(cut => cut.request_id == dealing.id)?.piece else ask.length
   ShownRequest {
     id: dealing.id,
     status,
     bar_number: ask.bar_number,
     bar: bar.stock(),
-    piece: Stock { grade: ask.grade, diameter: ask.diameter, length: ask.length },
+    piece: Stock { grade: ask.grade, diameter: ask.diameter, length },
     shaft: ask.shaft,
     outlook: if status is :waiting { outlook.of(ask, bar, supplier.saw_width) } else { none },
     purpose: ask.purpose,

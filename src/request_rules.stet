@@ -22,7 +22,30 @@ pub fn is_fair_step(before: State, tx: Tx, shop_id: Str, was: Request, request: 
   if request.ask != was.ask { return false }
   match (was.status, request.status) {
     (:waiting, :withdrawn) => works_at(before, tx.user_id, shop_id)
-    (:waiting, :declined) => is_storekeeper(before, tx.user_id, was.ask.supplier_id)
+    (:waiting, :agreed | :declined) | (:agreed, :collected | :called_off) =>
+      is_storekeeper(before, tx.user_id, was.ask.supplier_id)
     else => false
   }
+}
+
+// The change that agrees to a request has to add a cut in that request's name, so no two requests
+// can share one. `Bar` keeps the cuts within the metal that there was.
+pub fn gets_its_own_cut(
+  before: State,
+  after: State,
+  id: Str,
+  was: Request,
+  request: Request,
+) -> Bool {
+  if was.status is :agreed or request.status is not :agreed { return true }
+  ask = request.ask
+  old_bar = before.bars.get(ask.bar_number) else return false
+  bar = after.bars.get(ask.bar_number) else return false
+  cut = bar.cuts.last() else return false
+  bar.cuts.size > old_bar.cuts.size
+    and cut.request_id == id
+    and cut.piece >= ask.length
+    and (cut.piece == ask.length or cut.piece == old_bar.length)
+    and bar.grade == ask.grade
+    and bar.diameter == ask.diameter
 }

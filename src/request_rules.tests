@@ -1,6 +1,7 @@
 import server/private_rows { Private }
+import ../share/sizes { Length }
 import ./request_rows { Ask }
-import ./state { is_allowed, sams_ask, set_request }
+import ./state { cut_for, force_cut, is_allowed, sams_ask, set_request }
 
 test "a request is made in one's own name and shop, to the shop that has the bar" {
   expect is_allowed("sam", db => set_request(edit db, "new", :waiting))
@@ -30,4 +31,18 @@ test "each side takes only its own steps, and neither alters what was asked" {
 
   declined = Request { ask: sams_ask, status: :declined, updated_at: Moment.epoch() }
   expect not is_allowed("kay", db => db.requests.put("first", Private("east", declined)))
+}
+
+fn may_grant(ids: [Str], piece: Length) -> Bool {
+  is_allowed("kay", db => {
+    force_cut(edit db, cut_for("first", piece, 3), 997 - piece)
+    for id in ids { set_request(edit db, id, :agreed) }
+  })
+}
+
+test "an agreed request has a cut of its own, of the length that was asked for" {
+  expect may_grant(["first"], 600)
+  expect not may_grant(["first", "second"], 600) and not may_grant(["second"], 600)
+  expect not may_grant(["first"], each(599, 601))
+  expect not is_allowed("kay", db => set_request(edit db, "first", :agreed))
 }

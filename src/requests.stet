@@ -3,11 +3,11 @@
 import calls { Seen }
 import server/backend { Now, Tx, User }
 import server/private_rows { Private }
-import ../share/cutting { Shaft, Stock }
+import ../share/cutting { Shaft, Split, Stock }
 import ../share/grades { Grade }
 import ../share/sizes { Diameter, Length, mm }
 import ./access { Dealing }
-import ./bar_rows { Note }
+import ./bar_rows { Bar, Cut, Note }
 import ./outlook
 import ./request_rows { Ask, Purpose, Request, Status }
 import ./state { State }
@@ -46,10 +46,7 @@ export mutation ask(
     at: now,
   }
 
-  if outlook.of(new_ask, bar, access.shop(db, viewer, bar.shop_id).saw_width) is :blocked(reason) {
-    fail calls.invalid(reason)
-  }
-
+  _ = split_or_refuse(db, viewer, new_ask, bar)
   id = tx.new_id()
   db.requests.insert(id, Private(viewer.shop_id, Request { ask: new_ask, updated_at: now }))
   id
@@ -62,6 +59,39 @@ fn check_covers(piece: Stock, shaft: Shaft) {
       fail calls.invalid("Your shaft needs at least {mm(shaft.rough_length())}.", field: "length")
     some(_) => fail calls.invalid("Your shaft can't be made from this bar.")
   }
+}
+
+fn split_or_refuse(db: State, viewer: access.Member, asked: Ask, bar: Bar) -> Split {
+  match outlook.of(asked, bar, access.shop(db, viewer, bar.shop_id).saw_width) {
+    :fits(split) => split
+    :blocked(reason) => fail calls.invalid(reason)
+  }
+}
+
+// The cut is taken off the listing now, although the bar may not be sawn until later.
+export mutation agree(user: User, now: Now, edit db: State, id: Text, reply: Note) {
+  dealing = access.request_to_answer(db, user, id)
+  check_status(dealing, :waiting)
+  number = dealing.request.ask.bar_number
+  bar = access.bar_to_change(db, user, number)
+  Split { piece, sawn_away, remainder } =
+    split_or_refuse(db, access.member(db, user), dealing.request.ask, bar)
+  cut = Cut { request_id: id, piece, sawn_away, at: now }
+  db.bars.put(number, Bar { ..bar, length: remainder, cuts: bar.cuts + [cut] })
+  move_on(edit db, dealing, :agreed, reply, now)
+}
+
+export mutation hand_over(user: User, now: Now, edit db: State, id: Text) {
+  dealing = access.request_to_answer(db, user, id)
+  check_status(dealing, :agreed)
+  move_on(edit db, dealing, :collected, dealing.request.reply, now)
+}
+
+// The piece may have been sawn off already, so it isn't added back to its bar.
+export mutation call_off(user: User, now: Now, edit db: State, id: Text) {
+  dealing = access.request_to_answer(db, user, id)
+  check_status(dealing, :agreed)
+  move_on(edit db, dealing, :called_off, "", now)
 }
 
 export mutation withdraw(user: User, now: Now, edit db: State, id: Text) {

@@ -1,4 +1,5 @@
-import server/scenarios
+import tasks
+import server/scenarios { TestClient }
 import ./account { joined, signed_in }
 import ./bars
 import ./crew { hired }
@@ -9,7 +10,7 @@ import ./shops { set_up_shop }
 
 with scenarios
 
-fn correct(keeper: scenarios.TestClient, number: Int, make_edit: fn(edit bars.BarDetails)) {
+fn correct(keeper: TestClient, number: Int, make_edit: fn(edit bars.BarDetails)) {
   was = keeper.send(Server.bars.one(number)).editable else panic("it isn't theirs")
   var details = copy was
   make_edit(edit details)
@@ -55,11 +56,123 @@ test "only the asking shop withdraws, and only the bar's storekeeper answers" {
     _ = set_up_shop(eve, "East Mill")
     expect kay.send(Server.requests.withdraw(id)) fails e and e.kind is :forbidden
     expect eve.send(Server.requests.withdraw(id)) fails e and e.kind is :not_found
-    for answer in [Server.requests.decline(id, "")] {
+    for answer in [
+      Server.requests.agree(id, ""),
+      Server.requests.decline(id, ""),
+      Server.requests.hand_over(id),
+      Server.requests.call_off(id),
+    ] {
       expect eve.send(answer) fails e and e.kind is :not_found
       for other in [copy mia, copy sam, copy nat, copy admin] {
         expect other.send(answer) fails e and e.kind is :forbidden
       }
     }
+  })
+}
+
+// ## Agreeing
+
+test "two halves don't come from one bar, since the owner's saw takes some" {
+  play(() => {
+    Mills { kay, sam, mia } = two_mills()
+    number = list_bar(kay, 80, 1000)
+    (first, second) = (ask_for(mia, number, 500), ask_for(sam, number, 500))
+    kay.send(Server.requests.agree(first, ""))
+    expect mia.send(Server.bars.board()).map(it => it.stock.length) == [497]
+    expect kay.send(Server.requests.agree(second, "")) fails e
+      and e.message == "Only 497 mm of this bar is left."
+    expect kay.send(Server.requests.agree(first, "")) fails e
+      and e.message.contains("already been agreed")
+    expect mia.send(Server.requests.withdraw(first)) fails e
+      and e.message.contains("already been agreed")
+  })
+}
+
+test "the last piece is the whole bar, which then leaves the board" {
+  play(() => {
+    Mills { kay, mia, .. } = two_mills()
+    number = list_bar(kay, 80, 1000)
+    was = kay.send(Server.bars.one(number)).editable else never
+    kay.send(Server.requests.agree(ask_for(mia, number, 998), ""))
+    expect mia.send(Server.request_lists.open())[0].piece.length == 1000
+    expect mia.send(Server.bars.board()).is_empty()
+    expect ask_for(mia, number, 1) fails e and e.message == "This bar has been used up."
+    expect kay.send(Server.bars.correct(number, calls.Edit.of(was, was))) fails e
+      and e.message == "This bar has been used up."
+  })
+}
+
+test "five requests are agreed at once, and only as many as fit are granted" {
+  play(() => {
+    Mills { kay, mia, .. } = two_mills()
+    number = list_bar(kay, 80, 1000)
+    keepers = [hired(kay, "kit", :storekeeper), kay]
+    ids = List.filled_by(5, _ => ask_for(mia, number, 250))
+    simulate(only: [], () => {
+      replies = tasks.map_index(5, i => keepers[i % 2].post_call(Server.requests.agree(ids[i], "")))
+      expect replies.count(reply => reply.status() == 200) == 3
+      expect replies.count(reply => reply.contains("Only 241 mm of this bar is left.")) == 2
+    })
+  })
+}
+
+test "if a request is agreed and withdrawn at once, the bar is cut only if the agreement wins" {
+  play(() => {
+    Mills { kay, mia, .. } = two_mills()
+    number = list_bar(kay, 80, 1000)
+    id = ask_for(mia, number, 250)
+    racers = [
+      kay.new_call(Server.requests.agree(id, "")),
+      mia.new_call(Server.requests.withdraw(id)),
+    ]
+    simulate(only: [], () => {
+      won = tasks.map_index(2, i => racers[i].send().status() == 200)
+      expect won[0] != won[1]
+      expect length_of(mia, number) == if won[0] { 747 } else { 1000 }
+    })
+  })
+}
+
+test "a cut is made once, even if the server crashes or its disk fails" {
+  play(() => {
+    Mills { kay, mia, .. } = two_mills()
+    number = list_bar(kay, 80, 1000)
+    agreeing = Server.requests.agree(ask_for(mia, number, 250), "")
+    same_call = kay.with_header("idempotency-key", "first-cut")
+    _ = simulate(() => same_call.post_call(agreeing))
+    same_call.send(agreeing)
+    expect length_of(mia, number) == 747
+    expect mia.send(Server.request_lists.open()).map(it => it.status) == [:agreed]
+  })
+}
+
+test "promised metal doesn't come back by a correction, or by being called off" {
+  play(() => {
+    Mills { kay, mia, .. } = two_mills()
+    number = list_bar(kay, 80, 1000)
+    id = ask_for(mia, number, 600)
+    expect kay.send(Server.requests.hand_over(id)) fails e
+      and e.message.contains("hasn't been agreed")
+    kay.send(Server.requests.agree(id, ""))
+    expect correct(kay, number, bar => { bar.length = 1000 }) fails e
+      and e.message.contains("leave 397 mm")
+    expect correct(kay, number, bar => { bar.grade = :en3 }) fails e
+      and e.message.contains("are fixed")
+    kay.send(Server.requests.call_off(id))
+    expect length_of(mia, number) == 397
+    expect kay.send(Server.requests.hand_over(id)) fails e and e.message.contains("called off")
+    correct(kay, number, bar => { bar.length = 390 })
+    expect length_of(mia, number) == 390
+  })
+}
+
+test "nobody is granted steel that turned out to be something else" {
+  play(() => {
+    Mills { kay, mia, .. } = two_mills()
+    number = list_bar(kay, 80, 1000)
+    id = ask_for(mia, number, 600)
+    correct(kay, number, bar => { bar.grade = :en3 })
+    expect kay.send(Server.requests.agree(id, "")) fails e
+      and e.message == "This bar turned out to be EN3 Ø80 mm."
   })
 }

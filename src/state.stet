@@ -95,6 +95,12 @@ pub State is saved_state.Stored {
     )
     proved require kept_bars
 
+    kept_metal = tx.keeps_rule(
+      "a cut takes its piece and the saw's width, and is never undone",
+      bar_rules.metal_is_accounted_for(before, after),
+    )
+    proved require kept_metal
+
     is_fair = requests.all_changes(before.requests, (_, old_row, new_row) => {
       row = new_row else return false
       was = old_row else return request_rules.is_honest_ask(before, tx, row.owner, unseal(row))
@@ -104,5 +110,13 @@ pub State is saved_state.Stored {
 
     kept_requests = tx.keeps_rule("each side of a request takes only its own steps", is_fair)
     proved require kept_requests
+
+    has_own_cut = requests.all_changes(before.requests, (id, old_row, new_row) => {
+      (some(was), some(row)) = (old_row, new_row) else return true
+      request_rules.gets_its_own_cut(before, after, id, unseal(was), unseal(row))
+    })
+
+    kept_own_cut = tx.keeps_rule("no two requests are granted the same metal", has_own_cut)
+    proved require kept_own_cut
   }
 }

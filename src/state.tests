@@ -1,6 +1,8 @@
 // These tests break each rule in `State.rules` on purpose. The mutations never do, so nothing else
 // would notice if a rule were weakened or removed.
 
+import ../share/sizes { Length, Stretch }
+import ./bar_rows { Cut }
 import ./request_rows { Ask, Status }
 import ./shop_rows { Job }
 
@@ -35,12 +37,23 @@ pub fn set_request(edit db: State, id: Str, status: Status, ask: Ask = sams_ask)
   db.requests.put(id, Private("south", Request { ask, status, updated_at: Moment.epoch() }))
 }
 
+pub fn cut_for(request_id: Str, piece: Length, sawn_away: Stretch) -> Cut {
+  Cut { request_id, piece, sawn_away, at: Moment.epoch() }
+}
+
+// Records a cut of bar 1, with none of the checks that agreeing makes.
+pub fn force_cut(edit db: State, cut: Cut, remainder: Stretch) {
+  db.bars.put(1, Bar { ..north_bar(), length: remainder, cuts: north_bar().cuts + [cut] })
+}
+
 pub fn north_bar() -> Bar {
   Bar {
     shop_id: "north",
     grade: :en8,
     diameter: 80,
     length: 1000,
+    uncut_length: 1203,
+    cuts: [cut_for("earlier", 200, 3)],
     place: "",
     note: "",
     listed_at: Moment.epoch(),
