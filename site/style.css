@@ -30,3 +30,12 @@ fieldset[name=code] { display: contents }
 .heading h3 a { color: inherit; text-decoration: none }
 .heading h3 a:hover { text-decoration: underline }
 .heading small { color: var(--muted-foreground) }
+.heading > .status { flex: none }
+
+.request { overflow-wrap: anywhere }
+form.answer { display: flex; flex-flow: row wrap; align-items: start; gap: .5rem; max-width: none }
+.answer > div { flex: 1 1 16rem }
+.answer textarea { display: block; width: 100%; min-height: 0; resize: none }
+.answer > button { margin: 0 }
+
+.two-lines small { display: block; color: var(--muted-foreground) }

@@ -7,10 +7,12 @@ import ../share/cutting { Shaft, Split, Stock }
 import ../share/grades { Grade }
 import ../share/sizes { Diameter, Length, mm }
 import ./access { Dealing }
-import ./bar_rows { Bar, Cut, Note }
+import ./bar_rows { Bar, Cut }
 import ./outlook
 import ./request_rows { Ask, Purpose, Request, Status }
 import ./state { State }
+
+pub type Reply = bar_rows.Note
 
 // What an asker relies on. The bar's length may change harmlessly, as long as it's still enough.
 pub data Choice { number: Int, grade: Grade, diameter: Diameter }
@@ -69,7 +71,7 @@ fn split_or_refuse(db: State, viewer: access.Member, asked: Ask, bar: Bar) -> Sp
 }
 
 // The cut is taken off the listing now, although the bar may not be sawn until later.
-export mutation agree(user: User, now: Now, edit db: State, id: Text, reply: Note) {
+export mutation agree(user: User, now: Now, edit db: State, id: Text, reply: Reply) {
   dealing = access.request_to_answer(db, user, id)
   check_status(dealing, :waiting)
   number = dealing.request.ask.bar_number
@@ -100,13 +102,13 @@ export mutation withdraw(user: User, now: Now, edit db: State, id: Text) {
   move_on(edit db, dealing, :withdrawn, "", now)
 }
 
-export mutation decline(user: User, now: Now, edit db: State, id: Text, reply: Note) {
+export mutation decline(user: User, now: Now, edit db: State, id: Text, reply: Reply) {
   dealing = access.request_to_answer(db, user, id)
   check_status(dealing, :waiting)
   move_on(edit db, dealing, :declined, reply, now)
 }
 
-fn move_on(edit db: State, dealing: Dealing, status: Status, reply: Note, now: Moment) {
+fn move_on(edit db: State, dealing: Dealing, status: Status, reply: Reply, now: Moment) {
   request = Request { ask: dealing.request.ask, status, reply, updated_at: now }
   db.requests.put(dealing.id, Private(dealing.asking_shop_id, request))
 }

@@ -7,6 +7,7 @@ import ./account_screen
 import ./bar_screen
 import ./find_screen
 import ./people_screen
+import ./requests_screen
 import ./reset_screens
 import ./shop_screen
 import ./sign_in { SignInForm }

@@ -31,6 +31,7 @@ pub view Shell(children: view()) in Layout {
       <a class="brand" href="/"><Icon name={icons.cylinder}/>"Offcut Exchange"</a>
       <nav>
         <NavLink section=""><Icon name={icons.search}/>"Find steel"</NavLink>
+        <NavLink section="requests"><Icon name={icons.inbox}/>"Requests"</NavLink>
         <NavLink section="bars"><Icon name={icons.rows_3}/>"Board"</NavLink>
         <NavLink section="rack"><Icon name={icons.warehouse}/>"Our rack"</NavLink>
         <NavLink section="shop"><Icon name={icons.factory}/>"Shop"</NavLink>

@@ -1,0 +1,152 @@
+// One open request, as the shop that was sent it or the shop that made it sees it.
+import widgets/dialog
+import widgets/relative_time { RelativeTime }
+import ../../share/cutting { Split }
+import ../../share/sizes { figure, mm }
+import ../../src/request_lists { ShownRequest }
+import ../../src/requests
+import ./drawings { SplitDrawing }
+import ./find_screen { search_address }
+import ./steel_text { stock_name }
+
+pub view RequestCard(request: ShownRequest, is_incoming: Bool, others: [ShownRequest] = []) {
+  live may_answer = is_incoming and request.may_answer
+
+  <article class="card stack request" tabindex="-1">
+    <Heading request={request} is_incoming={is_incoming}/>
+    <Purpose request={request}/>
+    match request.outlook {
+      some(:fits(split)) => {
+        <SplitDrawing stock={request.bar} split={split} shaft={request.shaft}/>
+        rivals = others.count(other => would_miss_out(other, request, split))
+        if rivals > 0 {
+          <p class="alert warning">
+            "Agreeing leaves too little of this bar for {rivals.with_noun("other request", "other requests")}."
+          </p>
+        }
+      }
+      some(:blocked(reason)) => <p class="alert danger">"{reason} The request can't be agreed."</p>
+      none => <Agreement request={request} is_incoming={is_incoming}/>
+    }
+    if request.status is :waiting {
+      if @may_answer { <AnswerForm request={request}/> }
+      if not is_incoming { <AskerButtons request={request}/> }
+    } else if @may_answer {
+      <HandOverButtons request={request}/>
+    }
+  </article>
+}
+
+fn would_miss_out(other: ShownRequest, granted: ShownRequest, split: Split) -> Bool {
+  other.id != granted.id
+    and other.bar_number == granted.bar_number
+    and other.outlook is some(:fits(_))
+    and other.piece.length > split.remainder
+}
+
+view Heading(request: ShownRequest, is_incoming: Bool) {
+  live partner = if is_incoming { request.asking_shop } else { request.supplier }
+
+  <div class="heading">
+    <div>
+      <h3>
+        <a href="/bars/{request.bar_number}">
+          "{stock_name(request.piece)} from bar {request.bar_number}"
+        </a>
+        if request.is_urgent { <span class="badge danger">"Mill stopped"</span> }
+      </h3>
+      <small>
+        "{if is_incoming { "For" } else { "From" }} {@partner.name}, {@partner.town} · {@partner.phone}"
+      </small>
+    </div>
+    if request.status is :agreed {
+      <span class="status success">"Agreed"</span>
+    } else {
+      <span class="status warning">"Waiting"</span>
+    }
+  </div>
+}
+
+view Purpose(request: ShownRequest) {
+  <p>
+    <span class="purpose">
+      {request.purpose}
+      if request.shaft is some(shaft) {
+        ", to finish at Ø{figure(shaft.diameter)} × {mm(shaft.length)}"
+      }
+    </span>
+    <span class="muted">
+      " · {request.asker} asked " <RelativeTime at={request.asked_at} is_past={true}/>
+    </span>
+  </p>
+}
+
+view Agreement(request: ShownRequest, is_incoming: Bool) {
+  <p class="alert success">
+    if is_incoming {
+      "Have this piece ready for them to collect."
+    } else {
+      "This piece is yours to collect."
+    }
+    if not request.reply.is_blank() { " The storekeeper wrote: “{request.reply}”" }
+  </p>
+}
+
+view AnswerForm(request: ShownRequest) {
+  fn answer(is_agreed: Bool, reply: requests.Reply) {
+    if is_agreed {
+      await Server.requests.agree(request.id, reply)
+    } else {
+      await Server.requests.decline(request.id, reply)
+    }
+  }
+
+  <form class="answer" on.submit={await answer(form)}>
+    // In an input, Enter would press Agree for someone who is typing their reason to decline.
+    <div>
+      <textarea
+        name="reply"
+        rows="1"
+        aria-label="Reply"
+        placeholder="When to collect it, or why not"
+      ></textarea>
+    </div>
+    <button
+      class="primary"
+      name="is_agreed"
+      value="true"
+      disabled={request.outlook is some(:blocked(_))}
+    >
+      "Agree"
+    </button>
+    <button name="is_agreed" value="false">"Decline"</button>
+  </form>
+}
+
+view AskerButtons(request: ShownRequest) {
+  <div class="row">
+    <button on.click={await Server.requests.withdraw(request.id)}>"Withdraw"</button>
+    if request.shaft is some(shaft) {
+      <a class="button ghost" href={search_address(shaft)}>"See other bars"</a>
+    }
+  </div>
+}
+
+view HandOverButtons(request: ShownRequest) {
+  fn call_off() {
+    detail = "The piece isn't added back to its bar, but you can list it as a new one."
+    if await dialog.confirm(
+      "Call this request off?",
+      detail: detail,
+      accept: "Call it off",
+      is_destructive: true,
+    ) {
+      await Server.requests.call_off(request.id)
+    }
+  }
+
+  <div class="row">
+    <button on.click={await Server.requests.hand_over(request.id)}>"Mark as collected"</button>
+    <button class="ghost" on.click={await call_off()}>"It won't be collected"</button>
+  </div>
+}

@@ -1,0 +1,89 @@
+// The requests that are over.
+import fields
+import locale
+import extra/data_table { DataTable }
+import ../../src/request_lists { ShownRequest, Status }
+import ./steel_text { kg, stock_name }
+
+pub data PastRequest {
+  id: Text,
+  steel: Text,
+  purpose: Text,
+  supplier: Text,
+  asker: Text,
+  outcome: Text,
+  reply: Text,
+  ended: Moment,
+}
+
+pub PastRequest is fields.Fields
+
+table status_name(status: Status) -> Str {
+  :waiting    => "Waiting"
+  :agreed     => "Agreed"
+  :declined   => "Declined"
+  :withdrawn  => "Withdrawn"
+  :collected  => "Collected"
+  :called_off => "Called off"
+}
+
+fn to_row(request: ShownRequest) -> PastRequest {
+  PastRequest {
+    id: request.id,
+    steel: stock_name(request.piece),
+    purpose: request.purpose,
+    supplier: request.supplier.name,
+    asker: request.asking_shop.name,
+    outcome: status_name(request.status),
+    reply: request.reply,
+    ended: request.updated_at,
+  }
+}
+
+fn weight_collected(requests: [ShownRequest]) -> Text {
+  kg(requests.filter(it => it.status is :collected).sum(it => it.piece.kilograms()))
+}
+
+pub view History() {
+  live closed = Server.request_lists.closed()
+  live columns = [
+    data_table.column("steel", "Steel", cell_class: "wrap", also_shows: ["purpose"]),
+    data_table.column("supplier", "From", cell_class: "wrap"),
+    data_table.column("asker", "For", cell_class: "wrap"),
+    data_table.column("outcome", "Outcome", filter: true, cell_class: "wrap", also_shows: [
+      "reply",
+    ]),
+    data_table.column("ended", "Date"),
+  ]
+  live table = data_table.table(
+    @closed.map(all => all.map(to_row)),
+    row => row.id,
+    @columns,
+    default_sort: "-ended",
+  )
+
+  if @closed is some(closed) {
+    <dl class="stats">
+      <div>
+        <dt>"Given to other shops"</dt>
+        <dd>{weight_collected(closed.filter(it => not it.is_from_us))}</dd>
+      </div>
+      <div>
+        <dt>"Collected from them"</dt>
+        <dd>{weight_collected(closed.filter(it => not it.is_to_us))}</dd>
+      </div>
+    </dl>
+  }
+  <DataTable table={@table} label="Past requests" empty="No request has ended yet.">
+    view cell(row, field) {
+      match field {
+        "steel" => <div class="two-lines">{row.steel}<small>{row.purpose}</small></div>
+        "outcome" => <div class="two-lines">
+          <span class="outcome">{row.outcome}</span><small>{row.reply}</small>
+        </div>
+        "ended" => "{locale.moment_date(row.ended)}"
+        else => "{@table.cell_text(row, field)}"
+      }
+    }
+  </DataTable>
+}

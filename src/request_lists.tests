@@ -1,0 +1,88 @@
+import test_tabs { css, in_row }
+import server/scenarios { becomes_true, wait }
+import ./crew { hired }
+import ./main { play }
+import ./mills { Mills, ask_for, asking, length_of, list_bar, two_mills }
+import ./requests
+
+with scenarios
+
+test "a storekeeper picks between rival requests, and each asker sees what happened"
+    with test_tabs {
+  play(() => {
+    Mills { kay, sam, mia } = two_mills()
+    number = list_bar(kay, 80, 1000)
+    _ = sam.send(asking(sam, number, 500, purpose: "Spare"))
+    _ = mia.send(asking(mia, number, 397, purpose: "Pin"))
+    _ = mia.send(asking(mia, number, 600, purpose: "Juice pump", is_urgent: true))
+    (store, bench) = (kay.open_tab("/requests"), mia.open_tab("/requests"))
+    expect store.is_visible("Asked of us (3)") and store.is_visible("We asked (0)")
+    expect store.texts(css(".purpose")) == ["Juice pump", "Spare", "Pin"]
+    expect store.texts(css(".alert"))
+      == List.filled(2, "Agreeing leaves too little of this bar for 1 other request.")
+
+    store.type(in_row("Juice pump", "Reply"), "Come at four.")
+    store.click(in_row("Juice pump", "Agree"))
+    expect store.is_disabled(in_row("Spare", "Agree"))
+    expect becomes_true(
+      15s,
+      () => bench.texts(css(".request .status")) == ["Agreed", "Waiting", "Waiting"],
+    )
+    expect bench.texts(css(".alert")) == [
+      "This piece is yours to collect. The storekeeper wrote: “Come at four.”",
+      "Only 397 mm of this bar is left. The request can't be agreed.",
+    ]
+    expect bench.is_visible("EN8 Ø80 × 600 mm from bar 1")
+    expect bench.is_visible("From North Mill, Sangli · 555 0101")
+      and store.is_visible("For South Mill, Sangli · 555 0101")
+
+    store.type(in_row("Spare", "Reply"), "Sorry.")
+    store.click(in_row("Spare", "Decline"))
+    wait(1m)
+    bench.click(in_row("Pin", "Withdraw"))
+    wait(1m)
+    store.click("Mark as collected")
+    bench.click("History")
+    expect bench.texts(css(".outcome")) == ["Collected", "Withdrawn", "Declined"]
+      and bench.is_visible("Sorry.")
+  })
+}
+
+test "the history weighs only what has passed between two shops" with test_tabs {
+  play(() => {
+    Mills { kay, sam, mia } = two_mills()
+    (north, south) = (list_bar(kay, 100, 6000), list_bar(sam, 100, 6000))
+    for (keeper, id) in [
+      (copy kay, ask_for(mia, north, 1000)),
+      (copy kay, ask_for(kay, north, 300)),
+      (copy sam, ask_for(kay, south, 100)),
+    ] {
+      keeper.send(Server.requests.agree(id, ""))
+      keeper.send(Server.requests.hand_over(id))
+    }
+
+    kay.send(Server.requests.agree(ask_for(mia, north, 700), ""))
+    tab = kay.open_tab("/requests")
+    tab.click("It won't be collected")
+    tab.click("Call it off")
+    expect tab.is_visible("Nobody is waiting for your steel.")
+    tab.click("History")
+    expect tab.texts(css(".stats dd")) == ["61.7 kg", "6.17 kg"]
+  })
+}
+
+test "Agree cuts once whatever the network does, and a machinist isn't offered it" with test_tabs {
+  play(() => {
+    Mills { kay, mia, .. } = two_mills()
+    number = list_bar(kay, 80, 1000)
+    _ = ask_for(mia, number, 100)
+    bench = hired(kay, "nat").open_tab("/requests?show=incoming")
+    expect bench.is_visible("897 mm stays listed") and not bench.is_visible("Agree")
+
+    tab = kay.open_tab("/requests")
+    tab.set_network(each(:lost_request(1), :lost_reply(1), :repeat(5s)))
+    tab.click("Agree")
+    wait(45s)
+    expect length_of(kay, number) == 897 and tab.is_visible("Agreed")
+  })
+}
