@@ -20,6 +20,7 @@ test "each route keeps users apart" with scenarios {
     :shared("/_calls/crew/ask_to_join"),
     :shared("/_calls/bars/board"),
     :shared("/_calls/bars/one"),
+    :shared_input("POST /_calls/bars/cuts", "number"),
     :shared("/_calls/search/*"),
     :shared("/_calls/requests/ask"),
   ])

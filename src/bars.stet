@@ -3,7 +3,7 @@ import calls { Edit }
 import server/backend { Now, User }
 import ../share/cutting { Stock }
 import ../share/grades { Grade }
-import ../share/sizes { Diameter, Length, mm }
+import ../share/sizes { Diameter, Length, Stretch, mm }
 import ./access { Member }
 import ./bar_rows { Bar, Note, Place }
 import ./shops
@@ -61,6 +61,14 @@ export query rack(user: User, db: State) -> List<Listing> {
 export query one(user: User, db: State, number: Int) -> Listing {
   viewer = access.member(db, user)
   listing(db, viewer, number, access.bar(db, viewer, number))
+}
+
+// This leaves out who each piece went to, which is private to them.
+pub data PastCut { piece: Length, sawn_away: Stretch, at: Moment }
+
+export query cuts(user: User, db: State, number: Int) -> List<PastCut> {
+  bar = access.bar(db, access.member(db, user), number)
+  bar.cuts.map(cut => PastCut { piece: cut.piece, sawn_away: cut.sawn_away, at: cut.at })
 }
 
 // Returns the bar's number, which is short enough to chalk on its end.

@@ -1,11 +1,13 @@
 import tasks
-import server/scenarios { TestClient }
+import test_tabs { css }
+import server/scenarios { TestClient, wait }
 import ./account { joined, signed_in }
 import ./bars
 import ./crew { hired }
 import ./main { play }
 import ./mills { Mills, ask_for, asking, length_of, list_bar, two_mills }
 import ./request_lists
+import ./search { pump_search }
 import ./shops { set_up_shop }
 
 with scenarios
@@ -174,5 +176,52 @@ test "nobody is granted steel that turned out to be something else" {
     correct(kay, number, bar => { bar.grade = :en3 })
     expect kay.send(Server.requests.agree(id, "")) fails e
       and e.message == "This bar turned out to be EN3 Ø80 mm."
+  })
+}
+
+// ## Through the page
+
+test "a machinist asks for the best bar, and its remainder stays listed" with test_tabs {
+  play(() => {
+    Mills { kay, mia, .. } = two_mills()
+    _ = [list_bar(kay, 100, 700), list_bar(kay, 80, 1000)]
+    tab = mia.open_tab(pump_search)
+    tab.click("Ask for a length of bar 2")
+    expect tab.value("Length you need") == "610"
+    tab.type("What it's for", "Juice pump")
+    tab.click("The mill is stopped until this is made")
+    tab.type("Length you need", "605")
+    tab.click("Send the request")
+    expect tab.is_visible("Your shaft needs at least 610 mm.")
+    tab.type("Length you need", "650")
+    expect tab.is_visible("347 mm stays listed")
+    tab.click("Send the request")
+    expect tab.is_visible("Juice pump, to finish at Ø75 × 600 mm")
+      and tab.is_visible("Mill stopped")
+    expect tab.attribute("See other bars", "href") == pump_search
+
+    kay.open_tab("/requests").click("Agree")
+    tab.visit("/bars/2")
+    expect tab.texts(css("h1")) == ["EN8 Ø80 × 347 mm"]
+    expect tab.texts(css("figcaption span")) == ["650 mm granted", "3 mm sawn away", "347 mm left"]
+    expect (tab.attribute(css(".bar .steel"), "style") else "").contains("width: 34.7%")
+    expect tab.texts(css(".cuts div")) == ["650 mm, and 3 mm for the saw"]
+  })
+}
+
+test "a request that another cut overtakes is told what's left" with test_tabs {
+  play(() => {
+    Mills { kay, sam, mia } = two_mills()
+    rival = ask_for(sam, list_bar(kay, 80, 1000), 800)
+    tab = mia.open_tab(each("/bars/1", pump_search))
+    tab.click("Ask for a length of bar 1")
+    tab.type("Length you need", "610")
+    tab.type("What it's for", "Juice pump")
+    tab.set_network(:late_request(2s))
+    tab.click("Send the request")
+    kay.send(Server.requests.agree(rival, ""))
+    wait(4s)
+    expect tab.has_text(css("body"), "Only 197 mm of this bar is left.")
+    expect mia.send(Server.request_lists.open()).size == 1
   })
 }

@@ -1,14 +1,17 @@
 // One bar.
 import locale
 import ../../share/sizes { mm }
-import ../../src/bars { Listing }
+import ../../src/bars { Listing, PastCut }
+import ./ask_button { AskButton }
 import ./bar_forms { BarEditor }
 import ./bar_table { availability_name }
+import ./drawings { BarDrawing }
 import ./layout { Shell }
 import ./steel_text { kg, stock_name }
 
 view BarScreen(number: Int) at "/bars/{number}" in Shell {
   live listing = await Server.bars.one(number)
+  live cuts = await Server.bars.cuts(number)
 
   <title>"Bar {number}"</title>
   <main class="flow">
@@ -21,8 +24,13 @@ view BarScreen(number: Int) at "/bars/{number}" in Shell {
         {availability_name(@listing.availability)}
       </span>
       <KeeperButtons listing={@listing}/>
+      if @listing.availability is :on_board { <AskButton listing={@listing}/> }
     </header>
-    <Facts listing={@listing}/>
+    <div class="card stack">
+      <BarDrawing stock={@listing.stock} cuts={@cuts}/>
+      <Facts listing={@listing}/>
+    </div>
+    <AgreedCuts cuts={@cuts}/>
   </main>
 }
 
@@ -52,4 +60,27 @@ view Facts(listing: Listing) {
       <div class="whole-row"><dt>"Note"</dt><dd>{listing.note}</dd></div>
     }
   </dl>
+}
+
+view AgreedCuts(cuts: [PastCut]) {
+  <section>
+    <h2>"Agreed cuts"</h2>
+    if cuts.is_empty() {
+      <p class="muted">"Nothing has been granted from this bar."</p>
+    }
+    <ul class="list cuts">
+      for i, cut in cuts key i {
+        <li>
+          <div>
+            if cut.sawn_away > 0 {
+              "{mm(cut.piece)}, and {mm(cut.sawn_away)} for the saw"
+            } else {
+              "The last {mm(cut.piece)}, with no cut"
+            }
+          </div>
+          <span class="muted">{locale.moment_date(cut.at)}</span>
+        </li>
+      }
+    </ul>
+  </section>
 }

@@ -7,12 +7,14 @@
 }
 
 .bar { display: flex; height: 2.75rem }
+.bar.large { height: 4.5rem }
 .bar > div { min-width: 3px; border-radius: 2px }
 .bar > .saw { flex: none; width: 3px; margin: -6px 1px }
 
 .steel { background: var(--shine), #98a2ae }
 .piece { background: var(--shine), #e8a23a; display: grid; place-items: center }
 .shaft { background: var(--shine), #2a63c2 }
+.gone { border: 1px dashed var(--muted-foreground) }
 .saw { background: #d92d20 }
 
 figcaption { display: flex; flex-wrap: wrap; gap: .25rem 1.25rem; margin: 0; color: var(--muted-foreground); font-size: .85rem }

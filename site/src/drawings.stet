@@ -1,6 +1,7 @@
 // Bars seen from the side. Lengths are to scale with each other, and so are diameters.
 import ../../share/cutting { Shaft, Split, Stock }
 import ../../share/sizes { Millimeters, mm }
+import ../../src/bars { PastCut }
 
 fn percent(part: Millimeters, whole: Millimeters) -> F64 {
   (F64(part) / F64(whole) * 1000.0).round() / 10.0
@@ -35,6 +36,30 @@ pub view SplitDrawing(stock: Stock, split: Split, shaft: Shaft? = none) {
       if split.remainder > 0 {
         <span><i class="steel"></i>"{mm(split.remainder)} stays listed"</span>
       }
+    </figcaption>
+  </figure>
+}
+
+// Shows what's left of a bar, after the outlines of the pieces that have been granted from it.
+pub view BarDrawing(stock: Stock, cuts: [PastCut]) {
+  live granted = cuts.sum(cut => cut.piece)
+  live sawn_away = cuts.sum(cut => cut.sawn_away)
+  live whole = stock.length + @granted + @sawn_away
+
+  <figure class="drawing">
+    <div class="bar large" aria-hidden="true">
+      for i, cut in cuts key i {
+        <div class="gone" style.width="{percent(cut.piece, @whole)}%"></div>
+        if cut.sawn_away > 0 { <div class="saw"></div> }
+      }
+      if stock.length > 0 {
+        <div class="steel" style.width="{percent(stock.length, @whole)}%"></div>
+      }
+    </div>
+    <figcaption>
+      if @granted > 0 { <span><i class="gone"></i>"{mm(@granted)} granted"</span> }
+      if @sawn_away > 0 { <span><i class="saw"></i>"{mm(@sawn_away)} sawn away"</span> }
+      <span><i class="steel"></i>"{mm(stock.length)} left"</span>
     </figcaption>
   </figure>
 }

@@ -6,6 +6,7 @@ import ../../share/cutting { Shaft, bulk, kilograms }
 import ../../share/grades { Grade }
 import ../../share/sizes { Allowance, Diameter, Length, figure, mm }
 import ../../src/search { Found, GradeOnOffer, Suggestion }
+import ./ask_button { AskButton }
 import ./bar_forms { GradeOptions }
 import ./drawings { SplitDrawing }
 import ./layout { Shell, SizeField }
@@ -164,6 +165,9 @@ view SuggestionCard(shaft: Shaft, suggestion: Suggestion, is_best: Bool) {
         <small>"shaved away ({locale.percent(@share)})"</small>
       </div>
     </div>
-    <SplitDrawing stock={@listing.stock} split={suggestion.split} shaft={shaft}/>
+    <div class="offer">
+      <div><SplitDrawing stock={@listing.stock} split={suggestion.split} shaft={shaft}/></div>
+      <AskButton listing={@listing} shaft={shaft} is_primary={is_best}/>
+    </div>
   </article>
 }

@@ -1,0 +1,78 @@
+// The button that asks for a length of a bar, and the form that it opens.
+import calls
+import router
+import widgets/dialog
+import ../../share/cutting { Shaft, Split }
+import ../../share/sizes { Length, Millimeters, figure, mm }
+import ../../src/bars { Listing }
+import ../../src/requests { Choice, Wanted }
+import ./drawings { SplitDrawing }
+import ./layout { Field, SizeField }
+import ./steel_text { stock_name }
+
+pub view AskButton(listing: Listing, shaft: Shaft? = none, is_primary: Bool = true) {
+  live stock = listing.stock
+  live decision = calls.deciding_on(Choice {
+    number: listing.number,
+    grade: @stock.grade,
+    diameter: @stock.diameter,
+  })
+
+  var is_open = false
+
+  <button
+    class.primary={is_primary}
+    aria-label="Ask for a length of bar {listing.number}"
+    on.click={@is_open = true}
+  >
+    "Ask for a length"
+  </button>
+  if @is_open {
+    <dialog.Dialog aria-label="Your request" on.close={@is_open = false}>
+      <AskForm
+        listing={listing}
+        shaft={shaft}
+        on.cancel={@is_open = false}
+        on.ask={
+          _ = await Server.requests.ask(@decision.seen, shaft, value)
+          router.push("/requests?show=outgoing")
+        }
+      />
+    </dialog.Dialog>
+  }
+}
+
+fn preview(listing: Listing, typed: Str) -> Split? {
+  length = try Length.of(try Millimeters.read(typed.trim()))
+  cutting.split(listing.stock.length, length, listing.shop.saw_width)
+}
+
+view AskForm(listing: Listing, shaft: Shaft?, on.ask: Wanted, on.cancel) {
+  live needed = shaft.map(it => figure(it.rough_length())) else ""
+  var typed: Text? = none
+
+  <form on.submit={await on.ask(form)}>
+    <hgroup>
+      <h2>"Ask {listing.shop.name}"</h2>
+      <p>"Bar {listing.number} is {stock_name(listing.stock)}."</p>
+    </hgroup>
+    <SizeField
+      label="Length you need"
+      hint="Leave out their saw's {mm(listing.shop.saw_width)}, which is added for you."
+      name="length"
+      value={@needed}
+      on.input={@typed = value}
+    />
+    if preview(listing, @typed else @needed) is some(split) {
+      <SplitDrawing stock={listing.stock} split={split}/>
+    }
+    <Field label="What it's for" name="purpose" placeholder="Juice pump shaft" required/>
+    <label>
+      <input type="checkbox" name="is_urgent"/> "The mill is stopped until this is made"
+    </label>
+    <footer>
+      <button type="button" on.click={on.cancel()}>"Cancel"</button>
+      <button class="primary">"Send the request"</button>
+    </footer>
+  </form>
+}
