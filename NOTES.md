@@ -46,3 +46,5 @@
 - A bar that's used up leaves the board. Bars are never deleted, so a bar's number is never reused.
 - A person works at one shop at a time. Their requests belong to that shop, and stay with it if they leave.
 - No two shops have the same name.
+- A shop's storekeepers are mailed about each new request, and the asker when it's agreed, declined or called off, unless they've left that shop. The mail names only the bar.
+- Open requests are listed with stopped mills first, and then the oldest. A storekeeper may agree to them in any order.

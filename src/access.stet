@@ -167,3 +167,9 @@ pub fn request_to_answer(db: State, user: User, id: Str) -> Dealing {
 
   dealing
 }
+
+// This is false once they've left the shop that they asked for.
+pub fn asker_may_still_see(db: State, dealing: Dealing) -> Bool {
+  worker = db.workers.get(dealing.request.ask.asker_id) else return false
+  worker.shop_id == dealing.asking_shop_id and worker.job is not :applicant
+}

@@ -8,6 +8,7 @@ import ../share/grades { Grade }
 import ../share/sizes { Diameter, Length, mm }
 import ./access { Dealing }
 import ./bar_rows { Bar, Cut }
+import ./news_mail { News }
 import ./outlook
 import ./request_rows { Ask, Purpose, Request, Status }
 import ./state { State }
@@ -51,7 +52,20 @@ export mutation ask(
   _ = split_or_refuse(db, viewer, new_ask, bar)
   id = tx.new_id()
   db.requests.insert(id, Private(viewer.shop_id, Request { ask: new_ask, updated_at: now }))
+  tell_storekeepers(db, edit tx, new_ask)
   id
+}
+
+fn tell_storekeepers(db: State, edit tx: Tx, asked: Ask) {
+  news = if asked.is_urgent { News.asked_urgently } else { News.asked }
+  for id in db.workers.all_with_key(it => it.storekeepers, asked.supplier_id).keys() {
+    news_mail.tell(edit tx, id, news, asked.bar_number)
+  }
+}
+
+fn tell_asker(db: State, edit tx: Tx, dealing: Dealing, news: News) {
+  Ask { asker_id, bar_number, .. } = dealing.request.ask
+  if access.asker_may_still_see(db, dealing) { news_mail.tell(edit tx, asker_id, news, bar_number) }
 }
 
 fn check_covers(piece: Stock, shaft: Shaft) {
@@ -71,7 +85,7 @@ fn split_or_refuse(db: State, viewer: access.Member, asked: Ask, bar: Bar) -> Sp
 }
 
 // The cut is taken off the listing now, although the bar may not be sawn until later.
-export mutation agree(user: User, now: Now, edit db: State, id: Text, reply: Reply) {
+export mutation agree(user: User, now: Now, edit db: State, edit tx: Tx, id: Text, reply: Reply) {
   dealing = access.request_to_answer(db, user, id)
   check_status(dealing, :waiting)
   number = dealing.request.ask.bar_number
@@ -81,6 +95,7 @@ export mutation agree(user: User, now: Now, edit db: State, id: Text, reply: Rep
   cut = Cut { request_id: id, piece, sawn_away, at: now }
   db.bars.put(number, Bar { ..bar, length: remainder, cuts: bar.cuts + [cut] })
   move_on(edit db, dealing, :agreed, reply, now)
+  tell_asker(db, edit tx, dealing, :agreed)
 }
 
 export mutation hand_over(user: User, now: Now, edit db: State, id: Text) {
@@ -90,10 +105,11 @@ export mutation hand_over(user: User, now: Now, edit db: State, id: Text) {
 }
 
 // The piece may have been sawn off already, so it isn't added back to its bar.
-export mutation call_off(user: User, now: Now, edit db: State, id: Text) {
+export mutation call_off(user: User, now: Now, edit db: State, edit tx: Tx, id: Text) {
   dealing = access.request_to_answer(db, user, id)
   check_status(dealing, :agreed)
   move_on(edit db, dealing, :called_off, "", now)
+  tell_asker(db, edit tx, dealing, :called_off)
 }
 
 export mutation withdraw(user: User, now: Now, edit db: State, id: Text) {
@@ -102,10 +118,11 @@ export mutation withdraw(user: User, now: Now, edit db: State, id: Text) {
   move_on(edit db, dealing, :withdrawn, "", now)
 }
 
-export mutation decline(user: User, now: Now, edit db: State, id: Text, reply: Reply) {
+export mutation decline(user: User, now: Now, edit db: State, edit tx: Tx, id: Text, reply: Reply) {
   dealing = access.request_to_answer(db, user, id)
   check_status(dealing, :waiting)
   move_on(edit db, dealing, :declined, reply, now)
+  tell_asker(db, edit tx, dealing, :declined)
 }
 
 fn move_on(edit db: State, dealing: Dealing, status: Status, reply: Reply, now: Moment) {

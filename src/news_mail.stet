@@ -1,0 +1,69 @@
+// Mail about a request, since nobody in a repair shop watches a screen all day. It says only which
+// bar it's about, and leaves the rest to the page, which knows who may still see that.
+import error
+import json { Json }
+import smtp
+import server/backend { Tx }
+import server/jobs
+import server/mail
+import ./mail_settings
+import ./state { database }
+
+pub type News = asked | asked_urgently | agreed | declined | called_off
+
+data Letter { user_id: Text, news: News, bar_number: Int }
+Letter is Json { is_saved = true }
+
+data Letters {}
+
+Letters is jobs.Queue {
+  name = "letters"
+  Value = Letter
+}
+
+// The mail is sent once this change has been saved. Nobody is told of what they did themselves.
+pub fn tell(edit tx: Tx, user_id: Str, news: News, bar_number: Int) {
+  if user_id != tx.user_id {
+    Letters {}.add(edit tx, user_id, Letter { user_id, news, bar_number })
+  }
+}
+
+// Sends the mail until the server stops.
+pub fn send_all() {
+  Letters {}.run_calls(database, :one_peer, job => send(job.value, job.idempotency_key))
+}
+
+fn subject_of(letter: Letter) -> Text {
+  bar: Text = "bar {letter.bar_number}"
+  match letter.news {
+    :asked => "You've been asked for a length of {bar}"
+    :asked_urgently => "A stopped mill needs a length of {bar}"
+    :agreed => "Your piece of {bar} has been agreed"
+    :declined => "Your request for {bar} was declined"
+    :called_off => "Your piece of {bar} has been called off"
+  }
+}
+
+table tray_for(news: News) -> Str {
+  :asked or :asked_urgently => "incoming"
+  :agreed                   => "outgoing"
+  :declined or :called_off  => "history"
+}
+
+fn send(letter: Letter, key: Str) {
+  // The server has already logged what's wrong with these settings, when it started.
+  (mailer, site_url) = (mail_settings.mailer(), mail_settings.site_url()) catch _ { return }
+  member = database.members().get(letter.user_id) else return
+  if member.disabled { return }
+  address =
+    smtp.Address.parse_international(member.name) else fail jobs.give_up(error.other("bad address"))
+  link: Href = "{site_url}/requests?show={tray_for(letter.news)}"
+  message = smtp.Mail {
+    sender: smtp.Mailbox { name: "Steel Offcut Exchange", address: mailer.sender },
+    to: [smtp.Mailbox { name: "", address }],
+    subject: subject_of(letter),
+    text: "{subject_of(letter)}.\n\n{link}\n",
+  }
+
+  jobs.require_sent(mail.try_send_smtp(mailer.relay, key, message))
+}
