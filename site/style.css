@@ -12,6 +12,8 @@
 fieldset[name=code] { display: contents }
 
 .account > a { display: flex; flex: 1; align-items: center; gap: .5rem; min-width: 0; color: inherit; text-decoration: none }
+nav a { position: relative }
+.count { margin-inline-start: auto; padding-inline: .45em; border-radius: 1em; background: #f2b04c; color: #1c1408; font-size: .75rem; font-weight: 700 }
 
 .fields { display: grid; grid-template-columns: repeat(auto-fit, minmax(9rem, 1fr)); gap: 1rem; align-items: start }
 .fields input, .fields select { min-width: 0; width: 100% }

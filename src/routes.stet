@@ -13,6 +13,7 @@ import ./reset
 import ./search
 import ./shops
 import ./state { database }
+import ./to_do
 
 // To keep one user from filling the server, add `calls_per_tenant` (`stet doc OVERLOAD`).
 pub fn config() -> http.Config {
@@ -32,6 +33,7 @@ pub fn add(edit router: backend.Router) {
   reset.add_routes(edit router)
   search.add_routes(edit router)
   shops.add_routes(edit router)
+  to_do.add_routes(edit router)
   backend.add_sign_out(edit router, database)
   router.background(() => account_mail.send_codes(database))
   router.background(() => account_mail.send_links(database))

@@ -5,6 +5,7 @@ import router
 import widgets/dialog
 import widgets/toasts
 import ../../src/account
+import ../../src/to_do
 import ./sign_in { SignInAgain }
 
 // Goes around every screen.
@@ -23,6 +24,7 @@ pub view Layout(children: view()) {
 pub view Shell(children: view()) in Layout {
   live name = await Server.account.my_name()
   live is_staff = await Server.account.is_staff()
+  live waiting = await Server.to_do.counts()
 
   task live { await Server.follow_changes() }
 
@@ -31,10 +33,10 @@ pub view Shell(children: view()) in Layout {
       <a class="brand" href="/"><Icon name={icons.cylinder}/>"Offcut Exchange"</a>
       <nav>
         <NavLink section=""><Icon name={icons.search}/>"Find steel"</NavLink>
-        <NavLink section="requests"><Icon name={icons.inbox}/>"Requests"</NavLink>
+        <NavLink section="requests" waiting={@waiting.requests}><Icon name={icons.inbox}/>"Requests"</NavLink>
         <NavLink section="bars"><Icon name={icons.rows_3}/>"Board"</NavLink>
         <NavLink section="rack"><Icon name={icons.warehouse}/>"Our rack"</NavLink>
-        <NavLink section="shop"><Icon name={icons.factory}/>"Shop"</NavLink>
+        <NavLink section="shop" waiting={@waiting.applicants}><Icon name={icons.factory}/>"Shop"</NavLink>
         if @is_staff {
           <NavLink section="people"><Icon name={icons.users}/>"People"</NavLink>
         }
@@ -60,11 +62,12 @@ pub view Shell(children: view()) in Layout {
   </div>
 }
 
-view NavLink(section: Str, children: view()) {
+view NavLink(section: Str, waiting: Int = 0, children: view()) {
   live is_current = (router.segments().first() else "") == section
 
   <a href="/{section}" aria-current={if @is_current { "page" }}>
     children()
+    if waiting > 0 { <span class="count">"{waiting}"<span class="sr-only">" waiting"</span></span> }
   </a>
 }
 
