@@ -13,9 +13,12 @@ fieldset[name=code] { display: contents }
 
 .account > a { display: flex; flex: 1; align-items: center; gap: .5rem; min-width: 0; color: inherit; text-decoration: none }
 nav a { position: relative }
-.count { margin-inline-start: auto; padding-inline: .45em; border-radius: 1em; background: #f2b04c; color: #1c1408; font-size: .75rem; font-weight: 700 }
+.count { position: absolute; inset-block-start: .45rem; inset-inline-end: .6rem; line-height: 1.5; padding-inline: .45em; border-radius: 1em; background: #f2b04c; color: #1c1408; font-size: .75rem; font-weight: 700 }
 
-.fields { display: grid; grid-template-columns: repeat(auto-fit, minmax(9rem, 1fr)); gap: 1rem; align-items: start }
+form.new-bar { max-width: none }
+.fields { display: flex; flex-wrap: wrap; gap: 1rem }
+.fields > * { flex: 1 1 7rem }
+.fields > :first-child, .fields.long > * { flex-basis: 18rem }
 .fields input, .fields select { min-width: 0; width: 100% }
 
 .facts { display: flex; flex-wrap: wrap; gap: 1rem 3rem }
@@ -34,7 +37,8 @@ nav a { position: relative }
 .heading small { color: var(--muted-foreground) }
 .heading > .status { flex: none }
 
-.request { overflow-wrap: anywhere }
+.request { gap: .9rem; overflow-wrap: anywhere }
+.request > * { margin-block: 0; max-width: none }
 form.answer { display: flex; flex-flow: row wrap; align-items: start; gap: .5rem; max-width: none }
 .answer > div { flex: 1 1 16rem }
 .answer textarea { display: block; width: 100%; min-height: 0; resize: none }

@@ -51,6 +51,7 @@ view AskForm(listing: Listing, shaft: Shaft?, on.ask: Wanted, on.cancel) {
   live needed = shaft.map(it => figure(it.rough_length())) else ""
   var typed: Text? = none
 
+  // allow(unchecked-edit): This adds a request, and only suggests the length.
   <form on.submit={await on.ask(form)}>
     <hgroup>
       <h2>"Ask {listing.shop.name}"</h2>

@@ -10,7 +10,7 @@ pub view NewBarForm() {
   var draft = Draft<BarDetails>.blank()
 
   <form
-    class="card"
+    class="card new-bar"
     edits={edit @draft}
     key={1}
     on.submit={
@@ -21,7 +21,7 @@ pub view NewBarForm() {
   >
     <h2>"List a leftover bar"</h2>
     <BarFields bar={edit @draft}/>
-    <footer><button class="primary">"List it"</button></footer>
+    <div><button class="primary">"List it"</button></div>
   </form>
 }
 
@@ -57,13 +57,11 @@ view BarFields(edit bar: Draft<BarDetails>) {
     </div>
     <SizeField label="Diameter" value={edit @bar.diameter}/>
     <SizeField label="Length" value={edit @bar.length}/>
-    <Field label="Kept at" placeholder="Rack B, top shelf" value={edit @bar.place}/>
   </div>
-  <Field
-    label="Note"
-    placeholder="Heat number, condition, test certificate"
-    value={edit @bar.note}
-  />
+  <div class="fields long">
+    <Field label="Kept at" placeholder="Optional: rack or shelf" value={edit @bar.place}/>
+    <Field label="Note" placeholder="Optional: heat number, condition" value={edit @bar.note}/>
+  </div>
 }
 
 pub view GradeOptions() {

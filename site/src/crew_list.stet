@@ -42,26 +42,29 @@ view CrewRow(colleague: Colleague) {
     <Avatar name={colleague.name}/>
     <div>
       <strong>{colleague.name}</strong>
+      " "
+      <span class="badge" class.warning={@is_waiting}>{job_title(colleague.post.job)}</span>
       if colleague.email is some(email) { <small>{email}</small> }
     </div>
-    <span class="badge" class.warning={@is_waiting}>{job_title(colleague.post.job)}</span>
     if colleague.may_change {
-      (verb, job) = next_job(colleague.post.job)
-      <button
-        class="small"
-        aria-label="{verb}: {colleague.name}"
-        on.click={await Server.crew.set_job(@decision.seen, job)}
-      >
-        {verb}
-      </button>
-      removal = if @is_waiting { "Turn away" } else { "Remove" }
-      <button
-        class="small ghost"
-        aria-label="{removal}: {colleague.name}"
-        on.click={await remove()}
-      >
-        {removal}
-      </button>
+      <span class="row">
+        (verb, job) = next_job(colleague.post.job)
+        <button
+          class="small"
+          aria-label="{verb}: {colleague.name}"
+          on.click={await Server.crew.set_job(@decision.seen, job)}
+        >
+          {verb}
+        </button>
+        removal = if @is_waiting { "Turn away" } else { "Remove" }
+        <button
+          class="small ghost"
+          aria-label="{removal}: {colleague.name}"
+          on.click={await remove()}
+        >
+          {removal}
+        </button>
+      </span>
     }
   </li>
 }

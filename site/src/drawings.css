@@ -17,7 +17,7 @@
 .gone { border: 1px dashed var(--muted-foreground) }
 .saw { background: #d92d20 }
 
-figcaption { display: flex; flex-wrap: wrap; gap: .25rem 1.25rem; margin: 0; color: var(--muted-foreground); font-size: .85rem }
+figcaption { display: flex; flex-wrap: wrap; gap: .25rem 1rem; margin: 0; color: var(--muted-foreground); font-size: .8125rem }
 figcaption span { display: inline-flex; align-items: center; gap: .4rem }
 figcaption i { width: .8rem; height: .8rem; border-radius: 2px }
 figcaption .saw { width: 3px }

@@ -119,7 +119,7 @@ view OnOffer(offers: [GradeOnOffer]) {
 view Results(shaft: Shaft, found: Found) {
   live count = found.suggestions.size + found.more
 
-  <div class="stack results">
+  <div class="stack">
     <hgroup role="status">
       <h2>
         if @count == 0 { "No bar will do" } else { "{@count.with_noun("bar", "bars")} will do" }

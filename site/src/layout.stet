@@ -33,10 +33,14 @@ pub view Shell(children: view()) in Layout {
       <a class="brand" href="/"><Icon name={icons.cylinder}/>"Offcut Exchange"</a>
       <nav>
         <NavLink section=""><Icon name={icons.search}/>"Find steel"</NavLink>
-        <NavLink section="requests" waiting={@waiting.requests}><Icon name={icons.inbox}/>"Requests"</NavLink>
+        <NavLink section="requests" waiting={@waiting.requests}>
+          <Icon name={icons.inbox}/>"Requests"
+        </NavLink>
         <NavLink section="bars"><Icon name={icons.rows_3}/>"Board"</NavLink>
         <NavLink section="rack"><Icon name={icons.warehouse}/>"Our rack"</NavLink>
-        <NavLink section="shop" waiting={@waiting.applicants}><Icon name={icons.factory}/>"Shop"</NavLink>
+        <NavLink section="shop" waiting={@waiting.applicants}>
+          <Icon name={icons.factory}/>"Shop"
+        </NavLink>
         if @is_staff {
           <NavLink section="people"><Icon name={icons.users}/>"People"</NavLink>
         }
@@ -67,7 +71,9 @@ view NavLink(section: Str, waiting: Int = 0, children: view()) {
 
   <a href="/{section}" aria-current={if @is_current { "page" }}>
     children()
-    if waiting > 0 { <span class="count">"{waiting}"<span class="sr-only">" waiting"</span></span> }
+    if waiting > 0 {
+      <span class="count">"{waiting}"<span class="sr-only">" waiting"</span></span>
+    }
   </a>
 }
 

@@ -16,7 +16,7 @@ view RequestsScreen(edit show: Tray? = none) at "/requests" in Shell {
   live tray = @show else if @shop.may_edit { Tray.incoming } else { Tray.outgoing }
 
   <title>"Requests"</title>
-  <main class="flow requests">
+  <main class="flow">
     <h1>"Requests"</h1>
     <tabs.Tabs
       id="trays"

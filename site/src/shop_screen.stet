@@ -33,7 +33,6 @@ view ShopScreen() at "/shop" in Shell {
         <h1>{@details.name}</h1>
         <p>"{@details.town} · {@details.phone} · {mm(@details.saw_width)} saw"</p>
       </hgroup>
-      <button class="ghost" on.click={await leave()}>"Leave this shop"</button>
     </header>
     <div class="columns">
       <section class="wide">
@@ -42,6 +41,7 @@ view ShopScreen() at "/shop" in Shell {
           <p>"To join, a colleague creates an account on this site and picks this shop."</p>
         </hgroup>
         if @colleagues is some(colleagues) { <CrewList colleagues={colleagues}/> }
+        <div><button on.click={await leave()}>"Leave this shop"</button></div>
       </section>
       if @shop.may_edit { <ShopEditor shop={@shop}/> }
     </div>

@@ -7,17 +7,13 @@ import ./shop_screen { ShopFields }
 pub view StartScreen() {
   live workplace = Server.shops.my_workplace()
 
-  task live { await Server.follow_changes() }
-
   <title>"Where do you work?"</title>
-  <main class="flow start">
+  <main class="flow">
     <header>
       <hgroup>
         <h1>"Where do you work?"</h1>
         <p>"Bars are listed and asked for in a repair shop's name."</p>
       </hgroup>
-      <a class="button ghost" href="/account">"Your account"</a>
-      <button class="ghost" on.click={Server.sign_out("/")}>"Sign out"</button>
     </header>
     match @workplace {
       some(some(chosen)) => <Waiting shop={chosen.shop}/>
