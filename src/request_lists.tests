@@ -23,6 +23,8 @@ test "a storekeeper picks between rival requests, and each asker sees what happe
 
     store.type(in_row("Juice pump", "Reply"), "Come at four.")
     store.click(in_row("Juice pump", "Agree"))
+    expect store.is_visible("Give South Mill 600 mm of bar 1?")
+    store.click("Agree the cut")
     expect store.is_disabled(in_row("Spare", "Agree"))
     expect becomes_true(
       15s,
@@ -80,9 +82,33 @@ test "Agree cuts once whatever the network does, and a machinist isn't offered i
     expect bench.is_visible("897 mm stays listed") and not bench.is_visible("Agree")
 
     tab = kay.open_tab("/requests")
-    tab.set_network(each(:lost_request(1), :lost_reply(1), :repeat(5s)))
     tab.click("Agree")
+    tab.click("Cancel")
+    expect length_of(kay, number) == 1000
+    tab.click("Agree")
+    tab.set_network(each(:lost_request(1), :lost_reply(1), :repeat(5s)))
+    tab.click("Agree the cut")
     wait(45s)
     expect length_of(kay, number) == 897 and tab.is_visible("Agreed")
+  })
+}
+
+test "a storekeeper whose Agree is overtaken by a withdrawal is told, and cuts nothing"
+    with test_tabs {
+  play(() => {
+    Mills { kay, mia, .. } = two_mills()
+    id = ask_for(mia, list_bar(kay, 80, 1000), 100)
+    tab = kay.open_tab("/requests")
+    tab.click("Agree")
+    (is_sent, message) =
+      each((true, "That request has been withdrawn."), (false, "changed before you could answer"))
+    if is_sent {
+      tab.set_network(:late_request(2s))
+      tab.click("Agree the cut")
+    }
+
+    mia.send(Server.requests.withdraw(id))
+    expect becomes_true(15s, () => tab.has_text(css("body"), message))
+    expect length_of(kay, 1) == 1000
   })
 }

@@ -200,7 +200,9 @@ test "a machinist asks for the best bar, and its remainder stays listed" with te
       and tab.is_visible("Mill stopped")
     expect tab.attribute("See other bars", "href") == pump_search
 
-    kay.open_tab("/requests").click("Agree")
+    store = kay.open_tab("/requests")
+    store.click("Agree")
+    store.click("Agree the cut")
     tab.visit("/bars/2")
     expect tab.texts(css("h1")) == ["EN8 Ø80 × 347 mm"]
     expect tab.texts(css("figcaption span")) == ["650 mm granted", "3 mm sawn away", "347 mm left"]

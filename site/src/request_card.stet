@@ -94,10 +94,17 @@ view Agreement(request: ShownRequest, is_incoming: Bool) {
 
 view AnswerForm(request: ShownRequest) {
   fn answer(is_agreed: Bool, reply: requests.Reply) {
-    if is_agreed {
+    if not is_agreed { return await Server.requests.decline(request.id, reply) }
+
+    // A new request can slide under the pointer, so this names the one that was pressed.
+    question: Text =
+      "Give {request.asking_shop.name} {mm(request.piece.length)} of bar {request.bar_number}?"
+    if await dialog.confirm(
+      question,
+      detail: "An agreed cut can't be undone.",
+      accept: "Agree the cut",
+    ) {
       await Server.requests.agree(request.id, reply)
-    } else {
-      await Server.requests.decline(request.id, reply)
     }
   }
 
