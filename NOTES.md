@@ -45,6 +45,7 @@
 - Every shop can see the lengths and dates of a bar's agreed cuts, but not who they went to.
 - A bar that's used up leaves the board. Bars are never deleted, so a bar's number is never reused.
 - A person works at one shop at a time. Their requests belong to that shop, and stay with it if they leave.
-- No two shops have the same name.
+- No two shops have the same name. A shop that has never had a bar or a request is removed when its last person leaves.
+- A disabled account keeps its job, and its shop's bars stay listed, until staff give the shop another storekeeper.
 - A shop's storekeepers are mailed about each new request, and the asker when it's agreed, declined or called off, unless they've left that shop. The mail names only the bar.
 - Open requests are listed with stopped mills first, and then the oldest. A storekeeper may agree to them in any order.

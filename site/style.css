@@ -45,3 +45,6 @@ form.answer { display: flex; flex-flow: row wrap; align-items: start; gap: .5rem
 .answer > button { margin: 0 }
 
 .two-lines small { display: block; color: var(--muted-foreground) }
+
+.crew > li { flex-wrap: wrap }
+.crew > li > div { flex-basis: 14rem }

@@ -4,6 +4,7 @@ import server/backend { User }
 import ./access
 import ./account
 import ./shop_rows { Worker }
+import ./shop_rules
 import ./state { database, State }
 
 pub type Job = shop_rows.Job
@@ -38,7 +39,11 @@ export mutation ask_to_join(user: User, edit db: State, shop_id: Text) {
 // one.
 export mutation leave(user: User, edit db: State, shop_id: Text) {
   if db.workers.get(user.id)?.shop_id != shop_id { return }
+  was_storekeeper = shop_rules.is_storekeeper(db, user.id, shop_id)
   db.workers.remove(user.id)
+
+  // Someone who set up a shop by mistake would otherwise be stuck in it.
+  if shop_rules.is_unused(db, shop_id) and was_storekeeper { return db.shops.remove(shop_id) }
   check_has_storekeeper(db, shop_id)
 }
 

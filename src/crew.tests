@@ -3,6 +3,7 @@ import test_tabs { css }
 import server/scenarios { TestClient, becomes_true }
 import ./account { joined, signed_in }
 import ./main { play }
+import ./mills { ask_for, list_bar }
 import ./shops { set_up_shop }
 
 with scenarios
@@ -83,6 +84,7 @@ test "when both storekeepers leave at once, one has to stay" {
   play(() => {
     kay = joined("kay")
     north = set_up_shop(kay, "North Mill")
+    _ = list_bar(kay, 80, 1000)
     keepers = [hired(kay, "kit", :storekeeper), kay]
     simulate(only: [], () => {
       replies = tasks.map_index(2, i => keepers[i].post_call(Server.crew.leave(north)))
@@ -100,5 +102,20 @@ test "an admin gives a shop a new storekeeper" with test_tabs {
     office.click("North Mill")
     office.click("Make storekeeper: mia")
     expect mia.send(Server.shops.mine()).may_edit
+  })
+}
+
+test "a shop that was set up by mistake goes with its founder, but one with dealings stays" {
+  play(() => {
+    (kay, sam, abe) = (joined("kay"), joined("sam"), joined("abe"))
+    (north, south) = (set_up_shop(kay, "North Mill"), set_up_shop(sam, "South Mill"))
+    abe.send(Server.crew.leave(set_up_shop(abe, "Nort Mill")))
+    expect abe.send(Server.shops.directory()).map(it => it.name) == ["North Mill", "South Mill"]
+
+    _ = ask_for(sam, list_bar(kay, 80, 1000), 100)
+    for (keeper, id) in [(kay, north), (sam, south)] {
+      expect keeper.send(Server.crew.leave(id)) fails e
+        and e.message.contains("needs a storekeeper")
+    }
   })
 }

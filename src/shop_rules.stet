@@ -8,9 +8,17 @@ pub fn is_storekeeper(db: State, user_id: Str, shop_id: Str) -> Bool {
   db.workers.get(user_id) == Worker { shop_id, job: :storekeeper }
 }
 
+pub fn is_unused(db: State, shop_id: Str) -> Bool {
+  db.workers.count_by(it => it.shop, shop_id) == 0
+    and db.bars.count_by(it => it.shop, shop_id) == 0
+    and db.requests.count_by(it => it.open, shop_id) == 0
+    and db.requests.count_by(it => it.closed, shop_id) == 0
+}
+
 pub fn only_storekeepers_edit(before: State, after: State, tx: Tx) -> Bool {
   after.shops.all_changes(before.shops, (id, old_shop, new_shop) => {
-    old_shop is none or (new_shop is not none and is_storekeeper(before, tx.user_id, id))
+    if new_shop is none and not is_unused(after, id) { return false }
+    old_shop is none or is_storekeeper(before, tx.user_id, id)
   })
 }
 
@@ -41,7 +49,9 @@ pub fn each_has_a_storekeeper(before: State, after: State) -> Bool {
   })
 
   keeps_one = after.workers.all_old_rows(before.workers, was => {
-    was.job is not :storekeeper or after.workers.count_by(it => it.storekeepers, was.shop_id) > 0
+    was.job is not :storekeeper
+      or not after.shops.has(was.shop_id)
+      or after.workers.count_by(it => it.storekeepers, was.shop_id) > 0
   })
 
   starts_with_one and keeps_one

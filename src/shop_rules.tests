@@ -1,6 +1,6 @@
 import ./state { employ, is_allowed, shop_named }
 
-test "only its storekeeper changes a shop, and nobody removes one" {
+test "only its storekeeper changes a shop, and nobody removes one that's in use" {
   expect is_allowed("kay", db => db.shops.put("north", shop_named("Far North")))
   expect not is_allowed(each("max", "abe", "sam"), db => db.shops.put("north", shop_named("Mine")))
   expect not is_allowed("kay", db => db.shops.remove("north"))
