@@ -1,4 +1,6 @@
+import calls
 import server/access_test { Customer }
+import server/request_search
 import server/scenarios { anonymous }
 import server/two_worlds
 import ./account { joined, signed_in }
@@ -40,6 +42,8 @@ test "only staff can tell what a member's email address is" with scenarios {
     )
 
     bo.send(Server.crew.ask_to_join(set_up_shop(admin, "North Mill")))
+    details = admin.send(Server.shops.mine()).details
+    expect bo.send(Server.shops.update(calls.Edit.of(details, details))) fails _
   })
 }
 
@@ -57,6 +61,11 @@ test "a third shop and the admin can't tell that one shop has asked another for 
     )
     eve.send(Server.requests.withdraw(ask_for(eve, number, 1000)))
   })
+}
+
+test "no sequence of calls breaks a rule, or panics" (seed: request_search.Seed) with scenarios {
+  set_time_limit(10m)
+  request_search.run(play, seed, set_up_users, requests: 250)
 }
 
 // List what a lower role may use after `except`, so that a route that's added later is refused too.
@@ -78,6 +87,12 @@ fn set_up_users(name: Str) -> Customer {
   (leaver, leaver_id) = invited("left-{name}", :staff)
   machinist = hired(user, "turner-{name}")
   removal = user.new_call(Server.crew.remove(post_of(user, "removed-{name}")))
+  number = list_bar(user, 80, 1000)
+  ids = List.filled_by(
+    3,
+    _ => machinist.send(asking(machinist, number, 400, purpose: "{name} pump")),
+  )
+  user.send(Server.requests.agree(ids[0], "{name} agrees"))
   _ = hired(user, "gone-{name}")
   user.send(Server.crew.remove(post_of(user, "gone-{name}")))
   Customer {

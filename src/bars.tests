@@ -3,7 +3,8 @@ import server/scenarios { anonymous, kill, start }
 import ./account { joined }
 import ./crew
 import ./main { play }
-import ./mills { Mills, length_of, list_bar, two_mills }
+import ./mills { Mills, ask_for, length_of, list_bar, two_mills }
+import ./requests
 
 with scenarios
 
@@ -60,6 +61,17 @@ test "the server refuses an impossible size that the page would never send" {
       body: Text = `{"details":{"grade":"en8","diameter":80,"length":` + length + "}}"
       expect kay.post("/_calls/bars/add", body).status() == status
     }
+  })
+}
+
+test "a correction from before a cut doesn't overwrite the remainder" {
+  play(() => {
+    Mills { kay, mia, .. } = two_mills()
+    number = kay.send(Server.bars.add(offcut))
+    kay.send(Server.requests.agree(ask_for(mia, number, 100), ""))
+    stale = Server.bars.correct(number, Edit.of(offcut, BarDetails { ..offcut, length: 800 }))
+    expect kay.send(stale) fails e and e.code == "changed_elsewhere"
+    expect length_of(kay, number) == 897
   })
 }
 

@@ -1,0 +1,70 @@
+#!/usr/bin/env python3
+"""Runs the built server with no mail settings, a board of 3,000 bars, and the largest sizes."""
+import http.client
+import json
+import os
+import subprocess
+import time
+import uuid
+
+BARS = 3000
+ADMIN = {"email": "admin@example.com", "password": "a-long-password"}
+headers = {"content-type": "application/json", "origin": os.environ["URL"].rstrip("/")}
+connection = http.client.HTTPConnection("127.0.0.1", int(os.environ["PORT"]), timeout=30)
+
+
+def call(name, **arguments):
+    once = {"idempotency-key": str(uuid.uuid4())}
+    connection.request("POST", f"/_calls/{name}", json.dumps(arguments), headers | once)
+    reply = connection.getresponse()
+    body = reply.read()
+    assert reply.status == 200, (name, reply.status, body)
+    if cookies := reply.headers.get_all("set-cookie"):
+        headers["cookie"] = "; ".join(cookie.split(";")[0] for cookie in cookies)
+    return json.loads(body)
+
+
+def timed(name, **arguments):
+    start = time.monotonic()
+    result = call(name, **arguments)
+    print(f"{name}: {(time.monotonic() - start) * 1000:.0f} ms")
+    return result
+
+
+def wait_for_server():
+    for _ in range(300):
+        try:
+            return connection.connect()
+        except ConnectionRefusedError:
+            time.sleep(0.1)
+
+
+def fill_and_search():
+    call("account/sign_in", **ADMIN)
+    call("shops/set_up", details={"name": "North", "town": "Karad", "phone": "1", "saw_width": 20})
+    for i in range(BARS):
+        diameter = (100_000 - i) / 100
+        call("bars/add", details={"grade": "en8", "diameter": diameter, "length": 12_000})
+
+    assert len(timed("bars/board")) == BARS
+    shaft = {"grade": "en8", "diameter": 480, "length": 11_000}
+    shaft |= {"turning_allowance": 500, "cutting_allowance": 500}
+    found = timed("search/suggest", wanted=shaft)
+    assert found["suggestions"][0]["listing"]["number"] == 2001 and found["more"] == 1981
+
+    seen = {"number": 2001, "grade": "en8", "diameter": 980}
+    wanted = {"length": 11_500, "purpose": "Roller shaft"}
+    timed("requests/agree", id=call("requests/ask", seen=seen, shaft=shaft, wanted=wanted), reply="")
+    assert call("bars/one", number=2001)["stock"]["length"] == 480
+
+
+settings = {"ADMIN_EMAIL": ADMIN["email"], "ADMIN_PASSWORD": ADMIN["password"]}
+with open("server.log", "w") as log:
+    server = subprocess.Popen([os.environ["PROGRAM"]], env=os.environ | settings, stderr=log)
+    try:
+        wait_for_server()
+        fill_and_search()
+    finally:
+        connection.close()
+        server.terminate()
+        server.wait()
