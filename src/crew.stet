@@ -4,7 +4,6 @@ import server/backend { User }
 import ./access
 import ./account
 import ./shop_rows { Worker }
-import ./shop_rules
 import ./state { database, State }
 
 pub type Job = shop_rows.Job
@@ -38,13 +37,20 @@ export mutation ask_to_join(user: User, edit db: State, shop_id: Text) {
 // This names the shop, so that a screen that's out of date can't take someone out of their next
 // one.
 export mutation leave(user: User, edit db: State, shop_id: Text) {
-  if db.workers.get(user.id)?.shop_id != shop_id { return }
-  was_storekeeper = shop_rules.is_storekeeper(db, user.id, shop_id)
+  workplace = access.workplace(db, user) else return
+  if workplace.shop.id != shop_id { return }
   db.workers.remove(user.id)
+  if workplace.job is not :storekeeper { return }
 
   // Someone who set up a shop by mistake would otherwise be stuck in it.
-  if shop_rules.is_unused(db, shop_id) and was_storekeeper { return db.shops.remove(shop_id) }
-  check_has_storekeeper(db, shop_id)
+  if is_in_use(db, shop_id) { check_has_storekeeper(db, shop_id) } else { db.shops.remove(shop_id) }
+}
+
+fn is_in_use(db: State, shop_id: Str) -> Bool {
+  db.workers.count_by(it => it.shop, shop_id) > 0
+    or db.bars.count_by(it => it.shop, shop_id) > 0
+    or db.requests.count_by(it => it.open, shop_id) > 0
+    or db.requests.count_by(it => it.closed, shop_id) > 0
 }
 
 export mutation set_job(user: User, edit db: State, seen: Seen<Post>, job: Job) {

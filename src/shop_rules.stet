@@ -8,7 +8,7 @@ pub fn is_storekeeper(db: State, user_id: Str, shop_id: Str) -> Bool {
   db.workers.get(user_id) == Worker { shop_id, job: :storekeeper }
 }
 
-pub fn is_unused(db: State, shop_id: Str) -> Bool {
+fn is_unused(db: State, shop_id: Str) -> Bool {
   db.workers.count_by(it => it.shop, shop_id) == 0
     and db.bars.count_by(it => it.shop, shop_id) == 0
     and db.requests.count_by(it => it.open, shop_id) == 0
