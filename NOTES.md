@@ -43,7 +43,7 @@
 - A shop may ask for its own steel, and its storekeeper may agree to their own request. That's how a shop books out what it uses itself.
 - If an agreed piece won't be collected, the storekeeper calls it off. It doesn't grow back onto its bar, but can be listed as a new one.
 - Every shop can see the lengths and dates of a bar's agreed cuts, but not who they went to.
-- A bar that's used up leaves the board. Bars are never deleted, so a bar's number is never reused.
+- A bar that's used up leaves the board and its shop's rack. Bars are never deleted, so a bar's number is never reused.
 - A person works at one shop at a time. Their requests belong to that shop, and stay with it if they leave.
 - No two shops have the same name. A shop that has never had a bar or a request is removed when its last person leaves.
 - A disabled account keeps its job, and its shop's bars stay listed, until staff give the shop another storekeeper.
