@@ -112,3 +112,14 @@ test "a storekeeper whose Agree is overtaken by a withdrawal is told, and cuts n
     expect length_of(kay, 1) == 1000
   })
 }
+
+test "requests for different bars aren't rivals, and the asker sees the owner's saw"
+    with test_tabs {
+  play(() => {
+    Mills { kay, mia, .. } = two_mills()
+    _ = [ask_for(mia, list_bar(kay, 80, 1000), 900), ask_for(mia, list_bar(kay, 80, 901), 900)]
+    expect kay.open_tab("/requests").count(css(".alert")) == 0
+    expect mia.open_tab("/requests").texts(css("figcaption span"))
+      == ["Piece 900 mm", "Saw 3 mm", "97 mm stays listed", "The whole bar, 901 mm, with no cut"]
+  })
+}

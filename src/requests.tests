@@ -50,6 +50,25 @@ test "a bar that has changed since it was shown isn't asked for" {
   })
 }
 
+test "the server refuses a shaft that the search wouldn't have offered this bar for" {
+  play(() => {
+    Mills { kay, mia, .. } = two_mills()
+    seen = Seen.of(Choice { number: list_bar(kay, 80, 1000), grade: :en8, diameter: 80 })
+    fitting = Shaft {
+      grade: :en8,
+      diameter: 75,
+      length: 600,
+      turning_allowance: 5,
+      cutting_allowance: 10,
+    }
+
+    for shaft in [Shaft { ..fitting, grade: :en24 }, Shaft { ..fitting, diameter: 76 }] {
+      call = Server.requests.ask(seen, shaft, Wanted { length: 610, purpose: "Pump shaft" })
+      expect mia.send(call) fails e and e.message == "Your shaft can't be made from this bar."
+    }
+  })
+}
+
 test "only the asking shop withdraws, and only the bar's storekeeper answers" {
   play(() => {
     Mills { kay, sam, mia } = two_mills()

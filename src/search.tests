@@ -73,7 +73,7 @@ test "a larger allowance rules a bar out, and Back returns to the earlier search
   })
 }
 
-test "a long list keeps its best twenty, and a stranger gets none" {
+test "a long list keeps its best twenty, and a stranger gets none" with test_tabs {
   play(() => {
     kay = two_mills().kay
     for extra in reverse 0..23 { _ = list_bar(kay, sizes.Millimeters(80 + extra), 1000) }
@@ -88,6 +88,9 @@ test "a long list keeps its best twenty, and a stranger gets none" {
     found = kay.send(Server.search.suggest(shaft))
     expect found.suggestions.size == 20 and found.more == 3
     expect found.suggestions[0].listing.number == 23 and found.suggestions[19].listing.number == 4
+    tab = kay.open_tab(pump_search)
+    expect tab.is_visible("23 bars will do")
+      and tab.is_visible("Not shown: 3 more, none with less waste.")
     expect joined("mal").send(Server.search.suggest(shaft)) fails e and e.kind is :forbidden
   })
 }
