@@ -14,6 +14,17 @@ pub fn of(ask: Ask, bar: Bar, saw_width: SawWidth) -> Outlook {
       and bar.diameter == ask.diameter
       and bar.length >= ask.length)
 
+  // Both shops are shown this split before anyone agrees to it.
+  claim if result is :fits(parts) {
+    if ask.length + saw_width <= bar.length {
+      parts.piece == ask.length
+        and parts.sawn_away == saw_width
+        and parts.remainder == bar.length - ask.length - saw_width
+    } else {
+      parts.piece == bar.length and parts.sawn_away == 0 and parts.remainder == 0
+    }
+  }
+
   if bar.length == 0 { return :blocked("This bar has been used up.") }
   if bar.is_held_back { return :blocked("This bar has been taken off the board.") }
   if bar.grade != ask.grade or bar.diameter != ask.diameter {

@@ -49,3 +49,17 @@ pub fn gets_its_own_cut(
     and bar.grade == ask.grade
     and bar.diameter == ask.diameter
 }
+
+// A bar goes whole only if it has no room for the blade. This doesn't call `cutting.split`, or a
+// slip there would change the rule too.
+pub fn leaves_its_remainder(before: State, after: State, was: Request, request: Request) -> Bool {
+  if was.status is :agreed or request.status is not :agreed { return true }
+  old_bar = before.bars.get(request.ask.bar_number) else return false
+  bar = after.bars.get(request.ask.bar_number) else return false
+  owner = before.shops.get(old_bar.shop_id) else return false
+  cut = bar.cuts.last() else return false
+  if old_bar.is_held_back or bar.is_held_back { return false }
+  remainder = old_bar.length - request.ask.length - owner.saw_width
+  if remainder < 0 { return cut.piece == old_bar.length }
+  cut.piece == request.ask.length and bar.length == remainder
+}

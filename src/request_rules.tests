@@ -1,7 +1,10 @@
 import server/private_rows { Private }
-import ../share/sizes { Length }
+import ../share/sizes { Length, Stretch }
+import ./bar_rows { Bar }
 import ./request_rows { Ask }
-import ./state { cut_for, force_cut, is_allowed, sams_ask, set_request }
+import ./state {
+  cut_for, force_cut, is_allowed, is_allowed_in, north_bar, sample_state, sams_ask, set_request,
+}
 
 test "a request is made in one's own name and shop, to the shop that has the bar" {
   expect is_allowed("sam", db => set_request(edit db, "new", :waiting))
@@ -45,4 +48,34 @@ test "an agreed request has a cut of its own, of the length that was asked for" 
   expect not may_grant(["first", "second"], 600) and not may_grant(["second"], 600)
   expect not may_grant(["first"], each(599, 601))
   expect not is_allowed("kay", db => set_request(edit db, "first", :agreed))
+}
+
+// Whether Kay may meet a request for `asked` of her 1,000 mm bar in this way. Her saw is 3 mm wide.
+fn may_meet(asked: Length, piece: Length, sawn_away: Stretch, remainder: Stretch) -> Bool {
+  ask = Ask { ..sams_ask, length: asked }
+  var before = sample_state()
+  set_request(edit before, "first", :waiting, ask)
+  is_allowed_in(before, "kay", db => {
+    force_cut(edit db, cut_for("first", piece, sawn_away), remainder)
+    set_request(edit db, "first", :agreed, ask)
+  })
+}
+
+test "a bar goes whole only if it covers the request and has no room for the blade" {
+  expect may_meet(each(997.01, 1000), 1000, 0, 0)
+  expect not may_meet(each(600, 997, 1000.01), 1000, 0, 0)
+  expect may_meet(997, 997, 3, 0)
+}
+
+test "a piece comes from a bar that's on the board, and its remainder stays there" {
+  (was_held_back, is_held_back) = (each(false, true), each(false, true))
+  var before = sample_state()
+  before.bars.put(1, Bar { ..north_bar(), is_held_back: was_held_back })
+  may_agree = is_allowed_in(before, "kay", db => {
+    force_cut(edit db, cut_for("first", 600, 3), 397)
+    _ = db.bars.update(1, bar => { bar.is_held_back = is_held_back })
+    set_request(edit db, "first", :agreed)
+  })
+
+  expect may_agree == not (was_held_back or is_held_back)
 }

@@ -118,5 +118,13 @@ pub State is saved_state.Stored {
 
     kept_own_cut = tx.keeps_rule("no two requests are granted the same metal", has_own_cut)
     proved require kept_own_cut
+
+    has_remainder = requests.all_changes(before.requests, (_, old_row, new_row) => {
+      (some(was), some(row)) = (old_row, new_row) else return true
+      request_rules.leaves_its_remainder(before, after, unseal(was), unseal(row))
+    })
+
+    kept_remainder = tx.keeps_rule("an agreed request leaves its remainder listed", has_remainder)
+    proved require kept_remainder
   }
 }

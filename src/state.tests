@@ -8,7 +8,7 @@ import ./shop_rows { Job }
 
 // Kay is the storekeeper at North, where Max is a machinist and Abe has asked to join. Sam is the
 // storekeeper at South. Bar 1 is North's, and Sam has twice asked for 600 mm of it.
-fn sample_state() -> State {
+pub fn sample_state() -> State {
   var db = State {}
   for id in ["north", "south"] { db.shops.put(id, shop_named(id)) }
   employ(edit db, "kay", "north", :storekeeper)
@@ -68,7 +68,15 @@ pub fn employ(edit db: State, user_id: Str, shop_id: Str, job: Job) {
 
 // Returns whether the rules let `user_id` make this edit to the sample.
 pub fn is_allowed(user_id: Str, role: Int = 0, make_edit: fn(edit State)) -> Bool {
-  before = sample_state()
+  is_allowed_in(sample_state(), user_id, role, make_edit)
+}
+
+pub fn is_allowed_in(
+  before: State,
+  user_id: Str,
+  role: Int = 0,
+  make_edit: fn(edit State),
+) -> Bool {
   var after = copy before, tx = saved_state.fake_tx(user_id, Moment.epoch(), role)
   make_edit(edit after)
   saved_state.run_rules(before, after, edit tx)
