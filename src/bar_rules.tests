@@ -1,5 +1,5 @@
 import ./bar_rows { Bar }
-import ./state { cut_for, force_cut, is_allowed, north_bar }
+import ./state { cut_for, is_allowed, north_bar, rule_against_cut }
 
 test "only its shop's storekeeper lists or changes a bar" {
   (number, cuts) = each((1, north_bar().cuts), (2, []))
@@ -17,11 +17,16 @@ test "a bar isn't deleted, or moved to another shop" {
 }
 
 test "a cut takes its piece and the shop's saw width, unless it's the whole bar" {
-  expect is_allowed("kay", db => force_cut(edit db, cut_for("first", 600, 3), 397))
-  expect is_allowed("kay", db => force_cut(edit db, cut_for("first", 1000, 0), 0))
-  expect not is_allowed("kay", db => force_cut(edit db, cut_for("first", 600, 0), 400))
-  expect not is_allowed("kay", db => force_cut(edit db, cut_for("first", 600, 2), 398))
-  expect not is_allowed("kay", db => force_cut(edit db, cut_for("first", 600, 3), 396))
+  expect rule_against_cut(600, 600, 3, 397) is none
+  expect rule_against_cut(1000, 1000, 0, 0) is none
+  rule = "a cut takes its piece and the saw's width, and is never undone"
+  expect rule_against_cut(600, 600, 0, 400) == rule
+  expect rule_against_cut(600, 600, 2, 398) == rule
+  expect rule_against_cut(600, 600, 3, 396) == rule
+}
+
+test "a new bar has no cuts" {
+  expect not is_allowed("kay", db => db.bars.put(2, north_bar()))
 }
 
 test "a bar that has been cut keeps its cuts, its grade and its diameter, and doesn't grow" {

@@ -63,3 +63,8 @@ pub fn leaves_its_remainder(before: State, after: State, was: Request, request: 
   if remainder < 0 { return cut.piece == old_bar.length }
   cut.piece == request.ask.length and bar.length == remainder
 }
+
+// The other half of `gets_its_own_cut`. It's given the request that a bar's new cut names.
+pub fn is_agreed_with_cut(bar_number: Int, was: Request, request: Request) -> Bool {
+  was.status is :waiting and request.status is :agreed and request.ask.bar_number == bar_number
+}

@@ -1,9 +1,10 @@
 import server/private_rows { Private }
-import ../share/sizes { Length, Stretch }
+import ../share/sizes { Length }
 import ./bar_rows { Bar }
-import ./request_rows { Ask }
+import ./request_rows { Ask, Status }
 import ./state {
-  cut_for, force_cut, is_allowed, is_allowed_in, north_bar, sample_state, sams_ask, set_request,
+  broken_rule, cut_for, force_cut, is_allowed, north_bar, rule_against_cut, sample_state, sams_ask,
+  set_request,
 }
 
 test "a request is made in one's own name and shop, to the shop that has the bar" {
@@ -50,32 +51,58 @@ test "an agreed request has a cut of its own, of the length that was asked for" 
   expect not is_allowed("kay", db => set_request(edit db, "first", :agreed))
 }
 
-// Whether Kay may meet a request for `asked` of her 1,000 mm bar in this way. Her saw is 3 mm wide.
-fn may_meet(asked: Length, piece: Length, sawn_away: Stretch, remainder: Stretch) -> Bool {
-  ask = Ask { ..sams_ask, length: asked }
-  var before = sample_state()
-  set_request(edit before, "first", :waiting, ask)
-  is_allowed_in(before, "kay", db => {
-    force_cut(edit db, cut_for("first", piece, sawn_away), remainder)
-    set_request(edit db, "first", :agreed, ask)
-  })
-}
-
 test "a bar goes whole only if it covers the request and has no room for the blade" {
-  expect may_meet(each(997.01, 1000), 1000, 0, 0)
-  expect not may_meet(each(600, 997, 1000.01), 1000, 0, 0)
-  expect may_meet(997, 997, 3, 0)
+  expect rule_against_cut(each(997.01, 1000), 1000, 0, 0) is none
+  expect rule_against_cut(997, 997, 3, 0) is none
+  expect rule_against_cut(each(600, 997), 1000, 0, 0)
+    == "an agreed request leaves its remainder listed"
+  expect rule_against_cut(1000.01, 1000, 0, 0) is not none
 }
 
 test "a piece comes from a bar that's on the board, and its remainder stays there" {
   (was_held_back, is_held_back) = (each(false, true), each(false, true))
   var before = sample_state()
   before.bars.put(1, Bar { ..north_bar(), is_held_back: was_held_back })
-  may_agree = is_allowed_in(before, "kay", db => {
+  broken = broken_rule(before, "kay", db => {
     force_cut(edit db, cut_for("first", 600, 3), 397)
     _ = db.bars.update(1, bar => { bar.is_held_back = is_held_back })
     set_request(edit db, "first", :agreed)
   })
 
-  expect may_agree == not (was_held_back or is_held_back)
+  expect (broken is not none) == (was_held_back or is_held_back)
+}
+
+const needs_agreement = "a bar is cut only by agreeing to a request for it"
+
+test "a bar isn't cut for a request that waits, is declined or doesn't exist" {
+  (id, status) = each(("first", Status.waiting), ("first", :declined), ("made up", :waiting))
+  broken = broken_rule(sample_state(), "kay", db => {
+    force_cut(edit db, cut_for(id, 600, 3), 397)
+    set_request(edit db, "first", status)
+  })
+
+  expect broken == needs_agreement
+}
+
+test "a request that has been agreed isn't cut again" {
+  var before = sample_state()
+  set_request(edit before, "first", :agreed)
+  broken = broken_rule(before, "kay", db => {
+    force_cut(edit db, cut_for("first", 600, 3), 397)
+    set_request(edit db, "first", each(:agreed, :collected, :called_off))
+  })
+
+  expect broken == needs_agreement
+}
+
+test "agreeing doesn't cut a second bar too" {
+  var before = sample_state()
+  before.bars.put(2, north_bar())
+  broken = broken_rule(before, "kay", db => {
+    force_cut(edit db, cut_for("first", 600, 3), 397)
+    db.bars.put(2, db.bars.get(1) else panic("it was just cut"))
+    set_request(edit db, "first", :agreed)
+  })
+
+  expect broken == needs_agreement
 }

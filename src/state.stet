@@ -57,7 +57,7 @@ pub State is saved_state.Stored {
   // nothing is saved. Each `proved require` has `stet prove` show that no mutation breaks its rule.
   fn rules(before: State, after: State, edit tx: saved_state.Tx) {
     // A new table won't compile until it's listed here.
-    State { names, shops: _, workers: _, bars: _, requests } = after
+    State { names, shops: _, workers: _, bars, requests } = after
 
     only_own_name = names.all_changes(before.names, (member_id, _, _) => member_id == tx.user_id)
     tx.guard_rule(
@@ -126,5 +126,18 @@ pub State is saved_state.Stored {
 
     kept_remainder = tx.keeps_rule("an agreed request leaves its remainder listed", has_remainder)
     proved require kept_remainder
+
+    // `metal_is_accounted_for` lets a change add one cut to a bar at most, so this tests the last.
+    has_request = bars.all_changes(before.bars, (number, old_bar, new_bar) => {
+      (some(was), some(bar)) = (old_bar, new_bar) else return true
+      if bar.cuts.size == was.cuts.size { return true }
+      cut = bar.cuts.last() else return false
+      old_row = before.requests.get(cut.request_id) else return false
+      new_row = requests.get(cut.request_id) else return false
+      request_rules.is_agreed_with_cut(number, unseal(old_row), unseal(new_row))
+    })
+
+    kept_cuts = tx.keeps_rule("a bar is cut only by agreeing to a request for it", has_request)
+    proved require kept_cuts
   }
 }

@@ -68,19 +68,28 @@ pub fn employ(edit db: State, user_id: Str, shop_id: Str, job: Job) {
 
 // Returns whether the rules let `user_id` make this edit to the sample.
 pub fn is_allowed(user_id: Str, role: Int = 0, make_edit: fn(edit State)) -> Bool {
-  is_allowed_in(sample_state(), user_id, role, make_edit)
+  broken_rule(sample_state(), user_id, role, make_edit) is none
 }
 
-pub fn is_allowed_in(
-  before: State,
-  user_id: Str,
-  role: Int = 0,
-  make_edit: fn(edit State),
-) -> Bool {
+// Returns the name of the first rule that this edit breaks. Where rules overlap, test the name, or
+// one could be lost behind another.
+pub fn broken_rule(before: State, user_id: Str, role: Int = 0, make_edit: fn(edit State)) -> Text? {
   var after = copy before, tx = saved_state.fake_tx(user_id, Moment.epoch(), role)
   make_edit(edit after)
   saved_state.run_rules(before, after, edit tx)
-  tx.broken_rule is none  // It's an Error, whose text() is the rule's message, or else its name.
+  tx.broken_rule.map(rule => Text(rule.text()))
+}
+
+// The rule that Kay breaks, if any, by agreeing to a request for `asked` with this cut. Her bar is
+// 1,000 mm long, and her saw is 3 mm wide.
+pub fn rule_against_cut(asked: Length, piece: Length, sawn_away: Stretch, left: Stretch) -> Text? {
+  ask = Ask { ..sams_ask, length: asked }
+  var before = sample_state()
+  set_request(edit before, "first", :waiting, ask)
+  broken_rule(before, "kay", db => {
+    force_cut(edit db, cut_for("first", piece, sawn_away), left)
+    set_request(edit db, "first", :agreed, ask)
+  })
 }
 
 test "only staff can set someone else's name" {
