@@ -68,3 +68,10 @@ pub fn leaves_its_remainder(before: State, after: State, was: Request, request: 
 pub fn is_agreed_with_cut(bar_number: Int, was: Request, request: Request) -> Bool {
   was.status is :waiting and request.status is :agreed and request.ask.bar_number == bar_number
 }
+
+// A storekeeper may correct a bar's length, but no step of a request does, except by a cut.
+pub fn holds_no_metal(before: State, after: State, request: Request) -> Bool {
+  old_bar = before.bars.get(request.ask.bar_number) else return true
+  bar = after.bars.get(request.ask.bar_number) else return false
+  bar.length == old_bar.length or bar.cuts.size > old_bar.cuts.size
+}

@@ -2,9 +2,10 @@ import server/private_rows { Private }
 import ../share/sizes { Length }
 import ./bar_rows { Bar }
 import ./request_rows { Ask, Status }
+import ./roles { Role }
 import ./state {
-  broken_rule, cut_for, force_cut, is_allowed, north_bar, rule_against_cut, sample_state, sams_ask,
-  set_request,
+  broken_rule, cut_for, employ, force_cut, is_allowed, north_bar, rule_against_cut, sample_state,
+  sams_ask, set_request,
 }
 
 test "a request is made in one's own name and shop, to the shop that has the bar" {
@@ -37,6 +38,46 @@ test "each side takes only its own steps, and neither alters what was asked" {
   expect not is_allowed("kay", db => db.requests.put("first", Private("east", declined)))
 }
 
+// Every step that anyone may take with South's request for North's bar.
+table may_step(who: Str, was: Status, status: Status) -> Bool {
+  "sam" or "mia" | :waiting | :withdrawn                => true
+  "kay"          | :waiting | :agreed or :declined      => true
+  "kay"          | :agreed  | :collected or :called_off => true
+  _              | _        | _                         => false
+}
+
+test "nobody takes any other step, even as an admin, so a request is answered once" {
+  for was in Status.all {
+    var before = sample_state()
+    employ(edit before, "mia", "south", :machinist)
+    employ(edit before, "sue", "south", :applicant)
+    set_request(edit before, "first", was)
+    for status in Status.all.filter(it => it != was) {
+      for who in ["kay", "max", "abe", "sam", "mia", "sue", "new"] {
+        broken = broken_rule(before, who, Role.admin.rank(), db => {
+          if status is :agreed { force_cut(edit db, cut_for("first", 600, 3), 397) }
+          set_request(edit db, "first", status)
+        })
+
+        expect (broken is none) == may_step(who, was, status)
+      }
+    }
+  }
+}
+
+test "asking, withdrawing and declining take no metal" {
+  (id, status) = each(("new", Status.waiting), ("own", :withdrawn), ("own", :declined))
+  own = Request { ask: Ask { ..sams_ask, asker_id: "kay" }, updated_at: Moment.epoch() }
+  var before = sample_state()
+  before.requests.put("own", Private("north", own))
+  broken = broken_rule(before, "kay", db => {
+    db.requests.put(id, Private("north", Request { ..own, status }))
+    db.bars.put(1, Bar { ..north_bar(), length: 400 })
+  })
+
+  expect broken == "a request changes its bar's length only by a cut"
+}
+
 fn may_grant(ids: [Str], piece: Length) -> Bool {
   is_allowed("kay", db => {
     force_cut(edit db, cut_for("first", piece, 3), 997 - piece)
@@ -49,6 +90,18 @@ test "an agreed request has a cut of its own, of the length that was asked for" 
   expect not may_grant(["first", "second"], 600) and not may_grant(["second"], 600)
   expect not may_grant(["first"], each(599, 601))
   expect not is_allowed("kay", db => set_request(edit db, "first", :agreed))
+}
+
+test "a request isn't granted from another grade or diameter" {
+  ask = each(Ask { ..sams_ask, grade: :en24 }, Ask { ..sams_ask, diameter: 79.99 })
+  var before = sample_state()
+  set_request(edit before, "first", :waiting, ask)
+  broken = broken_rule(before, "kay", db => {
+    force_cut(edit db, cut_for("first", 600, 3), 397)
+    set_request(edit db, "first", :agreed, ask)
+  })
+
+  expect broken is not none
 }
 
 test "a bar goes whole only if it covers the request and has no room for the blade" {

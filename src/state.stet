@@ -139,5 +139,13 @@ pub State is saved_state.Stored {
 
     kept_cuts = tx.keeps_rule("a bar is cut only by agreeing to a request for it", has_request)
     proved require kept_cuts
+
+    holds_none = requests.all_changes(before.requests, (_, _, new_row) => {
+      row = new_row else return true
+      request_rules.holds_no_metal(before, after, unseal(row))
+    })
+
+    kept_lengths = tx.keeps_rule("a request changes its bar's length only by a cut", holds_none)
+    proved require kept_lengths
   }
 }
