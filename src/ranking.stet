@@ -7,24 +7,47 @@ pub data Candidate { number: Int, stock: Stock, saw_width: SawWidth }
 // `shaved` is a bulk, as in cutting.stet.
 pub data Fit { candidate: Candidate, split: Split, shaved: Int }
 
-spec fn covers(stock: Stock, shaft: Shaft) -> Bool {
+pub spec fn covers(stock: Stock, shaft: Shaft) -> Bool {
   stock.grade == shaft.grade
     and stock.diameter >= shaft.diameter + shaft.turning_allowance
     and stock.length >= shaft.length + shaft.cutting_allowance
 }
 
-// Whatever was in the bar, and ends up in neither the remainder nor the shaft.
-spec fn metal_lost(fit: Fit, shaft: Shaft) -> Int {
-  (bar, finished) = (fit.candidate.stock.diameter.units, shaft.diameter.units)
-  bar * bar * (fit.candidate.stock.length.units - fit.split.remainder.units)
-    - finished * finished * shaft.length.units
+// The rough length is sawn off and the rest stays, unless the bar has no room for the blade.
+pub spec fn is_cut_for(split: Split, candidate: Candidate, shaft: Shaft) -> Bool {
+  Candidate { stock, saw_width, .. } = candidate
+  rough = shaft.length + shaft.cutting_allowance
+  if rough + saw_width <= stock.length {
+    split.piece == rough
+      and split.sawn_away == saw_width
+      and split.remainder == stock.length - rough - saw_width
+  } else {
+    split.piece == stock.length and split.sawn_away == 0 and split.remainder == 0
+  }
+}
+
+// Whatever leaves the bar, and doesn't end up in the shaft.
+pub spec fn metal_lost(candidate: Candidate, shaft: Shaft) -> Int {
+  Candidate { stock, saw_width, .. } = candidate
+  (bar, finished) = (stock.diameter.units, shaft.diameter.units)
+  needed = shaft.length.units + shaft.cutting_allowance.units + saw_width.units
+  bar * bar * min(needed, stock.length.units) - finished * finished * shaft.length.units
+}
+
+// Of two bars that waste the same, the shorter comes first, which saves long bars for long shafts.
+pub spec fn is_better(a: Candidate, b: Candidate, shaft: Shaft) -> Bool {
+  (a_lost, b_lost) = (metal_lost(a, shaft), metal_lost(b, shaft))
+  if a_lost != b_lost { return a_lost < b_lost }
+  if a.stock.length != b.stock.length { return a.stock.length < b.stock.length }
+  a.number < b.number
 }
 
 fn try_fit(candidate: Candidate, shaft: Shaft) -> Fit? {
   claim (result is not none) == covers(candidate.stock, shaft)
   claim if result is some(fit) {
     fit.candidate == candidate
-      and fit.shaved == metal_lost(fit, shaft)
+      and fit.shaved == metal_lost(candidate, shaft)
+      and is_cut_for(fit.split, candidate, shaft)
       and fit.split.piece >= shaft.length + shaft.cutting_allowance
   }
 
@@ -35,7 +58,6 @@ fn try_fit(candidate: Candidate, shaft: Shaft) -> Fit? {
   Fit { candidate, split, shaved: taken - bulk(shaft.diameter, shaft.length) }
 }
 
-// Of two bars that waste the same, the shorter comes first, which saves long bars for long shafts.
 pub fn rank(candidates: [Candidate], shaft: Shaft) -> List<Fit> {
   claim every fit in result {
     candidates.has(fit.candidate) and covers(fit.candidate.stock, shaft)
@@ -47,8 +69,21 @@ pub fn rank(candidates: [Candidate], shaft: Shaft) -> List<Fit> {
     }
   }
 
-  claim every fit in result { fit.shaved == metal_lost(fit, shaft) }
-  claim every i in 1..result.size { result[i - 1].shaved <= result[i].shaved }
+  claim every fit in result {
+    is_cut_for(fit.split, fit.candidate, shaft) and fit.shaved == metal_lost(fit.candidate, shaft)
+  }
+
+  claim every later in 0..result.size {
+    every earlier in 0..later {
+      not is_better(result[later].candidate, result[earlier].candidate, shaft)
+    }
+  }
+
+  // No bar is suggested twice.
+  claim result.size == candidates.count(it => covers(it.stock, shaft))
+  claim if candidates.all_distinct(it => it.number) {
+    result.all_distinct(fit => fit.candidate.number)
+  }
 
   // Nobody is sent to fetch a piece that's too short for the job.
   claim every fit in result { fit.split.piece >= shaft.length + shaft.cutting_allowance }
