@@ -14,6 +14,12 @@ import ./state { State }
 // test.
 pub check Member { pub readonly user_id: Text, pub readonly shop_id: Text, job: Job }
 
+// The id of the shop that someone has been let into, as claims see it.
+pub spec fn shop_of(db: State, user_id: Str) -> Text? {
+  worker = try db.workers.row(user_id)
+  if worker.job is :machinist | :storekeeper { worker.shop_id } else { none }
+}
+
 pub fn member(db: State, user: User) -> Member {
   worker =
     db.workers.get(user.id) else fail no_shop("Join a shop, or set one up, to use the exchange.")

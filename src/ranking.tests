@@ -1,7 +1,7 @@
 import ../share/grades { Grade }
 import ../share/sizes { Diameter, Stretch }
 
-const pump_shaft = Shaft {
+pub const pump_shaft: Shaft = Shaft {
   grade: :en8,
   diameter: 75,
   length: 600,

@@ -6,6 +6,7 @@ import ../share/sizes { Diameter, Stretch }
 import ./access
 import ./bars { Listing }
 import ./ranking { Candidate }
+import ./search_spec { beats_any, is_best_first, is_truthful, suitable }
 import ./state { State }
 
 const most_suggestions = 20
@@ -22,14 +23,33 @@ pub data Found {
 
 // The search screen calls this with none until its form has been filled in.
 export query suggest(user: User, db: State, wanted: Shaft?) -> Found {
+  claim if search_spec.every_bar_has_a_shop(db) {
+    succeeds == (access.shop_of(db, user.id) is not none)
+  }
+
+  claim if succeeds and wanted is some(shaft) {
+    every sent in result.suggestions { is_truthful(db, sent, shaft) }
+  }
+
+  claim if succeeds { result.suggestions.size <= 20 }
+  claim if succeeds { result.suggestions.all_distinct(sent => sent.listing.number) }
+  claim if succeeds and wanted is some(shaft) { is_best_first(db, result.suggestions, shaft) }
+
+  // A bar that would do is left out only for 20 that are at least as good, and the reply says so.
+  claim if succeeds and wanted is some(shaft) {
+    every number: Int {
+      is_sent = any sent in result.suggestions { sent.listing.number == number }
+      if suitable(db, number, shaft) is not none and not is_sent {
+        result.suggestions.size == 20
+          and result.more > 0
+          and not beats_any(db, number, result.suggestions, shaft)
+      }
+    }
+  }
+
   viewer = access.member(db, user)
   shaft = wanted else return Found {}
-  candidates = access.board_of_grade(db, viewer, shaft.grade).map(((number, bar)) => Candidate {
-    number,
-    stock: bar.stock(),
-    saw_width: access.shop(db, viewer, bar.shop_id).saw_width,
-  })
-
+  candidates = candidates_for(db, viewer, shaft)
   fits = ranking.rank(candidates, shaft)
   shown = min(fits.size, most_suggestions)
   Found {
@@ -38,6 +58,27 @@ export query suggest(user: User, db: State, wanted: Shaft?) -> Found {
     too_thin: candidates.count(it => cutting.shortfall(it.stock, shaft) == :too_thin),
     too_short: candidates.count(it => cutting.shortfall(it.stock, shaft) == :too_short),
   }
+}
+
+fn candidates_for(db: State, viewer: access.Member, shaft: Shaft) -> List<Candidate> {
+  claim if succeeds { result.all_distinct(it => it.number) }
+  claim if succeeds {
+    every bar in result {
+      if ranking.covers(bar.stock, shaft) { suitable(db, bar.number, shaft) == bar }
+    }
+  }
+
+  claim if succeeds {
+    every number: Int {
+      if suitable(db, number, shaft) is some(bar) { result.has(bar) }
+    }
+  }
+
+  access.board_of_grade(db, viewer, shaft.grade).map(((number, bar)) => Candidate {
+    number,
+    stock: bar.stock(),
+    saw_width: access.shop(db, viewer, bar.shop_id).saw_width,
+  })
 }
 
 fn suggestion(db: State, viewer: access.Member, fit: ranking.Fit) -> Suggestion {

@@ -2,7 +2,9 @@ import test_tabs { css }
 import server/scenarios
 import ./account { joined }
 import ./main { play }
-import ./mills { Mills, list_bar, two_mills }
+import ./mills { Mills, ask_for, list_bar, two_mills }
+import ./ranking { pump_shaft }
+import ./requests
 
 with scenarios
 
@@ -77,20 +79,26 @@ test "a long list keeps its best twenty, and a stranger gets none" with test_tab
   play(() => {
     kay = two_mills().kay
     for extra in reverse 0..23 { _ = list_bar(kay, sizes.Millimeters(80 + extra), 1000) }
-    shaft = Shaft {
-      grade: :en8,
-      diameter: 75,
-      length: 600,
-      turning_allowance: 5,
-      cutting_allowance: 10,
-    }
-
-    found = kay.send(Server.search.suggest(shaft))
+    found = kay.send(Server.search.suggest(pump_shaft))
     expect found.suggestions.size == 20 and found.more == 3
     expect found.suggestions[0].listing.number == 23 and found.suggestions[19].listing.number == 4
     tab = kay.open_tab(pump_search)
     expect tab.is_visible("23 bars will do")
       and tab.is_visible("Not shown: 3 more, none with less waste.")
-    expect joined("mal").send(Server.search.suggest(shaft)) fails e and e.kind is :forbidden
+    expect joined("mal").send(Server.search.suggest(pump_shaft)) fails e and e.kind is :forbidden
+  })
+}
+
+test "a remainder is suggested at its new size, until it's too short" {
+  play(() => {
+    Mills { kay, mia, .. } = two_mills()
+    number = list_bar(kay, 80, 1000)
+    kay.send(Server.requests.agree(ask_for(mia, number, 387), ""))
+    expect mia.send(Server.search.suggest(pump_shaft)).suggestions.map(it => it.split)
+      == [Split { piece: 610, sawn_away: 0, remainder: 0 }]
+
+    kay.send(Server.requests.agree(ask_for(mia, number, 0.01), ""))
+    found = mia.send(Server.search.suggest(pump_shaft))
+    expect found.suggestions.is_empty() and found.too_short == 1 and found.more == 0
   })
 }

@@ -1,0 +1,55 @@
+// The words that `search.suggest` makes its claims in. They read the saved rows themselves, and use
+// no index and none of the code that they judge.
+import ../share/cutting { Shaft, Stock }
+import ./ranking { Candidate }
+import ./search { Suggestion }
+import ./shops
+import ./state { State }
+
+// The saved bar with that number and its own shop's saw, if it's on the board and covers the shaft.
+pub spec fn suitable(db: State, number: Int, shaft: Shaft) -> Candidate? {
+  bar = try db.bars.row(number)
+  owner = try db.shops.row(bar.shop_id)
+  stock = Stock { grade: bar.grade, diameter: bar.diameter, length: bar.length }
+  if bar.is_held_back or not ranking.covers(stock, shaft) { return none }
+  Candidate { number, stock, saw_width: owner.saw_width }
+}
+
+spec fn beats(db: State, number: Int, other_number: Int, shaft: Shaft) -> Bool {
+  suitable(db, number, shaft) is some(bar)
+    and suitable(db, other_number, shaft) is some(other)
+    and ranking.is_better(bar, other, shaft)
+}
+
+pub spec fn is_best_first(db: State, sent: [Suggestion], shaft: Shaft) -> Bool {
+  every later in 0..sent.size {
+    every earlier in 0..later {
+      not beats(db, sent[later].listing.number, sent[earlier].listing.number, shaft)
+    }
+  }
+}
+
+spec fn is_shop_of(db: State, sent: shops.Details, number: Int) -> Bool {
+  db.bars.row(number) is some(bar)
+    and db.shops.row(bar.shop_id) is some(owner)
+    and sent.name == owner.name
+    and sent.phone == owner.phone
+}
+
+pub spec fn beats_any(db: State, number: Int, sent: [Suggestion], shaft: Shaft) -> Bool {
+  any other in sent { beats(db, number, other.listing.number, shaft) }
+}
+
+// The bar would do, and is shown with its saved size, its shop and the cut that their saw makes.
+pub spec fn is_truthful(db: State, sent: Suggestion, shaft: Shaft) -> Bool {
+  suitable(db, sent.listing.number, shaft) is some(bar)
+    and sent.listing.stock == bar.stock
+    and ranking.is_cut_for(sent.split, bar, shaft)
+    and is_shop_of(db, sent.listing.shop, bar.number)
+}
+
+pub spec fn every_bar_has_a_shop(db: State) -> Bool {
+  every number: Int {
+    if db.bars.row(number) is some(bar) { db.shops.row(bar.shop_id) is not none }
+  }
+}
