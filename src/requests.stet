@@ -11,6 +11,7 @@ import ./bar_rows { Bar, Cut }
 import ./news_mail { News }
 import ./outlook
 import ./request_rows { Ask, Purpose, Request, Status }
+import ./request_spec { is_as_asked, may_agree, may_ask, saved_request }
 import ./state { State }
 
 pub type Reply = bar_rows.Note
@@ -29,6 +30,11 @@ export mutation ask(
   shaft: Shaft?,
   wanted: Wanted,
 ) -> Text {
+  claim succeeds == may_ask(old db, user.id, seen.value, shaft, wanted)
+  claim if succeeds {
+    saved_request(db, result) is some(saved) and is_as_asked(saved, seen.value, shaft, wanted)
+  }
+
   viewer = access.member(db, user)
   Choice { number, grade, diameter } = seen.value
   bar = access.bar(db, viewer, number)
@@ -86,6 +92,10 @@ fn split_or_refuse(db: State, viewer: access.Member, asked: Ask, bar: Bar) -> Sp
 
 // The cut is taken off the listing now, although the bar may not be sawn until later.
 export mutation agree(user: User, now: Now, edit db: State, edit tx: Tx, id: Text, reply: Reply) {
+  // The rules would all hold if nothing were ever agreed.
+  claim succeeds == may_agree(old db, user.id, id)
+  claim if succeeds { saved_request(db, id)?.status == :agreed }
+
   dealing = access.request_to_answer(db, user, id)
   check_status(dealing, :waiting)
   number = dealing.request.ask.bar_number

@@ -1,0 +1,56 @@
+// The words that claims about requests are made in. None of this is built, and it uses none of the
+// code that it judges.
+import server/private_rows
+import ../share/cutting { Shaft, Stock }
+import ./access
+import ./ranking
+import ./request_rows { Request }
+import ./requests { Choice, Wanted }
+import ./shop_rows { Worker }
+import ./state { State }
+
+pub spec fn saved_request(db: State, id: Str) -> Request? {
+  stored = try db.requests.row(id)
+  stored.read(private_rows.read_as(stored.owner))
+}
+
+// Whether that bar is on the board, and has such a piece in it.
+pub spec fn offers(db: State, number: Int, piece: Stock) -> Bool {
+  db.bars.row(number) is some(bar)
+    and db.shops.row(bar.shop_id) is not none
+    and not bar.is_held_back
+    and bar.grade == piece.grade
+    and bar.diameter == piece.diameter
+    and bar.length >= piece.length
+}
+
+pub spec fn may_agree(db: State, user_id: Str, id: Str) -> Bool {
+  Request { ask, status, .. } = saved_request(db, id) else return false
+  status is :waiting
+    and db.workers.row(user_id) == Worker { shop_id: ask.supplier_id, job: :storekeeper }
+    and db.bars.row(ask.bar_number)?.shop_id == ask.supplier_id
+    and offers(db, ask.bar_number, Stock {
+      grade: ask.grade,
+      diameter: ask.diameter,
+      length: ask.length,
+    })
+}
+
+pub spec fn may_ask(
+  db: State,
+  user_id: Str,
+  choice: Choice,
+  shaft: Shaft?,
+  wanted: Wanted,
+) -> Bool {
+  piece = Stock { grade: choice.grade, diameter: choice.diameter, length: wanted.length }
+  if shaft is some(finished) and not ranking.covers(piece, finished) { return false }
+  access.shop_of(db, user_id) is not none and offers(db, choice.number, piece)
+}
+
+pub spec fn is_as_asked(request: Request, choice: Choice, shaft: Shaft?, wanted: Wanted) -> Bool {
+  ask = request.ask
+  choice == Choice { number: ask.bar_number, grade: ask.grade, diameter: ask.diameter }
+    and wanted == Wanted { length: ask.length, purpose: ask.purpose, is_urgent: ask.is_urgent }
+    and shaft == ask.shaft
+}
