@@ -6,6 +6,7 @@ import server/private_rows { Private }
 import ../share/grades { Grade }
 import ./bar_rows { Bar }
 import ./request_rows { Request }
+import ./request_spec { is_open, is_party_to }
 import ./roles { Role }
 import ./shop_rows { Job, Shop, Worker }
 import ./state { State }
@@ -137,12 +138,38 @@ pub fn read_request(viewer: Member, id: Str, stored: Private<Request>) -> Dealin
 }
 
 pub fn open_requests(db: State, viewer: Member) -> List<Dealing> {
+  claim every dealing in result { is_party_to(db, viewer.shop_id, dealing.id) }
+  claim every id: Text {
+    if is_party_to(db, viewer.shop_id, id) and is_open(db, id) {
+      any dealing in result { dealing.id == id }
+    }
+  }
+
   rows = db.requests.all_with_key(it => it.open, viewer.shop_id).to_list()
+  prove every id: Text {
+    if is_party_to(db, viewer.shop_id, id) and is_open(db, id) {
+      any row in rows { row.0 == id }
+    }
+  }
+
   rows.filter_map(((id, stored)) => read_request(viewer, id, stored))
 }
 
 pub fn closed_requests(db: State, viewer: Member) -> List<Dealing> {
+  claim every dealing in result { is_party_to(db, viewer.shop_id, dealing.id) }
+  claim every id: Text {
+    if is_party_to(db, viewer.shop_id, id) and not is_open(db, id) {
+      any dealing in result { dealing.id == id }
+    }
+  }
+
   rows = db.requests.all_with_key(it => it.closed, viewer.shop_id).to_list()
+  prove every id: Text {
+    if is_party_to(db, viewer.shop_id, id) and not is_open(db, id) {
+      any row in rows { row.0 == id }
+    }
+  }
+
   rows.filter_map(((id, stored)) => read_request(viewer, id, stored))
 }
 

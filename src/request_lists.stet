@@ -5,6 +5,7 @@ import ./access { Dealing, Member }
 import ./account
 import ./outlook
 import ./request_rows
+import ./request_spec { is_open, may_see }
 import ./shops
 import ./state { State }
 
@@ -33,6 +34,18 @@ pub data ShownRequest {
 
 // Stopped mills come first, and then whoever has waited longest.
 export query open(user: User, db: State) -> List<ShownRequest> {
+  claim if succeeds {
+    every sent in result { may_see(db, user.id, sent.id) }
+  }
+
+  claim if succeeds {
+    every id: Text {
+      if may_see(db, user.id, id) and is_open(db, id) {
+        any sent in result { sent.id == id }
+      }
+    }
+  }
+
   viewer = access.member(db, user)
   access.open_requests(db, viewer)
     .map(dealing => shown(db, viewer, dealing))
@@ -40,11 +53,25 @@ export query open(user: User, db: State) -> List<ShownRequest> {
 }
 
 export query closed(user: User, db: State) -> List<ShownRequest> {
+  claim if succeeds {
+    every sent in result { may_see(db, user.id, sent.id) }
+  }
+
+  claim if succeeds {
+    every id: Text {
+      if may_see(db, user.id, id) and not is_open(db, id) {
+        any sent in result { sent.id == id }
+      }
+    }
+  }
+
   viewer = access.member(db, user)
   access.closed_requests(db, viewer).map(dealing => shown(db, viewer, dealing))
 }
 
 fn shown(db: State, viewer: Member, dealing: Dealing) -> ShownRequest {
+  claim if succeeds { result.id == dealing.id }
+
   request_rows.Request { ask, status, reply, updated_at } = dealing.request
   bar = access.bar(db, viewer, ask.bar_number)
   supplier = shops.details_of(db, viewer, ask.supplier_id)

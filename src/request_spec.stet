@@ -14,6 +14,18 @@ pub spec fn saved_request(db: State, id: Str) -> Request? {
   stored.read(private_rows.read_as(stored.owner))
 }
 
+pub spec fn is_open(db: State, id: Str) -> Bool {
+  saved_request(db, id)?.status is some(:waiting | :agreed)
+}
+
+pub spec fn is_party_to(db: State, shop_id: Str, id: Str) -> Bool {
+  db.requests.row(id)?.owner == shop_id or saved_request(db, id)?.ask.supplier_id == shop_id
+}
+
+pub spec fn may_see(db: State, user_id: Str, id: Str) -> Bool {
+  access.shop_of(db, user_id) is some(shop_id) and is_party_to(db, shop_id, id)
+}
+
 // Whether that bar is on the board, and has such a piece in it.
 pub spec fn offers(db: State, number: Int, piece: Stock) -> Bool {
   db.bars.row(number) is some(bar)

@@ -1,0 +1,101 @@
+// Proves that a request stays between its two shops. Nothing calls this code. Each function makes a
+// call twice, changing only what the caller may not see, and claims that it ends the same way.
+import calls { CallError }
+import error
+import server/backend { Now, Tx, User }
+import ../share/cutting { Shaft }
+import ./bars
+import ./request_lists
+import ./request_spec { may_see }
+import ./requests { Reply }
+import ./search
+import ./shops
+import ./state { State }
+import ./to_do
+
+type Outcome<T> = replied(T) | refused(CallError) | failed(error.Error)
+
+fn outcome<T>(call: fn() -> T fails CallError | error.Error) -> Outcome<T> {
+  reply = call() catch failure {
+    return match failure {
+      CallError(refusal) => :refused(refusal)
+      error.Error(cause) => :failed(cause)
+    }
+  }
+
+  :replied(reply)
+}
+
+// The replies to the queries about bars and shops. Add a field for each new one.
+type Board {
+  board: Outcome<List<bars.Listing>>,
+  rack: Outcome<List<bars.Listing>>,
+  one: Outcome<bars.Listing>,
+  cuts: Outcome<List<bars.PastCut>>,
+  found: Outcome<search.Found>,
+  grades: Outcome<List<search.GradeOnOffer>>,
+  directory: Outcome<List<shops.ShopEntry>>,
+  workplace: Outcome<shops.Workplace?>,
+  own_shop: Outcome<shops.OwnShop>,
+}
+
+fn read_board(user: User, db: State, number: Int, shaft: Shaft?) -> Board {
+  Board {
+    board: outcome(() => bars.board(user, db)),
+    rack: outcome(() => bars.rack(user, db)),
+    one: outcome(() => bars.one(user, db, number)),
+    cuts: outcome(() => bars.cuts(user, db, number)),
+    found: outcome(() => search.suggest(user, db, shaft)),
+    grades: outcome(() => search.grades_on_offer(user, db)),
+    directory: outcome(() => shops.directory(user, db)),
+    workplace: outcome(() => shops.my_workplace(user, db)),
+    own_shop: outcome(() => shops.mine(user, db)),
+  }
+}
+
+// Those replies would be the same with any other requests, or with none.
+pub fn board_hides_requests(
+  user: User,
+  edit db: State,
+  other: State,
+  number: Int,
+  shaft: Shaft?,
+) -> ProofOnly<Bool> fails nothing {
+  claim result
+
+  before = read_board(user, db, number, shaft)
+  db.requests = copy other.requests
+  after = read_board(user, db, number, shaft)
+  proof_only(identical(before, after))
+}
+
+// The mutations that take a request's id. Add a case for each new one.
+pub type Step = agree(Reply) | decline(Reply) | withdraw | hand_over | call_off
+
+fn take_step(user: User, now: Now, edit db: State, edit tx: Tx, id: Text, step: Step) {
+  match step {
+    :agree(reply) => requests.agree(user, now, edit db, edit tx, id, reply)
+    :decline(reply) => requests.decline(user, now, edit db, edit tx, id, reply)
+    :withdraw => requests.withdraw(user, now, edit db, id)
+    :hand_over => requests.hand_over(user, now, edit db, id)
+    :call_off => requests.call_off(user, now, edit db, edit tx, id)
+  }
+}
+
+// An outsider who has a request's id is refused just as if there were no such request.
+pub fn refusals_hide_requests(
+  user: User,
+  now: Now,
+  edit db: State,
+  edit tx: Tx,
+  id: Text,
+  step: Step,
+) -> ProofOnly<Bool> fails nothing {
+  claim result
+
+  spec is_insider = may_see(db, user.id, id)
+  with_it = outcome(() => take_step(user, now, edit db, edit tx, id, step))
+  db.requests.remove(id)
+  without_it = outcome(() => take_step(user, now, edit db, edit tx, id, step))
+  proof_only(is_insider or (with_it is :refused(_) and identical(with_it, without_it)))
+}
