@@ -1,13 +1,14 @@
 import calls
 import server/access_test { Customer }
 import server/request_search
-import server/scenarios { anonymous }
+import server/scenarios { TestClient, anonymous, checkpoint }
 import server/two_worlds
-import ./account { joined, signed_in }
+import ./account { joined, mailed_code, signed_in }
 import ./crew { hired, post_of }
 import ./main { play }
 import ./mills { Mills, ask_for, asking, list_bar, two_mills }
-import ./people { invited }
+import ./people { id_of, invited }
+import ./reset { use_a_link }
 import ./shops { set_up_shop }
 import ./requests
 
@@ -44,6 +45,10 @@ test "only staff can tell what a member's email address is" with scenarios {
     bo.send(Server.crew.ask_to_join(set_up_shop(admin, "North Mill")))
     details = admin.send(Server.shops.mine()).details
     expect bo.send(Server.shops.update(calls.Edit.of(details, details))) fails _
+    for outsider in [copy bo, anonymous()] {
+      outsider.send(Server.reset.send_link("ann@example.com"))
+      use_a_link(outsider)
+    }
   })
 }
 
@@ -54,12 +59,10 @@ test "a third shop and the admin can't tell that one shop has asked another for 
     (Mills { kay, mia, .. }, eve) = (two_mills(), joined("eve"))
     (_, number) = (set_up_shop(eve, "East Mill"), list_bar(kay, 80, 1000))
     call = asking(mia, number, 600)
-    _ = worlds.secretly(
-      owner: mia,
-      outsiders: [copy eve, signed_in("admin"), anonymous()],
-      () => mia.post_call(call),
-    )
+    outsiders = [copy eve, signed_in("admin"), anonymous()]
+    _ = worlds.secretly(owner: mia, outsiders, () => mia.post_call(call))
     eve.send(Server.requests.withdraw(ask_for(eve, number, 1000)))
+    for outsider in outsiders { use_a_link(outsider) }
   })
 }
 
@@ -95,6 +98,9 @@ fn set_up_users(name: Str) -> Customer {
   user.send(Server.requests.agree(ids[0], "{name} agrees"))
   _ = hired(user, "gone-{name}")
   user.send(Server.crew.remove(post_of(user, "gone-{name}")))
+  joined("waiting-{name}").send(Server.crew.ask_to_join(user.send(Server.shops.mine()).id))
+  leave_invitation_open(admin, user, "invited-{name}")
+  use_a_link(user)
   Customer {
     people: [user, machinist],
     staff: [copy admin, copy clerk],  // They may see every user's data.
@@ -106,4 +112,13 @@ fn set_up_users(name: Str) -> Customer {
       (removed, removal),
     ],
   }
+}
+
+// The two refused calls show the search the invitation's id and its code, while both still work.
+fn leave_invitation_open(admin: TestClient, user: TestClient, name: Str) {
+  since = checkpoint()
+  admin.send(Server.people.invite(name, "{name}@example.com", :member))
+  expect user.send(Server.people.withdraw(id_of(admin, name))) fails e and e.kind is :forbidden
+  expect user.send(Server.reset.set_password(mailed_code(name, since), "short")) fails e
+    and e.kind is :invalid
 }

@@ -7,6 +7,7 @@ import ./crew { hired, post_of }
 import ./main { play }
 import ./mills { Mills, ask_for, asking, length_of, list_bar, two_mills }
 import ./request_rows { Status }
+import ./reset { use_a_link }
 import ./shops { set_up_shop }
 
 with scenarios
@@ -21,9 +22,11 @@ fn outsiders_to(mills: Mills) -> List<TestClient> {
   [eve, abe, rex, signed_in("admin"), anonymous()]
 }
 
-// Asks for the rest of the bar, which `two_worlds` can't make up by itself.
-fn pry(outsider: TestClient, number: Int) {
-  outsider.send(Server.requests.withdraw(ask_for(outsider, number, length_of(outsider, number))))
+// The calls that `two_worlds` can't make up by itself.
+fn pry(outsiders: [TestClient], number: Int) {
+  eve = outsiders[0]
+  eve.send(Server.requests.withdraw(ask_for(eve, number, length_of(eve, number))))
+  for outsider in outsiders { use_a_link(outsider) }
 }
 
 // Sends the request, and takes it as far as that status.
@@ -59,7 +62,7 @@ test "outsiders can't tell that there was a request, once it's declined or withd
       deal(mills.mia, request, mills.kay, status, "It's bent.")
     })
 
-    pry(outsiders[0], number)
+    pry(outsiders, number)
   })
 }
 
@@ -79,6 +82,6 @@ test "outsiders can't tell who a cut went to, what for, with what reply, or what
       () => deal(wes, from_west, mills.kay, :agreed, "Bring a truck."),
     )
 
-    pry(outsiders[0], number)
+    pry(outsiders, number)
   })
 }
