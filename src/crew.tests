@@ -1,9 +1,8 @@
-import tasks
 import test_tabs { css }
 import server/scenarios { TestClient, becomes_true }
 import ./account { joined, signed_in }
 import ./main { play }
-import ./mills { ask_for, list_bar }
+import ./mills { ask_for, list_bar, race }
 import ./shops { set_up_shop }
 
 with scenarios
@@ -86,10 +85,24 @@ test "when both storekeepers leave at once, one has to stay" {
     north = set_up_shop(kay, "North Mill")
     _ = list_bar(kay, 80, 1000)
     keepers = [hired(kay, "kit", :storekeeper), kay]
-    simulate(only: [], () => {
-      replies = tasks.map_index(2, i => keepers[i].post_call(Server.crew.leave(north)))
-      expect replies.count(reply => reply.contains("A shop needs a storekeeper.")) == 1
-    })
+    replies = race(keepers.map(keeper => keeper.new_call(Server.crew.leave(north))))
+    expect replies.count(reply => reply.contains("A shop needs a storekeeper.")) == 1
+  })
+}
+
+test "when two storekeepers remove each other at once, one stays" {
+  play(() => {
+    kay = joined("kay")
+    north = set_up_shop(kay, "North Mill")
+    kit = hired(kay, "kit", :storekeeper)
+    racers = [
+      kay.new_call(Server.crew.remove(post_of(kay, "kit"))),
+      kit.new_call(Server.crew.remove(post_of(kit, "kay"))),
+    ]
+    statuses = race(racers).map(reply => reply.status())
+    expect statuses.sorted() == [200, 404]
+    expect signed_in("admin").send(Server.crew.list(north)).map(it => it.name)
+      == [if statuses[0] == 200 { "kay" } else { "kit" }]
   })
 }
 

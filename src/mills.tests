@@ -1,6 +1,7 @@
 // The people and the steps that most scenes start with.
 import calls { ExportCall, Seen }
-import server/scenarios { TestClient }
+import tasks
+import server/scenarios { Call, DiskFault, Reply, TestClient, set_disk_fault, wait }
 import ../share/grades { Grade }
 import ../share/sizes { Diameter, Length, Stretch }
 import ./account { joined }
@@ -49,4 +50,17 @@ pub fn asking(
 // Returns the request's id.
 pub fn ask_for(member: TestClient, number: Int, length: Length) -> Text {
   member.send(asking(member, number, length))
+}
+
+// Sends the calls together, and returns their replies. `simulate` tries only a few orders of a
+// scene, so this also varies who starts, how far ahead, and whether their save is still being
+// synced when the others arrive.
+pub fn race(racers: [Call]) -> List<Reply> {
+  gap = each(0ms, 1ms, 2ms, 5ms)
+  shift = if gap > 0ms { each(0..racers.size) } else { 0 }
+  set_disk_fault(each(DiskFault.ok, :slow(20ms)))
+  simulate(only: [], () => tasks.map_index(racers.size, i => {
+    if gap > 0ms { wait(gap * ((i + shift) % racers.size)) }
+    racers[i].send()
+  }))
 }

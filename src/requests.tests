@@ -1,11 +1,10 @@
-import tasks
 import test_tabs { css }
 import server/scenarios { TestClient, wait }
 import ./account { joined, signed_in }
 import ./bars
 import ./crew { hired }
 import ./main { play }
-import ./mills { Mills, ask_for, asking, length_of, list_bar, two_mills }
+import ./mills { Mills, ask_for, asking, length_of, list_bar, race, two_mills }
 import ./request_lists
 import ./search { pump_search }
 import ./shops { set_up_shop }
@@ -129,11 +128,13 @@ test "five requests are agreed at once, and only as many as fit are granted" {
     number = list_bar(kay, 80, 1000)
     keepers = [hired(kay, "kit", :storekeeper), kay]
     ids = List.filled_by(5, _ => ask_for(mia, number, 250))
-    simulate(only: [], () => {
-      replies = tasks.map_index(5, i => keepers[i % 2].post_call(Server.requests.agree(ids[i], "")))
-      expect replies.count(reply => reply.status() == 200) == 3
-      expect replies.count(reply => reply.contains("Only 241 mm of this bar is left.")) == 2
-    })
+    replies =
+      race(List.filled_by(5, i => keepers[i % 2].new_call(Server.requests.agree(ids[i], ""))))
+    expect replies.count(reply => reply.status() == 200) == 3
+    expect replies.count(reply => reply.contains("Only 241 mm of this bar is left.")) == 2
+    expect length_of(mia, number) == 241
+    expect mia.send(Server.request_lists.open()).map(it => it.status is :agreed)
+      == replies.map(reply => reply.status() == 200)
   })
 }
 
@@ -146,11 +147,36 @@ test "if a request is agreed and withdrawn at once, the bar is cut only if the a
       kay.new_call(Server.requests.agree(id, "")),
       mia.new_call(Server.requests.withdraw(id)),
     ]
-    simulate(only: [], () => {
-      won = tasks.map_index(2, i => racers[i].send().status() == 200)
-      expect won[0] != won[1]
-      expect length_of(mia, number) == if won[0] { 747 } else { 1000 }
-    })
+    won = race(racers).map(reply => reply.status() == 200)
+    expect won[0] != won[1]
+    expect length_of(mia, number) == if won[0] { 747 } else { 1000 }
+  })
+}
+
+test "if two storekeepers agree to one request at once, it's cut once" {
+  play(() => {
+    Mills { kay, mia, .. } = two_mills()
+    (kit, number) = (hired(kay, "kit", :storekeeper), list_bar(kay, 80, 1000))
+    agreeing = Server.requests.agree(ask_for(mia, number, 250), "")
+    replies = race([kay.new_call(agreeing), kit.new_call(agreeing)])
+    expect replies.map(reply => reply.status()).sorted() == [200, 400]
+    expect length_of(mia, number) == 747
+  })
+}
+
+test "if a bar is cut and corrected at once, the later of the two is refused" {
+  play(() => {
+    Mills { kay, mia, .. } = two_mills()
+    (kit, number) = (hired(kay, "kit", :storekeeper), list_bar(kay, 80, 1000))
+    was = bars.BarDetails { grade: :en8, diameter: 80, length: 1000 }
+    shortening = calls.Edit.of(was, bars.BarDetails { ..was, length: 300 })
+    racers = [
+      kay.new_call(Server.requests.agree(ask_for(mia, number, 600), "")),
+      kit.new_call(Server.bars.correct(number, shortening)),
+    ]
+    won = race(racers).map(reply => reply.status() == 200)
+    expect won[0] != won[1]
+    expect length_of(mia, number) == if won[0] { 397 } else { 300 }
   })
 }
 
