@@ -1,9 +1,11 @@
 import server/scenarios { Checkpoint, checkpoint, wait }
-import ./crew { hired }
+import ./account { signed_in }
+import ./crew { hired, post_of }
 import ./main { play }
 import ./mills { Mills, ask_for, asking, list_bar, two_mills }
+import ./people
 import ./requests
-import ./shops
+import ./shops { set_up_shop }
 
 with scenarios
 
@@ -33,6 +35,47 @@ test "someone who has left a shop hears no more of its requests" {
     Mills { kay, mia, .. } = two_mills()
     (id, since) = (ask_for(mia, list_bar(kay, 80, 1000), 100), checkpoint())
     mia.send(Server.crew.leave(mia.send(Server.shops.mine()).id))
+    kay.send(Server.requests.agree(id, ""))
+    wait(1m)
+    expect first_lines_to("mia", since).is_empty()
+  })
+}
+
+test "the asker hears of a call-off, and no mail or log says who asked, why, or the reply" {
+  play(() => {
+    Mills { kay, mia, .. } = two_mills()
+    (number, since) = (list_bar(kay, 80, 1000), checkpoint())
+    id = mia.send(asking(mia, number, 100, purpose: "Juice pump"))
+    kay.send(Server.requests.agree(id, "Come at four"))
+    wait(1m)
+    kay.send(Server.requests.call_off(id))
+    expect kay.send(Server.requests.decline(id, "Come at four")) fails e and e.kind is :invalid
+    wait(1m)
+    expect first_lines_to("mia", since)
+      == ["Your piece of bar 1 has been agreed.", "Your piece of bar 1 has been called off."]
+    expect since.places_reached("bar 1 has been called off") == [:mail("mia@example.com")]
+    for secret in ["South Mill", "Juice pump", "Come at four"] {
+      expect since.places_reached(secret).is_empty()
+    }
+  })
+}
+
+type Exit = waiting | moved | disabled
+
+test "no asker is mailed who is waiting to be let in again, works elsewhere now, or is disabled" {
+  play(() => {
+    Mills { kay, sam, mia } = two_mills()
+    (id, since) = (ask_for(mia, list_bar(kay, 80, 1000), 100), checkpoint())
+    post = post_of(sam, "mia")
+    match each(Exit.waiting, :moved, :disabled) {
+      :waiting => sam.send(Server.crew.set_job(post, :applicant))
+      :moved => {
+        sam.send(Server.crew.remove(post))
+        _ = set_up_shop(mia, "East Mill")
+      }
+      :disabled => signed_in("admin").send(Server.people.set_disabled(post.value.user_id, true))
+    }
+
     kay.send(Server.requests.agree(id, ""))
     wait(1m)
     expect first_lines_to("mia", since).is_empty()

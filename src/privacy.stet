@@ -1,9 +1,10 @@
-// Proves that a request stays between its two shops. Nothing calls this code. Each function makes a
-// call twice, changing only what the caller may not see, and claims that it ends the same way.
+// Proves what the exports keep from outsiders. Nothing calls this code. To show that something is
+// hidden, a function makes a call twice, changing only that, and claims that it ends the same way.
 import calls { CallError }
 import error
 import server/backend { Now, Tx, User }
 import ../share/cutting { Shaft }
+import ./access
 import ./bars
 import ./request_lists
 import ./request_spec { may_see }
@@ -67,6 +68,23 @@ pub fn board_hides_requests(
   db.requests = copy other.requests
   after = read_board(user, db, number, shaft)
   proof_only(identical(before, after))
+}
+
+// Until they're let into a shop, people get only the directory and their own application.
+pub fn board_is_for_members(user: User, db: State, number: Int, shaft: Shaft?) -> ProofOnly<Bool>
+    fails nothing {
+  claim result
+
+  Board { board, rack, one, cuts, found, grades, directory: _, workplace: _, own_shop } =
+    read_board(user, db, number, shaft)
+  gets_any = board is :replied(_)
+    or rack is :replied(_)
+    or one is :replied(_)
+    or cuts is :replied(_)
+    or found is :replied(_)
+    or grades is :replied(_)
+    or own_shop is :replied(_)
+  proof_only(access.shop_of(db, user.id) is not none or not gets_any)
 }
 
 // The mutations that take a request's id. Add a case for each new one.
