@@ -9,6 +9,9 @@ import ./bar_rows { Bar, Note, Place }
 import ./shops
 import ./state { State }
 
+// So the `where` on `Bar` is proved here, and doesn't wait to be caught at run time.
+must only panic explicitly
+
 pub type Availability = bar_rows.Availability
 
 // What a storekeeper says about a bar.
@@ -124,6 +127,8 @@ fn check_keeps_promises(bar: Bar, details: BarDetails) {
 }
 
 fn details_of(bar: Bar) -> BarDetails {
+  proved require bar.length > 0
+
   Bar { grade, diameter, length, place, note, .. } = bar
   BarDetails { grade, diameter, length, place, note }
 }

@@ -14,6 +14,9 @@ import ./request_rows { Ask, Purpose, Request, Status }
 import ./request_spec { is_as_asked, may_agree, may_ask, saved_request }
 import ./state { State }
 
+// So the `where` on `Bar` is proved here, and doesn't wait to be caught at run time.
+must only panic explicitly
+
 pub type Reply = bar_rows.Note
 
 // What an asker relies on. The bar's length may change harmlessly, as long as it's still enough.
