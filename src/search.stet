@@ -7,6 +7,7 @@ import ./access
 import ./bars { Listing }
 import ./ranking { Candidate }
 import ./search_spec { beats_any, is_best_first, is_truthful, suitable }
+import ./shop_rules { all_have_shops }
 import ./state { State }
 
 const most_suggestions = 20
@@ -23,9 +24,7 @@ pub data Found {
 
 // The search screen calls this with none until its form has been filled in.
 export query suggest(user: User, db: State, wanted: Shaft?) -> Found {
-  claim if search_spec.every_bar_has_a_shop(db) {
-    succeeds == (access.shop_of(db, user.id) is not none)
-  }
+  claim if all_have_shops(db) { succeeds == (access.shop_of(db, user.id) is not none) }
 
   claim if succeeds and wanted is some(shaft) {
     every sent in result.suggestions { is_truthful(db, sent, shaft) }

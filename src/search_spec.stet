@@ -47,9 +47,3 @@ pub spec fn is_truthful(db: State, sent: Suggestion, shaft: Shaft) -> Bool {
     and ranking.is_cut_for(sent.split, bar, shaft)
     and is_shop_of(db, sent.listing.shop, bar.number)
 }
-
-pub spec fn every_bar_has_a_shop(db: State) -> Bool {
-  every number: Int {
-    if db.bars.row(number) is some(bar) { db.shops.row(bar.shop_id) is not none }
-  }
-}

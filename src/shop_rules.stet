@@ -56,3 +56,25 @@ pub fn each_has_a_storekeeper(before: State, after: State) -> Bool {
 
   starts_with_one and keeps_one
 }
+
+pub spec fn all_have_shops(db: State) -> Bool {
+  bars_do = every number: Int {
+    if db.bars.row(number) is some(bar) { db.shops.row(bar.shop_id) is not none }
+  }
+
+  workers_do = every id: Text {
+    if db.workers.row(id) is some(worker) { db.shops.row(worker.shop_id) is not none }
+  }
+
+  bars_do and workers_do
+}
+
+// `State.invariants` applies this one, which keeps `all_have_shops` true.
+pub fn leaves_no_orphans(before: State, after: State) -> Bool {
+  after.bars.all_new_values(before.bars, bar => bar.shop_id, id => after.shops.has(id))
+    and after.workers.all_new_values(before.workers, it => it.shop_id, id => after.shops.has(id))
+    and after.shops.all_changes(
+      before.shops,
+      (id, _, shop) => shop is not none or is_unused(after, id),
+    )
+}

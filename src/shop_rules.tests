@@ -1,4 +1,8 @@
-import ./state { employ, is_allowed, shop_named }
+import ./bar_rows { Bar }
+import ./request_rows { Ask }
+import ./state {
+  broken_rule, employ, is_allowed, north_bar, sample_state, sams_ask, set_request, shop_named,
+}
 
 test "only its storekeeper changes a shop, and nobody removes one that's in use" {
   expect is_allowed("kay", db => db.shops.put("north", shop_named("Far North")))
@@ -30,4 +34,36 @@ test "a shop always has a storekeeper" {
     employ(edit db, "max", "north", :storekeeper)
     db.workers.remove("kay")
   })
+}
+
+type Tie = nothing | applicant | bar | open_request | closed_request
+
+test "a shop goes with its last storekeeper only if nothing else refers to it" {
+  var before = sample_state()
+  before.shops.put("east", shop_named("East"))
+  employ(edit before, "eve", "east", :storekeeper)
+  (tie, to_east) = (Tie.all[each(0..Tie.all.size)], Ask { ..sams_ask, supplier_id: "east" })
+  match tie {
+    :nothing => {}
+    :applicant => employ(edit before, "ed", "east", :applicant)
+    :bar => before.bars.put(2, Bar { ..north_bar(), shop_id: "east" })
+    :open_request => set_request(edit before, "third", :waiting, ask: to_east)
+    :closed_request => set_request(edit before, "third", :declined, ask: to_east)
+  }
+
+  broken = broken_rule(before, "eve", db => {
+    db.workers.remove("eve")
+    db.shops.remove("east")
+  })
+
+  expect broken == if tie is :nothing { none } else { some("only its storekeeper changes a shop") }
+}
+
+test "nobody works at a shop that doesn't exist" {
+  broken = broken_rule(
+    sample_state(),
+    "new",
+    db => employ(edit db, "new", "east", each(:applicant, :storekeeper)),
+  )
+  expect broken == "every bar and worker has a shop"
 }

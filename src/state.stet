@@ -10,7 +10,7 @@ import ./request_rows { Request, RequestIndexes }
 import ./request_rules
 import ./roles { Role }
 import ./shop_rows { Shop, ShopIndexes, Worker, WorkerIndexes }
-import ./shop_rules
+import ./shop_rules { all_have_shops }
 
 // A form shows the message that follows each `where`.
 pub type UserName = Text
@@ -29,6 +29,8 @@ pub type State {
 }
 
 pub State is store.Tables
+
+pub proof fn starts_with_no_orphans() { claim all_have_shops(State {}) }
 
 // Only the rules may call this, as main.stet claims.
 fn unseal(stored: Private<Request>) -> Request {
@@ -147,5 +149,20 @@ pub State is saved_state.Stored {
 
     kept_lengths = tx.keeps_rule("a request changes its bar's length only by a cut", holds_none)
     proved require kept_lengths
+
+    // Only the tests that break rules on purpose may skip proofs, as package.stet says.
+    if not tx.skips_proof {
+      proved require if all_have_shops(before) { all_have_shops(after) }
+    }
+  }
+
+  // These also run on the saved rows when a new release starts. One bar with no shop would make the
+  // board fail for everyone.
+  fn invariants(before: State, after: State, edit checks: saved_state.Checks) {
+    checks.guard_rule(
+      "every bar and worker has a shop",
+      shop_rules.leaves_no_orphans(before, after),
+    )
+    proved require if all_have_shops(before) and checks.have_passed() { all_have_shops(after) }
   }
 }
