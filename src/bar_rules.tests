@@ -1,11 +1,15 @@
-import ./bar_rows { Bar }
-import ./state { cut_for, is_allowed, north_bar, rule_against_cut }
+import ./bar_rows { Bar, Cut }
+import ./roles { Role }
+import ./state {
+  broken_rule, cut_for, is_allowed, north_bar, rule_against_cut, sample_state, set_request,
+}
 
 test "only its shop's storekeeper lists or changes a bar" {
   (number, cuts) = each((1, north_bar().cuts), (2, []))
   shorter = Bar { ..north_bar(), length: 500, cuts }
   expect is_allowed("kay", db => db.bars.put(number, shorter))
-  expect not is_allowed(each("max", "abe", "sam"), db => db.bars.put(number, shorter))
+  rank = each(Role.member, :admin).rank()
+  expect not is_allowed(each("max", "abe", "sam"), rank, db => db.bars.put(number, shorter))
 }
 
 test "a bar isn't deleted, or moved to another shop" {
@@ -37,7 +41,22 @@ test "a bar that has been cut keeps its cuts, its grade and its diameter, and do
     Bar { ..was, grade: :en24 },
     Bar { ..was, diameter: 81 },
     Bar { ..was, length: 1001, uncut_length: 1204 },
+    Bar { ..was, uncut_length: 1204 },
   ] {
     expect not is_allowed("kay", db => db.bars.put(1, bar))
   }
+}
+
+test "a cut bar that was corrected to be shorter doesn't grow back" {
+  var before = sample_state()
+  before.bars.put(1, Bar { ..north_bar(), length: 900 })
+  expect broken_rule(before, "kay", db => db.bars.put(1, north_bar())) is not none
+}
+
+test "a new cut doesn't alter an earlier one" {
+  cuts: List<Cut> = [cut_for("earlier", 100, 3), cut_for("first", 600, 3)]
+  expect not is_allowed("kay", db => {
+    db.bars.put(1, Bar { ..north_bar(), length: 397, cuts })
+    set_request(edit db, "first", :agreed)
+  })
 }

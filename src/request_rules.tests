@@ -159,3 +159,10 @@ test "agreeing doesn't cut a second bar too" {
 
   expect broken == needs_agreement
 }
+
+test "a request isn't met by a cut that was already there" {
+  var before = sample_state()
+  force_cut(edit before, cut_for("first", 600, 3), 397)
+  expect broken_rule(before, "kay", db => set_request(edit db, "first", :agreed))
+    == "no two requests are granted the same metal"
+}

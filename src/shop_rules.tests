@@ -6,13 +6,20 @@ import ./state {
 
 test "only its storekeeper changes a shop, and nobody removes one that's in use" {
   expect is_allowed("kay", db => db.shops.put("north", shop_named("Far North")))
-  expect not is_allowed(each("max", "abe", "sam"), db => db.shops.put("north", shop_named("Mine")))
+  rank = each(Role.member, :admin).rank()
+  expect not is_allowed(
+    each("max", "abe", "sam"),
+    rank,
+    db => db.shops.put("north", shop_named("Mine")),
+  )
   expect not is_allowed("kay", db => db.shops.remove("north"))
 }
 
 test "nobody lets themselves in or promotes themselves" {
   expect is_allowed("new", db => employ(edit db, "new", "north", :applicant))
   expect not is_allowed("abe", db => employ(edit db, "abe", "north", :machinist))
+  expect broken_rule(sample_state(), "sam", db => employ(edit db, "sam", "north", :storekeeper))
+    == "nobody lets themselves in or promotes themselves"
   who = each("new", "abe", "max")
   expect not is_allowed(who, Role.admin.rank(), db => employ(edit db, who, "north", :storekeeper))
 }
