@@ -22,6 +22,7 @@
 - The bar from which the least metal would be shaved away comes first.
 - Every agreed cut takes the length that was asked for and the width of the owning shop's saw. The remainder stays listed at its new size.
 - Two requests are never granted from the same length of metal. Each has a cut of its own, and a bar's cuts never add up to more than the bar.
+- A bar is cut only by agreeing to a request for it, while it's on the board.
 - An agreed cut is never undone. Once a bar has one, its grade and diameter are fixed, and it can only get shorter.
 - Nobody is granted a different grade or diameter from the one that they asked for, or a shorter piece.
 
