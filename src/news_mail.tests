@@ -1,4 +1,4 @@
-import server/scenarios { Checkpoint, checkpoint, wait }
+import server/scenarios { Checkpoint, checkpoint, set_peer, wait }
 import ./account { signed_in }
 import ./crew { hired, post_of }
 import ./main { play }
@@ -78,6 +78,36 @@ test "no asker is mailed who is waiting to be let in again, works elsewhere now,
 
     kay.send(Server.requests.agree(id, ""))
     wait(1m)
+    expect first_lines_to("mia", since).is_empty()
+  })
+}
+
+// ## Mail that's held up
+
+test "an asker isn't told that a piece is agreed after it has been called off" {
+  play(() => {
+    Mills { kay, mia, .. } = two_mills()
+    (id, since) = (ask_for(mia, list_bar(kay, 80, 1000), 100), checkpoint())
+    set_peer("smtp", :down)
+    kay.send(Server.requests.agree(id, ""))
+    wait(20m)
+    set_peer("smtp", :ok)
+    kay.send(Server.requests.call_off(id))
+    wait(1h)
+    expect first_lines_to("mia", since).last() == "Your piece of bar 1 has been called off."
+  })
+}
+
+test "an asker who is removed while their mail waits doesn't get it" {
+  play(() => {
+    Mills { kay, sam, mia } = two_mills()
+    (id, since) = (ask_for(mia, list_bar(kay, 80, 1000), 100), checkpoint())
+    set_peer("smtp", :down)
+    kay.send(Server.requests.agree(id, ""))
+    sam.send(Server.crew.remove(post_of(sam, "mia")))
+    wait(1m)
+    set_peer("smtp", :ok)
+    wait(1h)
     expect first_lines_to("mia", since).is_empty()
   })
 }
