@@ -8,6 +8,7 @@ import ./account { joined }
 import ./bars { BarDetails }
 import ./crew { hired }
 import ./shops { set_up_shop }
+import ./request_rows { Status }
 import ./requests
 
 // Kay is the storekeeper at North Mill, whose saw is 3 mm wide. Sam is the storekeeper at South
@@ -50,6 +51,28 @@ pub fn asking(
 // Returns the request's id.
 pub fn ask_for(member: TestClient, number: Int, length: Length) -> Text {
   member.send(asking(member, number, length))
+}
+
+// Sends the request, and takes it as far as that status.
+pub fn deal(
+  asker: TestClient,
+  request: ExportCall<Text>,
+  keeper: TestClient,
+  status: Status,
+  reply: Str,
+) -> Reply {
+  asked = asker.post_call(request)
+  id = asked.text_at("")
+  if status is :agreed | :collected | :called_off { keeper.send(Server.requests.agree(id, reply)) }
+  match status {
+    :waiting | :agreed => {}
+    :declined => keeper.send(Server.requests.decline(id, reply))
+    :withdrawn => asker.send(Server.requests.withdraw(id))
+    :collected => keeper.send(Server.requests.hand_over(id))
+    :called_off => keeper.send(Server.requests.call_off(id))
+  }
+
+  asked
 }
 
 // Sends the calls together, and returns their replies. `simulate` tries only a few orders of a

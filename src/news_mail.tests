@@ -1,9 +1,10 @@
-import server/scenarios { Checkpoint, checkpoint, set_peer, wait }
+import server/scenarios { Checkpoint, TestClient, checkpoint, set_peer, wait }
 import ./account { signed_in }
 import ./crew { hired, post_of }
 import ./main { play }
-import ./mills { Mills, ask_for, asking, list_bar, two_mills }
+import ./mills { Mills, ask_for, asking, deal, list_bar, two_mills }
 import ./people
+import ./request_rows { Status }
 import ./requests
 import ./shops { set_up_shop }
 
@@ -110,4 +111,55 @@ test "an asker who is removed while their mail waits doesn't get it" {
     wait(1h)
     expect first_lines_to("mia", since).is_empty()
   })
+}
+
+type Mover = nobody | asker | keeper
+type Move = removed | made_applicant | made_machinist | changed_sides
+
+// Mia asks, and Kit is one of the two storekeepers who are asked. Both start as storekeepers.
+test "mail that was held up goes to just those whom it still concerns, and is still true" {
+  set_time_limit(5m)
+  status = each(Status.waiting, :agreed, :declined, :withdrawn, :collected, :called_off)
+  mover = each(Mover.nobody, :asker, :keeper)
+  how = if mover is :nobody { Move.removed } else { Move.all[each(0..Move.all.size)] }
+  play(() => {
+    Mills { kay, sam, mia } = two_mills()
+    sam.send(Server.crew.set_job(post_of(sam, "mia"), :storekeeper))
+    kit = hired(kay, "kit", :storekeeper)
+    (request, since) = (asking(mia, list_bar(kay, 80, 1000), 100), checkpoint())
+    set_peer("smtp", :down)
+    _ = deal(mia, request, kay, status, "")
+    if mover is :asker { move_person(mia, "mia", how, sam, kay) }
+    if mover is :keeper { move_person(kit, "kit", how, kay, sam) }
+    wait(1m)
+    set_peer("smtp", :ok)
+    wait(20m)
+
+    asked: List<Text> = ["You've been asked for a length of bar 1."]
+    answer: List<Text> = match status {
+      :waiting | :withdrawn => []
+      :agreed | :collected => ["Your piece of bar 1 has been agreed."]
+      :declined => ["Your request for bar 1 was declined."]
+      :called_off => ["Your piece of bar 1 has been called off."]
+    }
+
+    has_left = mover is :asker and how is not :made_machinist
+    expect first_lines_to("kay", since) == asked
+    expect first_lines_to("kit", since) == if mover is :keeper { [] } else { asked }
+    expect first_lines_to("mia", since) == if has_left { [] } else { answer }
+  })
+}
+
+fn move_person(person: TestClient, name: Str, how: Move, keeper: TestClient, rival: TestClient) {
+  post = post_of(keeper, name)
+  match how {
+    :removed | :changed_sides => keeper.send(Server.crew.remove(post))
+    :made_applicant => keeper.send(Server.crew.set_job(post, :applicant))
+    :made_machinist => keeper.send(Server.crew.set_job(post, :machinist))
+  }
+
+  if how is :changed_sides {
+    person.send(Server.crew.ask_to_join(rival.send(Server.shops.mine()).id))
+    rival.send(Server.crew.set_job(post_of(rival, name), :storekeeper))
+  }
 }

@@ -5,7 +5,7 @@ import server/two_worlds
 import ./account { joined, signed_in }
 import ./crew { hired, post_of }
 import ./main { play }
-import ./mills { Mills, ask_for, asking, length_of, list_bar, two_mills }
+import ./mills { Mills, ask_for, asking, deal, length_of, list_bar, two_mills }
 import ./request_rows { Status }
 import ./reset { use_a_link }
 import ./shops { set_up_shop }
@@ -27,28 +27,6 @@ fn pry(outsiders: [TestClient], number: Int) {
   eve = outsiders[0]
   eve.send(Server.requests.withdraw(ask_for(eve, number, length_of(eve, number))))
   for outsider in outsiders { use_a_link(outsider) }
-}
-
-// Sends the request, and takes it as far as that status.
-fn deal(
-  asker: TestClient,
-  request: calls.ExportCall<Text>,
-  keeper: TestClient,
-  status: Status,
-  reply: Str,
-) -> scenarios.Reply {
-  asked = asker.post_call(request)
-  id = asked.text_at("")
-  if status is :agreed | :collected | :called_off { keeper.send(Server.requests.agree(id, reply)) }
-  match status {
-    :waiting | :agreed => {}
-    :declined => keeper.send(Server.requests.decline(id, reply))
-    :withdrawn => asker.send(Server.requests.withdraw(id))
-    :collected => keeper.send(Server.requests.hand_over(id))
-    :called_off => keeper.send(Server.requests.call_off(id))
-  }
-
-  asked
 }
 
 test "outsiders can't tell that there was a request, once it's declined or withdrawn" {
