@@ -49,4 +49,5 @@
 - No two shops have the same name. A shop that has never had a bar or a request is removed when its last person leaves.
 - A disabled account keeps its job, and its shop's bars stay listed, until staff give the shop another storekeeper.
 - A shop's storekeepers are mailed about each new request, and the asker when it's agreed, declined or called off, unless they've left that shop. The mail names only the bar.
+- Mail that was held up isn't sent to someone who has since left the shop or stopped being the storekeeper that was asked, and doesn't say that a piece is agreed once it has been called off.
 - Open requests are listed with stopped mills first, and then the oldest. A storekeeper may agree to them in any order.

@@ -5,7 +5,7 @@ import server/backend { User }
 import server/private_rows { Private }
 import ../share/grades { Grade }
 import ./bar_rows { Bar }
-import ./request_rows { Request }
+import ./request_rows { Request, Status }
 import ./request_spec { is_open, is_party_to }
 import ./roles { Role }
 import ./shop_rows { Job, Shop, Worker }
@@ -201,8 +201,19 @@ pub fn request_to_answer(db: State, user: User, id: Str) -> Dealing {
   dealing
 }
 
-// This is false once they've left the shop that they asked for.
-pub fn asker_may_still_see(db: State, dealing: Dealing) -> Bool {
-  worker = db.workers.get(dealing.request.ask.asker_id) else return false
-  worker.shop_id == dealing.asking_shop_id and worker.job is not :applicant
+pub type Side = asking | supplying
+
+// Mail has no caller, so this goes by the person that it's for. It's none once they've left the
+// shop that asked, or no longer keep the store that was asked.
+pub fn status_to_mail(db: State, user_id: Str, side: Side, id: Str) -> Status? {
+  Worker { shop_id, job } = try db.workers.get(user_id)
+  if job is :applicant { return none }
+  reader = Member { user_id, shop_id, job }
+  dealing = try read_request(reader, id, try db.requests.get(id))
+  is_theirs = match side {
+    :asking => shop_id == dealing.asking_shop_id
+    :supplying => reader.keeps_store_of(dealing.request.ask.supplier_id)
+  }
+
+  if is_theirs { dealing.request.status } else { none }
 }

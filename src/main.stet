@@ -13,6 +13,7 @@ import server/http
 import server/private_rows
 import server/saved_state
 import ./access
+import ./news_mail
 import ./people
 import ./privacy
 import ./routes
@@ -20,6 +21,9 @@ import ./state { database }
 
 // Nothing else can look inside a saved request. This doesn't cover a copy of what's in one.
 claim never uses private_rows.read_as except [access.read_request, state.State.rules]
+
+// That function takes anyone's id, so an export could use it to ask in another person's name.
+claim never uses access.status_to_mail except [news_mail.still_holds]
 
 fn main() {
   system.private_file_modes()  // so that this machine's other users can't read what it saves

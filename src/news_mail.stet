@@ -6,12 +6,14 @@ import smtp
 import server/backend { Tx }
 import server/jobs
 import server/mail
+import ./access { Side }
 import ./mail_settings
 import ./state { database }
 
 pub type News = asked | asked_urgently | agreed | declined | called_off
 
-data Letter { user_id: Text, news: News, bar_number: Int }
+// A letter that an earlier release queued has no request id.
+data Letter { user_id: Text, news: News, bar_number: Int, request_id: Text? = none }
 Letter is Json { is_saved = true }
 
 data Letters {}
@@ -22,9 +24,9 @@ Letters is jobs.Queue {
 }
 
 // The mail is sent once this change has been saved. Nobody is told of what they did themselves.
-pub fn tell(edit tx: Tx, user_id: Str, news: News, bar_number: Int) {
+pub fn tell(edit tx: Tx, user_id: Str, news: News, request_id: Str, bar_number: Int) {
   if user_id != tx.user_id {
-    Letters {}.add(edit tx, user_id, Letter { user_id, news, bar_number })
+    Letters {}.add(edit tx, user_id, Letter { user_id, news, bar_number, request_id })
   }
 }
 
@@ -50,11 +52,19 @@ table tray_for(news: News) -> Str {
   :declined or :called_off  => "history"
 }
 
+// A letter can wait for days if the relay is down, and a later one can overtake it.
+fn still_holds(letter: Letter) -> Bool {
+  id = letter.request_id else return true
+  side = if letter.news is :asked | :asked_urgently { Side.supplying } else { Side.asking }
+  status = access.status_to_mail(database.state(), letter.user_id, side, id) else return false
+  not (letter.news is :agreed and status is :called_off)
+}
+
 fn send(letter: Letter, key: Str) {
   // The server has already logged what's wrong with these settings, when it started.
   (mailer, site_url) = (mail_settings.mailer(), mail_settings.site_url()) catch _ { return }
   member = database.members().get(letter.user_id) else return
-  if member.disabled { return }
+  if member.disabled or not still_holds(letter) { return }
   address =
     smtp.Address.parse_international(member.name) else fail jobs.give_up(error.other("bad address"))
   link: Href = "{site_url}/requests?show={tray_for(letter.news)}"

@@ -61,20 +61,20 @@ export mutation ask(
   _ = split_or_refuse(db, viewer, new_ask, bar)
   id = tx.new_id()
   db.requests.insert(id, Private(viewer.shop_id, Request { ask: new_ask, updated_at: now }))
-  tell_storekeepers(db, edit tx, new_ask)
+  tell_storekeepers(db, edit tx, id, new_ask)
   id
 }
 
-fn tell_storekeepers(db: State, edit tx: Tx, asked: Ask) {
+fn tell_storekeepers(db: State, edit tx: Tx, id: Str, asked: Ask) {
   news = if asked.is_urgent { News.asked_urgently } else { News.asked }
-  for id in db.workers.all_with_key(it => it.storekeepers, asked.supplier_id).keys() {
-    news_mail.tell(edit tx, id, news, asked.bar_number)
+  for keeper_id in db.workers.all_with_key(it => it.storekeepers, asked.supplier_id).keys() {
+    news_mail.tell(edit tx, keeper_id, news, id, asked.bar_number)
   }
 }
 
-fn tell_asker(db: State, edit tx: Tx, dealing: Dealing, news: News) {
+fn tell_asker(edit tx: Tx, dealing: Dealing, news: News) {
   Ask { asker_id, bar_number, .. } = dealing.request.ask
-  if access.asker_may_still_see(db, dealing) { news_mail.tell(edit tx, asker_id, news, bar_number) }
+  news_mail.tell(edit tx, asker_id, news, dealing.id, bar_number)
 }
 
 fn check_covers(piece: Stock, shaft: Shaft) {
@@ -108,7 +108,7 @@ export mutation agree(user: User, now: Now, edit db: State, edit tx: Tx, id: Tex
   cut = Cut { request_id: id, piece, sawn_away, at: now }
   db.bars.put(number, Bar { ..bar, length: remainder, cuts: bar.cuts + [cut] })
   move_on(edit db, dealing, :agreed, reply, now)
-  tell_asker(db, edit tx, dealing, :agreed)
+  tell_asker(edit tx, dealing, :agreed)
 }
 
 export mutation hand_over(user: User, now: Now, edit db: State, id: Text) {
@@ -122,7 +122,7 @@ export mutation call_off(user: User, now: Now, edit db: State, edit tx: Tx, id: 
   dealing = access.request_to_answer(db, user, id)
   check_status(dealing, :agreed)
   move_on(edit db, dealing, :called_off, "", now)
-  tell_asker(db, edit tx, dealing, :called_off)
+  tell_asker(edit tx, dealing, :called_off)
 }
 
 export mutation withdraw(user: User, now: Now, edit db: State, id: Text) {
@@ -135,7 +135,7 @@ export mutation decline(user: User, now: Now, edit db: State, edit tx: Tx, id: T
   dealing = access.request_to_answer(db, user, id)
   check_status(dealing, :waiting)
   move_on(edit db, dealing, :declined, reply, now)
-  tell_asker(db, edit tx, dealing, :declined)
+  tell_asker(edit tx, dealing, :declined)
 }
 
 fn move_on(edit db: State, dealing: Dealing, status: Status, reply: Reply, now: Moment) {
