@@ -45,3 +45,10 @@ test "a shop can't take another's name, and nobody has two shops" {
     expect sam.send(renaming) fails e and e.field == "name"
   })
 }
+
+test "a stranger can't pass for a shop by typing its name with two spaces" {
+  play(() => {
+    _ = set_up_shop(joined("kay"), "North Mill")
+    expect set_up_shop(joined("eve"), "North  Mill") fails e and e.field == "name"
+  })
+}
