@@ -1,8 +1,11 @@
 import test_tabs { css, open_tab }
+import server/backend { fake_user }
+import server/saved_state
 import server/scenarios { TestClient }
 import ../share/sizes { SawWidth }
 import ./account { join_by_form, joined }
 import ./main { play }
+import ./state { sample_state, shop_named }
 
 with scenarios
 
@@ -51,4 +54,54 @@ test "a stranger can't pass for a shop by typing its name with two spaces" {
     _ = set_up_shop(joined("kay"), "North Mill")
     expect set_up_shop(joined("eve"), "North  Mill") fails e and e.field == "name"
   })
+}
+
+// Whether South Mill's storekeeper can rename it to this, and whether a newcomer can take it, while
+// there's a North Mill.
+fn may_take(name: ShopName) -> (Bool, Bool) {
+  var db = sample_state(), tx = saved_state.fake_tx("sam", Moment.epoch())
+  db.shops.put("north", shop_named("North Mill"))
+  var other_db = copy db
+  was = mine(fake_user("sam"), db).details
+  details = Details { ..was, name }
+  renamed = some(update(fake_user("sam"), edit db, Edit.of(was, details))) catch _ { none }
+  founded = some(set_up(fake_user("new"), edit other_db, edit tx, details)) catch _ { none }
+  (renamed is not none, founded is not none)
+}
+
+// Unicode's spaces, controls and characters that aren't drawn, and the blank of Braille.
+fn inkless_chars() -> List<Char> {
+  var found: List<Char> = ['\u{2800}']
+  for ranges in [
+    unicode.category_ranges("Z"),
+    unicode.category_ranges("Cc"),
+    unicode.property_ranges("Default_Ignorable_Code_Point"),
+  ] {
+    for bounds in (ranges else panic("Unicode has that name")).chunks(2) {
+      for code in bounds[0]..=bounds[1] { found.push(Char(code)) }
+    }
+  }
+
+  found
+}
+
+test "no character that leaves no ink makes a name, or makes a taken name a new one" {
+  set_time_limit(2m)
+  blanks = inkless_chars()
+  expect blanks.size > 4000
+  for blank in blanks {
+    for text in ["North{blank}Mill", "Nor{blank}th Mill", "North Mill{blank}", "{blank}"] {
+      if ShopName.of(text) is some(name) { expect (name, may_take(name)) == (name, (false, false)) }
+    }
+  }
+}
+
+test "a taken name isn't free in another form of its letters, or written backward" {
+  name = each("Ｎorth Ｍill", "𝖭𝗈𝗋𝗍𝗁 Mill", "\u{202e}lliM htroN", "\u{2067}Mill\u{200f} North")
+  expect may_take(name) == (false, false)
+}
+
+test "names that can be told apart are free, even with the joiners that some scripts need" {
+  name = each("North Mill 2", "Nörth Mill", "North Mills", "सह्\u{200d}याद्री", "نی\u{200c}شکر")
+  expect may_take(name) == (true, true)
 }
