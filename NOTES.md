@@ -46,7 +46,8 @@
 - Every shop can see the lengths and dates of a bar's agreed cuts, but not who they went to.
 - A bar that's used up leaves the board and its shop's rack. Bars are never deleted, so a bar's number is never reused.
 - A person works at one shop at a time. Their requests belong to that shop, and stay with it if they leave.
-- No two shops have the same name. A shop that has never had a bar or a request is removed when its last person leaves.
+- No shop can take another's name, even with a different case, spacing or style of letters, or with hidden characters.
+- A shop that has never had a bar or a request is removed when its last person leaves.
 - A disabled account keeps its job, and its shop's bars stay listed, until staff give the shop another storekeeper.
 - A shop's storekeepers are mailed about each new request, and the asker when it's agreed, declined or called off, unless they've left that shop. The mail names only the bar.
 - Mail that was held up isn't sent to someone who has since left the shop or stopped being the storekeeper that was asked, and doesn't say that a piece is agreed once it has been called off.

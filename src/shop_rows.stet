@@ -14,10 +14,32 @@ pub type Phone = Text
 
 pub data Shop { name: ShopName, town: Town, phone: Phone, saw_width: SawWidth }
 
-pub data ShopIndexes { name: store.Index<Text> }
+// What a reader sees of a name, without its case, its spacing or the style of its letters.
+pub fn look_of(name: Str) -> Text {
+  var look = ""
+  for letter in unicode.name_key(unicode.nfkc(name)).chars {
+    if leaves_ink(letter) { look.push_char(letter) }
+  }
+
+  unicode.nfc(look)
+}
+
+const braille_blank: Char = '\u{2800}'
+
+fn leaves_ink(letter: Char) -> Bool {
+  unicode.category(letter) is not :space_separator | :line_separator | :paragraph_separator | :control
+    and not unicode.is_default_ignorable(letter)
+    and letter != braille_blank
+}
+
+// `look` isn't unique, since an earlier release let in names that look alike. A rule stops new ones.
+pub data ShopIndexes { name: store.Index<Text>, look: store.Index<Text> }
 
 pub ShopIndexes is store.Indexes<Text, Shop> {
-  fn add_keys(edit self, _id: Text, shop: Shop) { @name.add_unique(unicode.name_key(shop.name)) }
+  fn add_keys(edit self, _id: Text, shop: Shop) {
+    @name.add_unique(unicode.name_key(shop.name))
+    @look.add(look_of(shop.name))
+  }
 }
 
 // An applicant has asked to join, and sees nothing of the shop until they're given another job.

@@ -22,6 +22,14 @@ pub fn only_storekeepers_edit(before: State, after: State, tx: Tx) -> Bool {
   })
 }
 
+pub fn new_names_stand_apart(before: State, after: State) -> Bool {
+  after.shops.all_new_values(
+    before.shops,
+    shop => shop.name,
+    name => after.shops.count_by(it => it.look, shop_rows.look_of(name)) == 1,
+  )
+}
+
 pub fn nobody_promotes_themselves(before: State, after: State, tx: Tx) -> Bool {
   after.workers.all_changes(before.workers, (id, _, new_worker) => {
     worker = new_worker else return true

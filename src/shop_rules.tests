@@ -15,6 +15,12 @@ test "only its storekeeper changes a shop, and nobody removes one that's in use"
   expect not is_allowed("kay", db => db.shops.remove("north"))
 }
 
+test "no shop takes a name that looks like another's" {
+  expect broken_rule(sample_state(), "kay", db => db.shops.put("north", shop_named("So uth")))
+    == "no shop takes a name that looks like another's"
+  expect is_allowed("kay", db => db.shops.put("north", shop_named("No rth")))
+}
+
 test "nobody lets themselves in or promotes themselves" {
   expect is_allowed("new", db => employ(edit db, "new", "north", :applicant))
   expect not is_allowed("abe", db => employ(edit db, "abe", "north", :machinist))

@@ -1,6 +1,5 @@
 // The shops that are on the exchange.
 import calls { Edit }
-import unicode
 import server/backend { Tx, User }
 import ../share/sizes { SawWidth }
 import ./access
@@ -32,7 +31,7 @@ export query mine(user: User, db: State) -> OwnShop {
 export mutation set_up(user: User, edit db: State, edit tx: Tx, details: Details) -> Text {
   access.check_has_no_shop(db, user)
   id = tx.new_id()
-  check_name_is_free(db, details.name, id)
+  check_name(db, details.name, id)
   db.shops.insert(id, to_row(details))
   db.workers.insert(user.id, Worker { shop_id: id, job: :storekeeper })
   id
@@ -41,15 +40,31 @@ export mutation set_up(user: User, edit db: State, edit tx: Tx, details: Details
 export mutation update(user: User, edit db: State, change: Edit<Details>) -> Details {
   keeper = access.storekeeper(db, user)
   details = change.over(details_of(db, keeper, keeper.shop_id))
-  check_name_is_free(db, details.name, keeper.shop_id)
+  check_name(db, details.name, keeper.shop_id)
   db.shops.put(keeper.shop_id, to_row(details))
   details
 }
 
-fn check_name_is_free(db: State, name: Str, own_id: Str) {
-  if db.shops.find(it => it.name, unicode.name_key(name)) is some((id, _)) and id != own_id {
+// A shop that keeps its name isn't asked about it again.
+fn check_name(db: State, name: Str, own_id: Str) {
+  if db.shops.get(own_id)?.name == name { return }
+  look = shop_rows.look_of(name)
+  if look.is_empty() or sets_direction(name) {
+    fail calls.invalid("That name has hidden characters. Type it afresh.", field: "name")
+  }
+
+  if db.shops.all_with_key(it => it.look, look).keys().any(id => id != own_id) {
     fail calls.invalid("A shop with that name is already on the exchange.", field: "name")
   }
+}
+
+// These characters change the order in which letters are drawn, so they could spell another name.
+fn sets_direction(name: Str) -> Bool {
+  for letter in name.chars {
+    if letter is '\u{202a}'..='\u{202e}' | '\u{2066}'..='\u{2069}' { return true }
+  }
+
+  false
 }
 
 fn to_row(details: Details) -> Shop {

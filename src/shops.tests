@@ -1,11 +1,12 @@
 import test_tabs { css, open_tab }
+import unicode
 import server/backend { fake_user }
 import server/saved_state
 import server/scenarios { TestClient }
 import ../share/sizes { SawWidth }
 import ./account { join_by_form, joined }
 import ./main { play }
-import ./state { sample_state, shop_named }
+import ./state { broken_rule, sample_state, shop_named }
 
 with scenarios
 
@@ -104,4 +105,14 @@ test "a taken name isn't free in another form of its letters, or written backwar
 test "names that can be told apart are free, even with the joiners that some scripts need" {
   name = each("North Mill 2", "Nörth Mill", "North Mills", "सह्\u{200d}याद्री", "نی\u{200c}شکر")
   expect may_take(name) == (true, true)
+}
+
+test "a shop that an earlier release let in under a like name can still change its saw" {
+  var before = sample_state()
+  before.shops.put("south", shop_named("no rth"))
+  was = mine(fake_user("sam"), before).details
+  change = Edit.of(was, Details { ..was, saw_width: 4 })
+  expect broken_rule(before, "sam", db => {
+    _ = update(fake_user("sam"), edit db, change) catch e { panic("it was refused: {e}") }
+  }) is none
 }

@@ -73,6 +73,11 @@ pub State is saved_state.Stored {
     )
     proved require kept_shops
 
+    tx.guard_rule(
+      "no shop takes a name that looks like another's",
+      shop_rules.new_names_stand_apart(before, after),
+    )
+
     kept_own_job = tx.keeps_rule(
       "nobody lets themselves in or promotes themselves",
       shop_rules.nobody_promotes_themselves(before, after, tx),
