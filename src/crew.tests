@@ -4,6 +4,7 @@ import ./account { joined, signed_in }
 import ./main { play }
 import ./mills { ask_for, list_bar, race }
 import ./shops { set_up_shop }
+import ./people
 
 with scenarios
 
@@ -130,5 +131,15 @@ test "a shop that was set up by mistake goes with its founder, but one with deal
       expect keeper.send(Server.crew.leave(id)) fails e
         and e.message.contains("needs a storekeeper")
     }
+  })
+}
+
+test "a storekeeper can't leave the shop to one whose account is disabled" {
+  play(() => {
+    kay = joined("kay")
+    north = set_up_shop(kay, "North Mill")
+    _ = (hired(kay, "kit", :storekeeper), list_bar(kay, 80, 1000))
+    signed_in("admin").send(Server.people.set_disabled(post_of(kay, "kit").value.user_id, true))
+    expect kay.send(Server.crew.leave(north)) fails e and e.message.contains("needs a storekeeper")
   })
 }
