@@ -143,3 +143,37 @@ test "a storekeeper can't leave the shop to one whose account is disabled" {
     expect kay.send(Server.crew.leave(north)) fails e and e.message.contains("needs a storekeeper")
   })
 }
+
+type Loss = leaves | removed | demoted
+
+test "whichever storekeeper goes, and however, a shop keeps one who can sign in if it had one" {
+  (is_kay_disabled, is_kit_disabled) = (each(false, true), each(false, true))
+  loss = if is_kay_disabled {
+    each(Loss.removed, :demoted)
+  } else {
+    each(Loss.leaves, :removed, :demoted)
+  }
+
+  play(() => {
+    (kay, admin) = (joined("kay"), signed_in("admin"))
+    north = set_up_shop(kay, "North Mill")
+    _ = hired(kay, "kit", :storekeeper)
+    (kays_post, kits_post) = (post_of(kay, "kay"), post_of(kay, "kit"))
+    admin.send(Server.people.set_disabled(kays_post.value.user_id, is_kay_disabled))
+    admin.send(Server.people.set_disabled(kits_post.value.user_id, is_kit_disabled))
+    reply = match loss {
+      :leaves => kay.post_call(Server.crew.leave(north))
+      :removed => admin.post_call(Server.crew.remove(kays_post))
+      :demoted => admin.post_call(Server.crew.set_job(kays_post, :machinist))
+    }
+
+    expect reply.status() == if is_kit_disabled and not is_kay_disabled { 400 } else { 200 }
+
+    // Staff can always step in.
+    joined("abe").send(Server.crew.ask_to_join(north))
+    for job in [Job.machinist, :storekeeper] {
+      abe = admin.send(Server.crew.list(north)).first_where(it => it.name == "abe") else never
+      admin.send(Server.crew.set_job(Seen.of(abe.post), job))
+    }
+  })
+}

@@ -65,6 +65,18 @@ pub fn each_has_a_storekeeper(before: State, after: State) -> Bool {
   starts_with_one and keeps_one
 }
 
+fn is_disabled(tx: Tx, user_id: Str) -> Bool { tx.members.get(user_id)?.disabled == true }
+
+// Staff can still disable a shop's last storekeeper, which changes no worker.
+pub fn keeps_one_who_can_sign_in(before: State, after: State, tx: Tx) -> Bool {
+  after.workers.all_changes(before.workers, (id, old_worker, _) => {
+    was = old_worker else return true
+    if was.job is not :storekeeper or is_disabled(tx, id) { return true }
+    keepers = after.workers.all_with_key(it => it.storekeepers, was.shop_id).keys()
+    not after.shops.has(was.shop_id) or keepers.any(keeper => not is_disabled(tx, keeper))
+  })
+}
+
 pub spec fn all_have_shops(db: State) -> Bool {
   bars_do = every number: Int {
     if db.bars.row(number) is some(bar) { db.shops.row(bar.shop_id) is not none }

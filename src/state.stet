@@ -96,6 +96,12 @@ pub State is saved_state.Stored {
     )
     proved require kept_storekeeper
 
+    kept_working_storekeeper = tx.keeps_rule(
+      "a shop's last storekeeper who can sign in keeps that job",
+      shop_rules.keeps_one_who_can_sign_in(before, after, tx),
+    )
+    proved require kept_working_storekeeper
+
     kept_bars = tx.keeps_rule(
       "only its shop's storekeeper lists or changes a bar",
       bar_rules.only_storekeepers_edit(before, after, tx),
