@@ -32,7 +32,7 @@
 - A request is answered once. Only the shop that made it can withdraw it, and only while it waits.
 - A request is seen only by the two shops that it's between.
 - Nobody lets themselves into a shop or promotes themselves, and nobody is put in a shop that they didn't ask to join.
-- A shop always has a storekeeper.
+- A shop always has a storekeeper. The last one who can sign in can't leave, be removed or be given another job.
 
 ## Other rules that a user would notice
 - Sizes are in millimeters, to a hundredth. Diameters go up to 1,000 mm, lengths to 12,000 mm, allowances to 500 mm, and a saw's width from 0.1 to 20 mm.

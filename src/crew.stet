@@ -1,6 +1,6 @@
 // Who works at a shop: asking to join, being let in, and leaving.
 import calls { Seen }
-import server/backend { User }
+import server/backend { Tx, User }
 import ./access
 import ./account
 import ./shop_rows { Worker }
@@ -36,14 +36,18 @@ export mutation ask_to_join(user: User, edit db: State, shop_id: Text) {
 
 // This names the shop, so that a screen that's out of date can't take someone out of their next
 // one.
-export mutation leave(user: User, edit db: State, shop_id: Text) {
+export mutation leave(user: User, edit db: State, edit tx: Tx, shop_id: Text) {
   workplace = access.workplace(db, user) else return
   if workplace.shop.id != shop_id { return }
   db.workers.remove(user.id)
   if workplace.job is not :storekeeper { return }
 
   // Someone who set up a shop by mistake would otherwise be stuck in it.
-  if is_in_use(db, shop_id) { check_has_storekeeper(db, shop_id) } else { db.shops.remove(shop_id) }
+  if is_in_use(db, shop_id) {
+    check_has_storekeeper(db, tx, Post { user_id: user.id, shop_id, job: :storekeeper })
+  } else {
+    db.shops.remove(shop_id)
+  }
 }
 
 fn is_in_use(db: State, shop_id: Str) -> Bool {
@@ -53,16 +57,16 @@ fn is_in_use(db: State, shop_id: Str) -> Bool {
     or db.requests.count_by(it => it.closed, shop_id) > 0
 }
 
-export mutation set_job(user: User, edit db: State, seen: Seen<Post>, job: Job) {
-  Post { user_id, shop_id, .. } = current_post(db, user, seen)
-  db.workers.put(user_id, Worker { shop_id, job })
-  check_has_storekeeper(db, shop_id)
+export mutation set_job(user: User, edit db: State, edit tx: Tx, seen: Seen<Post>, job: Job) {
+  was = current_post(db, user, seen)
+  db.workers.put(was.user_id, Worker { shop_id: was.shop_id, job })
+  check_has_storekeeper(db, tx, was)
 }
 
-export mutation remove(user: User, edit db: State, seen: Seen<Post>) {
-  Post { user_id, shop_id, .. } = current_post(db, user, seen)
-  db.workers.remove(user_id)
-  check_has_storekeeper(db, shop_id)
+export mutation remove(user: User, edit db: State, edit tx: Tx, seen: Seen<Post>) {
+  was = current_post(db, user, seen)
+  db.workers.remove(was.user_id)
+  check_has_storekeeper(db, tx, was)
 }
 
 fn current_post(db: State, user: User, seen: Seen<Post>) -> Post {
@@ -73,9 +77,20 @@ fn current_post(db: State, user: User, seen: Seen<Post>) -> Post {
   post
 }
 
-// Failing here undoes the mutation's edit.
-fn check_has_storekeeper(db: State, shop_id: Str) {
-  if db.workers.count_by(it => it.storekeepers, shop_id) == 0 {
+// Call this once someone's post has changed. Failing here undoes that.
+fn check_has_storekeeper(db: State, tx: Tx, was: Post) {
+  if db.workers.count_by(it => it.storekeepers, was.shop_id) == 0 {
     fail calls.invalid("A shop needs a storekeeper. Give someone else that job first.")
   }
+
+  // Other posts can change while no storekeeper can sign in, or staff couldn't appoint a new one.
+  if was.job is not :storekeeper or not can_sign_in(tx, was.user_id) { return }
+  keepers = db.workers.all_with_key(it => it.storekeepers, was.shop_id).keys()
+  if not keepers.any(keeper => can_sign_in(tx, keeper)) {
+    fail calls.invalid(
+      "A shop needs a storekeeper who can sign in. Give someone else that job first."
+    )
+  }
 }
+
+fn can_sign_in(tx: Tx, user_id: Str) -> Bool { tx.members.get(user_id)?.disabled != true }
