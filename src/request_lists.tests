@@ -1,9 +1,13 @@
 import test_tabs { css, in_row }
+import server/backend { fake_user }
 import server/scenarios { becomes_true, wait }
+import ./bar_rows { Bar, Cut }
 import ./crew { hired }
 import ./main { play }
 import ./mills { Mills, ask_for, asking, length_of, list_bar, two_mills }
+import ./request_rows { Ask }
 import ./requests
+import ./state { cut_for, north_bar, sample_state, sams_ask, set_request }
 
 with scenarios
 
@@ -122,4 +126,22 @@ test "requests for different bars aren't rivals, and the asker sees the owner's 
     expect mia.open_tab("/requests").texts(css("figcaption span"))
       == ["Piece 900 mm", "Saw 3 mm", "97 mm stays listed", "The whole bar, 901 mm, with no cut"]
   })
+}
+
+// The sample, in which South has been granted this many of the smallest pieces from bar 1.
+fn with_slivers(count: Int) -> State {
+  var db = sample_state(), cuts: List<Cut> = []
+  ask = Ask { ..sams_ask, length: 0.01 }
+  for i in 0..count {
+    set_request(edit db, "sliver {i}", if i % 2 == 0 { :agreed } else { :collected }, ask)
+    cuts.push(cut_for("sliver {i}", 0.01, 0.1))
+  }
+
+  db.bars.put(1, Bar { ..north_bar(), length: 0.1, uncut_length: 12_000, cuts })
+  db
+}
+
+// This fails by running out of time.
+test "a bar's cuts aren't read again for each of its requests" {
+  expect open(fake_user("sam"), with_slivers(60_000)).size == 30_002
 }
