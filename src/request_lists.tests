@@ -2,12 +2,15 @@ import test_tabs { css, in_row }
 import server/backend { fake_user }
 import server/scenarios { becomes_true, wait }
 import ./bar_rows { Bar, Cut }
+import ./bars
 import ./crew { hired }
 import ./main { play }
 import ./mills { Mills, ask_for, asking, length_of, list_bar, two_mills }
 import ./request_rows { Ask }
 import ./requests
+import ./search
 import ./state { cut_for, north_bar, sample_state, sams_ask, set_request }
+import ./to_do
 
 with scenarios
 
@@ -141,7 +144,15 @@ fn with_slivers(count: Int) -> State {
   db
 }
 
-// This fails by running out of time.
-test "a bar's cuts aren't read again for each of its requests" {
-  expect open(fake_user("sam"), with_slivers(60_000)).size == 30_002
+// Anyone can make such a bar. A query whose work grows faster than its rows runs out of time here.
+test "each query about bars or requests copes with the most cuts that a bar can have" {
+  set_time_limit(2m)
+  (db, sam, kay) = (with_slivers(109_090), fake_user("sam"), fake_user("kay"))
+  expect open(sam, db).size == 54_547 and closed(kay, db).size == 54_545
+  expect to_do.counts(kay, db).requests == 2
+  expect bars.cuts(sam, db, 1).size == 109_090 and bars.one(sam, db, 1).stock.length == 0.1
+  expect bars.board(sam, db).size == 1 and bars.rack(kay, db).size == 1
+  pin = Shaft { grade: :en8, diameter: 1, length: 0.1, turning_allowance: 0, cutting_allowance: 0 }
+  expect search.suggest(sam, db, pin).suggestions.size == 1
+  expect search.grades_on_offer(sam, db).size == 1
 }
