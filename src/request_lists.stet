@@ -3,6 +3,7 @@ import server/backend { User }
 import ../share/cutting { Shaft, Stock }
 import ./access { Dealing, Member }
 import ./account
+import ./bar_rows { Bar }
 import ./outlook
 import ./request_rows
 import ./request_spec { is_open, may_see }
@@ -47,8 +48,10 @@ export query open(user: User, db: State) -> List<ShownRequest> {
   }
 
   viewer = access.member(db, user)
-  access.open_requests(db, viewer)
-    .map(dealing => shown(db, viewer, dealing))
+  dealings = access.open_requests(db, viewer)
+  bars = bars_in(db, viewer, dealings)
+  dealings
+    .map(dealing => shown(db, viewer, dealing, bars))
     .sorted_by(request => (not request.is_urgent, request.asked_at))
 }
 
@@ -66,18 +69,37 @@ export query closed(user: User, db: State) -> List<ShownRequest> {
   }
 
   viewer = access.member(db, user)
-  access.closed_requests(db, viewer).map(dealing => shown(db, viewer, dealing))
+  dealings = access.closed_requests(db, viewer)
+  bars = bars_in(db, viewer, dealings)
+  dealings.map(dealing => shown(db, viewer, dealing, bars))
 }
 
-fn shown(db: State, viewer: Member, dealing: Dealing) -> ShownRequest {
+// Reading a bar copies all of its cuts, so each is read once, however many requests it has.
+fn bars_in(db: State, viewer: Member, dealings: [Dealing]) -> Map<Int, Bar> {
+  var bars = Map<Int, Bar>()
+  for dealing in dealings {
+    number = dealing.request.ask.bar_number
+    if not bars.has(number) { bars[number] = access.bar(db, viewer, number) }
+  }
+
+  bars
+}
+
+fn shown(db: State, viewer: Member, dealing: Dealing, bars: Map<Int, Bar>) -> ShownRequest {
   claim if succeeds { result.id == dealing.id }
 
   request_rows.Request { ask, status, reply, updated_at } = dealing.request
-  bar = access.bar(db, viewer, ask.bar_number)
+  bar = bars.get(ask.bar_number) else panic("`bars_in` has each request's bar")
   supplier = shops.details_of(db, viewer, ask.supplier_id)
 
-  // Someone who is given a whole bar gets a little more than they asked for.
-  length = bar.cuts.first_where(cut => cut.request_id == dealing.id)?.piece else ask.length
+  // Someone who is given a whole bar gets a little more than they asked for. That can only be its
+  // last cut.
+  length = if bar.cuts.last() is some(cut) and cut.request_id == dealing.id {
+    cut.piece
+  } else {
+    ask.length
+  }
+
   ShownRequest {
     id: dealing.id,
     status,
