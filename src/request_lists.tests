@@ -1,6 +1,7 @@
 import test_tabs { css, in_row }
 import server/backend { fake_user }
 import server/scenarios { becomes_true, wait }
+import ../share/sizes { Length, Stretch }
 import ./bar_rows { Bar, Cut }
 import ./bars
 import ./crew { hired }
@@ -155,4 +156,22 @@ test "each query about bars or requests copes with the most cuts that a bar can 
   pin = Shaft { grade: :en8, diameter: 1, length: 0.1, turning_allowance: 0, cutting_allowance: 0 }
   expect search.suggest(sam, db, pin).suggestions.size == 1
   expect search.grades_on_offer(sam, db).size == 1
+}
+
+// Agrees to Mia's request through the page. Returns what Kay was asked, and the piece that Mia got.
+fn question_and_piece(bar_length: Length, wanted: Length) -> (List<Text>, Stretch) {
+  Mills { kay, mia, .. } = two_mills()
+  _ = ask_for(mia, list_bar(kay, 80, bar_length), wanted)
+  tab = kay.open_tab("/requests")
+  tab.click("Agree")
+  question = tab.texts(css("dialog h2"))
+  tab.click("Agree the cut")
+  (question, mia.send(Server.request_lists.open())[0].piece.length)
+}
+
+test "a storekeeper who is about to give a whole bar is asked about all of it" with test_tabs {
+  play(() => {
+    (question, piece) = question_and_piece(1000, 998)
+    expect question == ["Give South Mill 1000 mm of bar 1?"] and piece == 1000
+  })
 }
