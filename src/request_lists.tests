@@ -1,7 +1,7 @@
 import test_tabs { css, in_row }
 import server/backend { fake_user }
 import server/scenarios { becomes_true, wait }
-import ../share/sizes { Length, Stretch }
+import ../share/sizes { Length, Stretch, mm }
 import ./bar_rows { Bar, Cut }
 import ./bars
 import ./crew { hired }
@@ -173,5 +173,14 @@ test "a storekeeper who is about to give a whole bar is asked about all of it" w
   play(() => {
     (question, piece) = question_and_piece(1000, 998)
     expect question == ["Give South Mill 1000 mm of bar 1?"] and piece == 1000
+  })
+}
+
+test "a storekeeper is asked about just the piece that's then granted, however little is spare"
+    with test_tabs {
+  spare: Stretch = each(0, 0.01, 2.99, 3, 3.01, 400)
+  play(() => {
+    (question, piece) = question_and_piece(600 + spare, 600)
+    expect question == ["Give South Mill {mm(piece)} of bar 1?"]
   })
 }
