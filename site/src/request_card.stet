@@ -96,9 +96,11 @@ view AnswerForm(request: ShownRequest) {
   fn answer(is_agreed: Bool, reply: requests.Reply) {
     if not is_agreed { return await Server.requests.decline(request.id, reply) }
 
+    length = if request.outlook is some(:fits(split)) { split.piece } else { request.piece.length }
+
     // A new request can slide under the pointer, so this names the one that was pressed.
     question: Text =
-      "Give {request.asking_shop.name} {mm(request.piece.length)} of bar {request.bar_number}?"
+      "Give {request.asking_shop.name} {mm(length)} of bar {request.bar_number}?"
     if await dialog.confirm(
       question,
       detail: "An agreed cut can't be undone.",
