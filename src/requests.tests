@@ -1,6 +1,6 @@
-import test_tabs { css }
+import test_tabs { css, open_blank_tab }
 import server/scenarios { TestClient, wait }
-import ./account { joined, signed_in }
+import ./account { joined, sign_in_by_form, signed_in }
 import ./bars
 import ./crew { hired }
 import ./main { play }
@@ -270,5 +270,30 @@ test "a request that another cut overtakes is told what's left" with test_tabs {
     wait(4s)
     expect tab.has_text(css("body"), "Only 197 mm of this bar is left.")
     expect mia.send(Server.request_lists.open()).size == 1
+  })
+}
+
+test "the drawing shows the length that the form would send, however it's written" with test_tabs {
+  (language, typed, drawn) = each(
+    ("en-US", "1,200", "Piece 1200 mm"),
+    ("pt-BR", "650,5", "Piece 650.5 mm"),
+    ("en-IN", "१२००", "Piece 1200 mm"),
+    ("pt-BR", "1.200", ""),  // The form refuses this, since it could be two numbers.
+  )
+
+  play(() => {
+    Mills { kay, mia, .. } = two_mills()
+    _ = list_bar(kay, 80, 3000)
+    tab = open_blank_tab()
+    tab.set_language(language)
+    tab.visit(each("/bars/1", pump_search))
+    sign_in_by_form(tab, "mia", "a-password")
+    tab.click("Ask for a length of bar 1")
+    tab.type("Length you need", typed)
+    expect (tab.texts(css("dialog figcaption span")).first() else "") == drawn
+    tab.type("What it's for", "Juice pump")
+    tab.click("Send the request")
+    sent = mia.send(Server.request_lists.open()).first()
+    expect (sent.map(it => Text("Piece {mm(it.piece.length)}")) else "") == drawn
   })
 }
