@@ -1,9 +1,10 @@
 // The button that asks for a length of a bar, and the form that it opens.
 import calls
+import editing { Draft }
 import router
 import widgets/dialog
 import ../../share/cutting { Shaft, Split }
-import ../../share/sizes { Length, Millimeters, figure, mm }
+import ../../share/sizes { Length, figure, mm }
 import ../../src/bars { Listing }
 import ../../src/requests { Choice, Wanted }
 import ./drawings { SplitDrawing }
@@ -42,17 +43,18 @@ pub view AskButton(listing: Listing, shaft: Shaft? = none, is_primary: Bool = tr
   }
 }
 
-fn preview(listing: Listing, typed: Str) -> Split? {
-  length = try Length.of(try Millimeters.read(typed.trim()))
-  cutting.split(listing.stock.length, length, listing.shop.saw_width)
+fn preview(listing: Listing, length: Length?) -> Split? {
+  cutting.split(listing.stock.length, try length, listing.shop.saw_width)
 }
 
 view AskForm(listing: Listing, shaft: Shaft?, on.ask: Wanted, on.cancel) {
-  live needed = shaft.map(it => figure(it.rough_length())) else ""
-  var typed: Text? = none
+  var draft = Draft<Wanted>.blank().preset((edit new) => {
+    if shaft is some(finished) {
+      editing.enter(edit new.length, figure(finished.rough_length()))
+    }
+  })
 
-  // allow(unchecked-edit): This adds a request, and only suggests the length.
-  <form on.submit={await on.ask(form)}>
+  <form edits={edit @draft} key={listing.number} on.submit={await on.ask(form)}>
     <hgroup>
       <h2>"Ask {listing.shop.name}"</h2>
       <p>"Bar {listing.number} is {stock_name(listing.stock)}."</p>
@@ -60,16 +62,20 @@ view AskForm(listing: Listing, shaft: Shaft?, on.ask: Wanted, on.cancel) {
     <SizeField
       label="Length you need"
       hint="Leave out their saw's {mm(listing.shop.saw_width)}, which is added for you."
-      name="length"
-      value={@needed}
-      on.input={@typed = value}
+      value={edit @draft.length}
     />
-    if preview(listing, @typed else @needed) is some(split) {
+    if preview(listing, @draft.length.value()) is some(split) {
       <SplitDrawing stock={listing.stock} split={split}/>
     }
-    <Field label="What it's for" name="purpose" placeholder="Juice pump shaft" required/>
+    <Field
+      label="What it's for"
+      placeholder="Juice pump shaft"
+      value={edit @draft.purpose}
+      required
+    />
     <label>
-      <input type="checkbox" name="is_urgent"/> "The mill is stopped until this is made"
+      <input type="checkbox" checked={edit @draft.is_urgent}/>
+      "The mill is stopped until this is made"
     </label>
     <footer>
       <button type="button" on.click={on.cancel()}>"Cancel"</button>
