@@ -27,12 +27,14 @@ pub fn look_of(name: Str) -> Text {
 const braille_blank: Char = '\u{2800}'
 
 fn leaves_ink(letter: Char) -> Bool {
-  unicode.category(letter) is not :space_separator | :line_separator | :paragraph_separator | :control
+  unicode.category(letter) is not :space_separator | :line_separator | :paragraph_separator
+      | :control
     and not unicode.is_default_ignorable(letter)
     and letter != braille_blank
 }
 
-// `look` isn't unique, since an earlier release let in names that look alike. A rule stops new ones.
+// `look` isn't unique, since an earlier release let in names that look alike. A rule stops new
+// ones.
 pub data ShopIndexes { name: store.Index<Text>, look: store.Index<Text> }
 
 pub ShopIndexes is store.Indexes<Text, Shop> {

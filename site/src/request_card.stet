@@ -99,8 +99,7 @@ view AnswerForm(request: ShownRequest) {
     length = if request.outlook is some(:fits(split)) { split.piece } else { request.piece.length }
 
     // A new request can slide under the pointer, so this names the one that was pressed.
-    question: Text =
-      "Give {request.asking_shop.name} {mm(length)} of bar {request.bar_number}?"
+    question: Text = "Give {request.asking_shop.name} {mm(length)} of bar {request.bar_number}?"
     if await dialog.confirm(
       question,
       detail: "An agreed cut can't be undone.",
