@@ -1,7 +1,10 @@
+import server/members
+import server/saved_state
 import ./bar_rows { Bar }
 import ./request_rows { Ask }
 import ./state {
-  broken_rule, employ, is_allowed, north_bar, sample_state, sams_ask, set_request, shop_named,
+  broken_rule, database, employ, is_allowed, north_bar, sample_state, sams_ask, set_request,
+  shop_named,
 }
 
 test "only its storekeeper changes a shop, and nobody removes one that's in use" {
@@ -79,4 +82,18 @@ test "nobody works at a shop that doesn't exist" {
     db => employ(edit db, "new", "east", each(:applicant, :storekeeper)),
   )
   expect broken == "every bar and worker has a shop"
+}
+
+test "a shop's last storekeeper who can sign in keeps that job" {
+  var before = sample_state(), tx = saved_state.fake_tx("kay", Moment.epoch())
+  kit = members.add_account(edit tx, "kit@example.com", members.no_password(), database).to_member()
+  is_disabled = each(false, true)
+  if is_disabled {
+    members.disable(edit tx, kit.id, members.allowed_by_app(), database)
+  }
+
+  employ(edit before, kit.id, "north", :storekeeper)
+  var after = copy before
+  after.workers.remove("kay")
+  expect keeps_one_who_can_sign_in(before, after, tx) == not is_disabled
 }
