@@ -3,8 +3,12 @@
 ## Open questions for the owner
 1. **Does the last piece of a bar lose the saw's width?** Today it doesn't. If a bar covers the length that's asked for, but has no room for the blade as well, nothing is sawn and the asker gets the whole bar. Every piece that is sawn off costs the saw's full width.
 2. **Do near-equivalent grades match,** such as EN19 and AISI 4140? Today they don't. A grade matches only itself, and is picked from a fixed list (share/grades.stet), so that spelling can't hide a bar.
-3. **Should somebody approve a new shop?** Today anyone with an account can set one up, and then sees the board.
+3. **Should somebody approve a new shop?** Today anyone with an account can set one up, and then sees the board. They can also imitate a shop's name with letters that look alike, such as a Cyrillic o, and staff can't remove a shop.
 4. **Is the steel paid for?** The brief has no prices, so shops settle that by phone.
+5. **Should there be a limit on what one shop sends?** Today there's none. One account can send a shop 20,000 requests in half a minute. Each is mailed, and has to be declined by itself, even once that account is disabled. It can fill the board as quickly. The alternatives are a daily limit, or approving shops.
+6. **Are staff trusted with every shop?** Today they are. One who has a second account can make it any shop's storekeeper, read its requests, give away its steel and remove its people, and nobody is mailed. The alternatives are to leave this to admins, or to mail the shop's people when staff step in.
+7. **Should a shop's bars leave the board when its only storekeeper is disabled?** Today they stay. Machinists can ask for them, aren't warned, and get no answer until staff appoint someone.
+8. **What should happen when a bar turns out to be the wrong grade after a cut was agreed?** Today the storekeeper is told to take it off the board and list it again. The asker is still told to collect the old grade, unless the storekeeper calls that off. Nothing stops the new listing from including the promised piece, or the old one from going back on the board, so the same metal can be granted twice. The alternative is a single step that calls off the uncollected pieces and retires the old listing for good.
 
 ## Rules that must always hold
 
@@ -40,9 +44,10 @@
 - The metal that's shaved away is all that leaves the bar, with the saw's width, less the finished shaft. The remainder isn't waste. Weights take all steel as 7.85 g/cm³.
 - Of two bars that waste the same, the shorter comes first, to save long bars for long shafts, and then the older.
 - A search shows the best 20 bars, and says how many more would do.
+- What a storekeeper is shown before agreeing is the cut as it would be then. If another cut comes first and leaves no room for the blade, the asker gets all that's left.
 - A waiting request holds no metal. If its bar gets too short, is corrected to another grade or diameter, or is taken off the board, both shops see why it can't be agreed.
 - A shop may ask for its own steel, and its storekeeper may agree to their own request. That's how a shop books out what it uses itself.
-- If an agreed piece won't be collected, the storekeeper calls it off. It doesn't grow back onto its bar, but can be listed as a new one.
+- If an agreed piece won't be collected, the storekeeper calls it off. It doesn't grow back onto its bar, but can be listed as a new one. Their earlier reply is erased.
 - Every shop can see the lengths and dates of a bar's agreed cuts, but not who they went to.
 - A bar that's used up leaves the board and its shop's rack. Bars are never deleted, so a bar's number is never reused.
 - A person works at one shop at a time. Their requests belong to that shop, and stay with it if they leave.
