@@ -1,0 +1,1 @@
+// Retiring a bar that turns out, after a cut was agreed, to have been wrongly described.
