@@ -21,6 +21,7 @@ pub data Bar {
   note: Note,
   listed_at: Moment,
   is_held_back: Bool = false,
+  is_retired: Bool = false,  // as wrongly described
 } where length.units + cuts.sum(cut => cut.piece.units + cut.sawn_away.units) <= uncut_length.units
 
 pub fn Bar.stock(self) -> Stock {

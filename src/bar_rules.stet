@@ -38,3 +38,15 @@ fn has_one_more_cut(before: State, was: Bar, bar: Bar) -> Bool {
     and bar.length == was.length - cut.piece - cut.sawn_away
     and (is_whole_bar or before.shops.get(was.shop_id)?.saw_width.units == cut.sawn_away.units)
 }
+
+// Only a bar that has a cut is retired, and only once nobody is left relying on it.
+pub fn retirement_is_final(before: State, after: State) -> Bool {
+  after.bars.all_changes(before.bars, (number, old_bar, new_bar) => {
+    if old_bar?.is_retired == true { return false }
+    if new_bar?.is_retired != true { return true }
+    (some(was), some(bar)) = (old_bar, new_bar) else return false
+    not was.cuts.is_empty()
+      and bar.cuts.size == was.cuts.size
+      and after.requests.count_by(it => it.relying, number) == 0
+  })
+}

@@ -1,7 +1,9 @@
 import ./bar_rows { Bar, Cut }
+import ./request_rows { Status }
 import ./roles { Role }
 import ./state {
-  broken_rule, cut_for, is_allowed, north_bar, rule_against_cut, sample_state, set_request,
+  broken_rule, cut_for, is_allowed, north_bar, retired_bar, rule_against_cut, sample_state,
+  set_request, set_warned,
 }
 
 test "only its shop's storekeeper lists or changes a bar" {
@@ -59,4 +61,38 @@ test "a new cut doesn't alter an earlier one" {
     db.bars.put(1, Bar { ..north_bar(), length: 397, cuts })
     set_request(edit db, "first", :agreed)
   })
+}
+
+const is_final = "a bar is retired for good, and leaves nobody relying on it"
+
+test "a bar isn't retired while a request waits, or a piece is agreed or collected with no warning" {
+  for status in Status.all {
+    var before = sample_state()
+    set_request(edit before, "first", status)
+    broken = broken_rule(before, "kay", db => {
+      db.bars.put(1, retired_bar())
+      set_warned(edit db, "second", :declined)
+    })
+
+    expect broken == if status is :waiting | :agreed | :collected { some(is_final) } else { none }
+  }
+}
+
+test "a retired bar never changes" {
+  var before = sample_state()
+  before.bars.put(2, retired_bar())
+  for bar in [
+    north_bar(),
+    Bar { ..retired_bar(), length: 500 },
+    Bar { ..retired_bar(), is_held_back: true },
+  ] {
+    expect broken_rule(before, "kay", db => db.bars.put(2, bar)) == is_final
+  }
+}
+
+test "a bar with no cut isn't retired" {
+  var before = sample_state()
+  before.bars.put(2, Bar { ..north_bar(), cuts: [] })
+  uncut = Bar { ..retired_bar(), cuts: [] }
+  expect broken_rule(before, "kay", db => db.bars.put(each(2, 3), uncut)) == is_final
 }

@@ -88,7 +88,7 @@ fn bars_in(db: State, viewer: Member, dealings: [Dealing]) -> Map<Int, Bar> {
 fn shown(db: State, viewer: Member, dealing: Dealing, bars: Map<Int, Bar>) -> ShownRequest {
   claim if succeeds { result.id == dealing.id }
 
-  request_rows.Request { ask, status, reply, updated_at } = dealing.request
+  request_rows.Request { ask, status, reply, updated_at, is_warned: _ } = dealing.request
   bar = bars.get(ask.bar_number) else panic("`bars_in` has each request's bar")
   supplier = shops.details_of(db, viewer, ask.supplier_id)
 

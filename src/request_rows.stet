@@ -28,14 +28,30 @@ pub type Status = waiting | agreed | declined | withdrawn | collected | called_o
 
 pub fn Status.is_open(self) -> Bool { self is :waiting | :agreed }
 
-pub data Request { ask: Ask, status: Status = :waiting, reply: Note = "", updated_at: Moment }
+pub data Request {
+  ask: Ask,
+  status: Status = :waiting,
+  reply: Note = "",
+  updated_at: Moment,
+  is_warned: Bool = false,  // that its bar was wrongly described
+}
 
-// A request is in one of these, under the id of each shop that it's between.
-pub data RequestIndexes { open: store.Index<Text>, closed: store.Index<Text> }
+pub data RequestIndexes {
+  // A request is in one of these two, under the id of each shop that it's between.
+  open: store.Index<Text>,
+  closed: store.Index<Text>,
+
+  // By bar number, the requests whose askers are relying on what was said of that bar.
+  relying: store.Index<Int>,
+}
 
 pub RequestIndexes is store.Indexes<Text, Private<Request>> {
   fn add_keys(edit self, _id: Text, stored: Private<Request>) {
     request = stored.read_for_index(@open)
+    if request.status.is_open() or (request.status is :collected and not request.is_warned) {
+      @relying.add(request.ask.bar_number)
+    }
+
     edit index = if request.status.is_open() { @open } else { @closed }
     index.add(stored.owner)
     if request.ask.supplier_id != stored.owner { index.add(request.ask.supplier_id) }

@@ -24,6 +24,8 @@ pub fn is_fair_step(before: State, tx: Tx, shop_id: Str, was: Request, request: 
     (:waiting, :withdrawn) => works_at(before, tx.user_id, shop_id)
     (:waiting, :agreed | :declined) | (:agreed, :collected | :called_off) =>
       is_storekeeper(before, tx.user_id, was.ask.supplier_id)
+    (:collected, :collected) => is_storekeeper(before, tx.user_id, was.ask.supplier_id)
+      and request == Request { ..was, is_warned: true }
     else => false
   }
 }
@@ -74,4 +76,17 @@ pub fn holds_no_metal(before: State, after: State, request: Request) -> Bool {
   old_bar = before.bars.get(request.ask.bar_number) else return true
   bar = after.bars.get(request.ask.bar_number) else return false
   bar.length == old_bar.length or bar.cuts.size > old_bar.cuts.size
+}
+
+fn is_retired(db: State, number: Int) -> Bool {
+  db.bars.read(number, bar => bar.is_retired) == true
+}
+
+// The other half of `retirement_is_final`. No request for a retired bar is open. One that changes
+// as its bar is retired gets the warning, for good, and no other does.
+pub fn heeds_retirement(before: State, after: State, was_warned: Bool, request: Request) -> Bool {
+  number = request.ask.bar_number
+  if request.status is :waiting | :agreed and is_retired(after, number) { return false }
+  request.is_warned
+    == (was_warned or (is_retired(after, number) and not is_retired(before, number)))
 }

@@ -4,8 +4,8 @@ import ./bar_rows { Bar }
 import ./request_rows { Ask, Status }
 import ./roles { Role }
 import ./state {
-  broken_rule, cut_for, employ, force_cut, is_allowed, north_bar, rule_against_cut, sample_state,
-  sams_ask, set_request,
+  broken_rule, cut_for, employ, force_cut, is_allowed, north_bar, retired_bar, rule_against_cut,
+  sample_state, sams_ask, set_request, set_warned,
 }
 
 test "a request is made in one's own name and shop, to the shop that has the bar" {
@@ -165,4 +165,47 @@ test "a request isn't met by a cut that was already there" {
   force_cut(edit before, cut_for("first", 600, 3), 397)
   expect broken_rule(before, "kay", db => set_request(edit db, "first", :agreed))
     == "no two requests are granted the same metal"
+}
+
+const needs_warning = "a retired bar's requests are closed, with a warning"
+
+test "nobody asks for a retired bar" {
+  var before = sample_state()
+  before.bars.put(1, retired_bar())
+  expect broken_rule(before, "sam", db => set_request(edit db, "new", :waiting)) == needs_warning
+}
+
+test "a request that's closed as its bar is retired gets the warning, and no other does" {
+  (is_retiring, is_warned) = (each(false, true), each(false, true))
+  var before = sample_state()
+  before.requests.remove("second")
+  broken = broken_rule(before, "kay", db => {
+    if is_retiring { db.bars.put(1, retired_bar()) }
+    set_request(edit db, "first", :declined)
+    if is_warned { set_warned(edit db, "first", :declined) }
+  })
+
+  expect broken == if is_retiring == is_warned { none } else { some(needs_warning) }
+}
+
+test "of the requests that are over, only a collected one is warned, and nothing else of it changes" {
+  was = each(Status.declined, :withdrawn, :collected, :called_off)
+  reply = each("", "Altered")
+  var before = sample_state()
+  before.requests.remove("second")
+  set_request(edit before, "first", was)
+  warned = Request {
+    ask: sams_ask,
+    status: was,
+    reply,
+    updated_at: Moment.epoch(),
+    is_warned: true,
+  }
+
+  broken = broken_rule(before, "kay", db => {
+    db.bars.put(1, retired_bar())
+    db.requests.put("first", Private("south", warned))
+  })
+
+  expect (broken is none) == (was is :collected and reply == "")
 }

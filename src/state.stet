@@ -161,6 +161,21 @@ pub State is saved_state.Stored {
     kept_lengths = tx.keeps_rule("a request changes its bar's length only by a cut", holds_none)
     proved require kept_lengths
 
+    kept_retired = tx.keeps_rule(
+      "a bar is retired for good, and leaves nobody relying on it",
+      bar_rules.retirement_is_final(before, after),
+    )
+    proved require kept_retired
+
+    is_heeded = requests.all_changes(before.requests, (_, old_row, new_row) => {
+      row = new_row else return true
+      was_warned = old_row is some(was) and unseal(was).is_warned
+      request_rules.heeds_retirement(before, after, was_warned, unseal(row))
+    })
+
+    kept_warnings = tx.keeps_rule("a retired bar's requests are closed, with a warning", is_heeded)
+    proved require kept_warnings
+
     // Only the tests that break rules on purpose may skip proofs, as package.stet says.
     if not tx.skips_proof {
       proved require if all_have_shops(before) { all_have_shops(after) }

@@ -37,6 +37,13 @@ pub fn set_request(edit db: State, id: Str, status: Status, ask: Ask = sams_ask)
   db.requests.put(id, Private("south", Request { ask, status, updated_at: Moment.epoch() }))
 }
 
+pub fn set_warned(edit db: State, id: Str, status: Status) {
+  request = Request { ask: sams_ask, status, updated_at: Moment.epoch(), is_warned: true }
+  db.requests.put(id, Private("south", request))
+}
+
+pub fn retired_bar() -> Bar { Bar { ..north_bar(), is_retired: true } }
+
 pub fn cut_for(request_id: Str, piece: Length, sawn_away: Stretch) -> Cut {
   Cut { request_id, piece, sawn_away, at: Moment.epoch() }
 }
