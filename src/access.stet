@@ -112,13 +112,17 @@ pub fn board_of_grade(db: State, _viewer: Member, grade: Grade) -> List<(Int, Ba
 }
 
 pub fn rack(db: State, viewer: Member) -> List<(Int, Bar)> {
-  db.bars.all_with_key(it => it.shop, viewer.shop_id).to_list()
+  db.bars
+    .all_with_key(it => it.shop, viewer.shop_id)
+    .to_list()
+    .filter(((_, it)) => not it.is_retired)
 }
 
 pub fn bar_to_change(db: State, user: User, number: Int) -> Bar {
   keeper = storekeeper(db, user)
   saved = bar(db, keeper, number)
   if saved.shop_id != keeper.shop_id { fail calls.forbidden("That bar is another shop's.") }
+  if saved.is_retired { fail calls.invalid(bar_rows.retired_notice) }
   saved
 }
 
@@ -199,6 +203,16 @@ pub fn request_to_answer(db: State, user: User, id: Str) -> Dealing {
   }
 
   dealing
+}
+
+// How many requests retiring a bar would touch, if it's the viewer's to retire.
+pub fn touched_by_retiring(db: State, viewer: Member, number: Int) -> Int? {
+  saved = try db.bars.get(number)
+  if not viewer.keeps_store_of(saved.shop_id) or saved.cuts.is_empty() or saved.is_retired {
+    return none
+  }
+
+  db.requests.count_by(it => it.relying, number)
 }
 
 pub type Side = asking | supplying

@@ -11,6 +11,7 @@ import ./people { id_of, invited }
 import ./reset { use_a_link }
 import ./shops { set_up_shop }
 import ./requests
+import ./retiring { retiring_of, try_to_retire }
 
 // This fails if a user can see or change what's another's, or use what's only for staff. It finds
 // each export by itself. What the app is meant to share is listed here.
@@ -48,6 +49,7 @@ test "only staff can tell what a member's email address is" with scenarios {
     for outsider in [copy bo, anonymous()] {
       outsider.send(Server.reset.send_link("ann@example.com"))
       use_a_link(outsider)
+      try_to_retire(outsider, 1)
     }
   })
 }
@@ -62,7 +64,10 @@ test "a third shop and the admin can't tell that one shop has asked another for 
     outsiders = [copy eve, signed_in("admin"), anonymous()]
     _ = worlds.secretly(owner: mia, outsiders, () => mia.post_call(call))
     eve.send(Server.requests.withdraw(ask_for(eve, number, 1000)))
-    for outsider in outsiders { use_a_link(outsider) }
+    for outsider in outsiders {
+      use_a_link(outsider)
+      try_to_retire(outsider, number)
+    }
   })
 }
 
@@ -96,6 +101,9 @@ fn set_up_users(name: Str) -> Customer {
     _ => machinist.send(asking(machinist, number, 400, purpose: "{name} pump")),
   )
   user.send(Server.requests.agree(ids[0], "{name} agrees"))
+  wrong = list_bar(user, 80, 1000)
+  user.send(Server.requests.agree(ask_for(machinist, wrong, 400), ""))
+  user.send(retiring_of(user, wrong))
   _ = hired(user, "gone-{name}")
   user.send(Server.crew.remove(post_of(user, "gone-{name}")))
   joined("waiting-{name}").send(Server.crew.ask_to_join(user.send(Server.shops.mine()).id))

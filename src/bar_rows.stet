@@ -24,13 +24,16 @@ pub data Bar {
   is_retired: Bool = false,  // as wrongly described
 } where length.units + cuts.sum(cut => cut.piece.units + cut.sawn_away.units) <= uncut_length.units
 
+pub const retired_notice = "This bar was wrongly described, and has been retired."
+
 pub fn Bar.stock(self) -> Stock {
   Stock { grade: @grade, diameter: @diameter, length: @length }
 }
 
-pub type Availability = on_board | held_back | used_up
+pub type Availability = on_board | held_back | used_up | retired
 
 pub fn Bar.availability(self) -> Availability {
+  if @is_retired { return :retired }
   if @length == 0 { :used_up } else if @is_held_back { :held_back } else { :on_board }
 }
 

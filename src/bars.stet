@@ -36,7 +36,7 @@ pub data Listing {
 }
 
 pub fn listing(db: State, viewer: Member, number: Int, bar: Bar) -> Listing {
-  may_edit = viewer.keeps_store_of(bar.shop_id) and bar.length > 0
+  may_edit = viewer.keeps_store_of(bar.shop_id) and bar.length > 0 and not bar.is_retired
   Listing {
     number,
     stock: bar.stock(),
@@ -55,7 +55,7 @@ export query board(user: User, db: State) -> List<Listing> {
   access.board(db, viewer).map(((number, bar)) => listing(db, viewer, number, bar))
 }
 
-// All of the user's shop's bars, including those that aren't on the board.
+// All of the user's shop's bars, on the board or not, apart from those that are retired.
 export query rack(user: User, db: State) -> List<Listing> {
   viewer = access.member(db, user)
   access.rack(db, viewer).map(((number, bar)) => listing(db, viewer, number, bar))
@@ -121,7 +121,7 @@ fn check_keeps_promises(bar: Bar, details: BarDetails) {
 
   if details.grade != bar.grade or details.diameter != bar.diameter {
     fail calls.invalid(
-      "A cut has been agreed, so this bar's grade and diameter are fixed. Take it off the board, and list it again."
+      "A cut has been agreed, so this bar's grade and diameter are fixed. If they're wrong, retire it as wrongly described."
     )
   }
 }

@@ -22,6 +22,17 @@ pub fn two_mills() -> Mills {
   Mills { kay, mia: hired(sam, "mia"), sam }
 }
 
+// Kay, Sam and Eve keep the stores of North, South and East Mill. Every saw is 3 mm wide.
+pub fn three_keepers() -> (TestClient, TestClient, TestClient) {
+  (kay, sam, eve) = (joined("kay"), joined("sam"), joined("eve"))
+  _ = [
+    set_up_shop(kay, "North Mill"),
+    set_up_shop(sam, "South Mill"),
+    set_up_shop(eve, "East Mill"),
+  ]
+  (kay, sam, eve)
+}
+
 pub fn list_bar(
   keeper: TestClient,
   diameter: Diameter,

@@ -10,7 +10,15 @@ import ./access { Side }
 import ./mail_settings
 import ./state { database }
 
-pub type News = asked | asked_urgently | agreed | declined | called_off
+pub type News =
+  | asked
+  | asked_urgently
+  | agreed
+  | declined
+  | called_off
+  | retired_while_waiting
+  | retired_once_agreed
+  | retired_once_collected
 
 // A letter that an earlier release queued has no request id.
 data Letter { user_id: Text, news: News, bar_number: Int, request_id: Text? = none }
@@ -43,13 +51,19 @@ fn subject_of(letter: Letter) -> Text {
     :agreed => "Your piece of {bar} has been agreed"
     :declined => "Your request for {bar} was declined"
     :called_off => "Your piece of {bar} has been called off"
+    :retired_while_waiting =>
+      "Your request for {bar} was declined, as the bar was wrongly described"
+    :retired_once_agreed =>
+      "Your piece of {bar} has been called off, as the bar was wrongly described"
+    :retired_once_collected =>
+      "Check the piece of {bar} that you collected, as the bar was wrongly described"
   }
 }
 
 table tray_for(news: News) -> Str {
   :asked or :asked_urgently => "incoming"
   :agreed                   => "outgoing"
-  :declined or :called_off  => "history"
+  else                      => "history"
 }
 
 // A letter can wait for days if the relay is down, and a later one can overtake it.

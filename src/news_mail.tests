@@ -10,7 +10,7 @@ import ./shops { set_up_shop }
 
 with scenarios
 
-fn first_lines_to(name: Str, since: Checkpoint) -> List<Text> {
+pub fn first_lines_to(name: Str, since: Checkpoint) -> List<Text> {
   since.outgoing_calls("MAIL {name}@example.com").map(call => Text(call.body.lines()[0]))
 }
 

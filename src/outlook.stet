@@ -10,6 +10,7 @@ pub fn of(ask: Ask, bar: Bar, saw_width: SawWidth) -> Outlook {
   // The rules would all hold if every request were blocked, so this says exactly when one isn't.
   claim (result is :fits(_))
     == (not bar.is_held_back
+      and not bar.is_retired
       and bar.grade == ask.grade
       and bar.diameter == ask.diameter
       and bar.length >= ask.length)
@@ -25,6 +26,7 @@ pub fn of(ask: Ask, bar: Bar, saw_width: SawWidth) -> Outlook {
     }
   }
 
+  if bar.is_retired { return :blocked(bar_rows.retired_notice) }
   if bar.length == 0 { return :blocked("This bar has been used up.") }
   if bar.is_held_back { return :blocked("This bar has been taken off the board.") }
   if bar.grade != ask.grade or bar.diameter != ask.diameter {

@@ -1,6 +1,6 @@
 // Proves what the exports keep from outsiders. Nothing calls this code. To show that something is
 // hidden, a function makes a call twice, changing only that, and claims that it ends the same way.
-import calls { CallError }
+import calls { CallError, Seen }
 import error
 import server/backend { Now, Tx, User }
 import ../share/cutting { Shaft }
@@ -9,7 +9,9 @@ import ./bars
 import ./request_lists
 import ./request_spec { may_see }
 import ./requests { Reply }
+import ./retiring { Retirement }
 import ./search
+import ./shop_rows { Worker }
 import ./shops
 import ./state { State }
 import ./to_do
@@ -116,4 +118,26 @@ pub fn refusals_hide_requests(
   db.requests.remove(id)
   without_it = outcome(() => take_step(user, now, edit db, edit tx, id, step))
   proof_only(is_insider or (with_it is :refused(_) and identical(with_it, without_it)))
+}
+
+// Only a bar's own storekeeper can learn how many requests it has, by asking or by guessing.
+pub fn retiring_hides_requests(
+  user: User,
+  now: Now,
+  edit db: State,
+  edit tx: Tx,
+  other: State,
+  seen: Seen<Retirement>,
+) -> ProofOnly<Bool> fails nothing {
+  claim result
+
+  number = seen.value.number
+  spec is_keeper = db.bars.row(number) is some(bar)
+    and db.workers.row(user.id) == Worker { shop_id: bar.shop_id, job: :storekeeper }
+  shown = outcome(() => retiring.preview(user, db, number))
+  tried = outcome(() => retiring.retire(user, now, edit db, edit tx, seen))
+  db.requests = copy other.requests
+  shown_again = outcome(() => retiring.preview(user, db, number))
+  tried_again = outcome(() => retiring.retire(user, now, edit db, edit tx, seen))
+  proof_only(is_keeper or (identical(shown, shown_again) and identical(tried, tried_again)))
 }

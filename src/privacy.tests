@@ -8,6 +8,7 @@ import ./main { play }
 import ./mills { Mills, ask_for, asking, deal, length_of, list_bar, two_mills }
 import ./request_rows { Status }
 import ./reset { use_a_link }
+import ./retiring { try_to_retire }
 import ./shops { set_up_shop }
 
 with scenarios
@@ -26,7 +27,10 @@ fn outsiders_to(mills: Mills) -> List<TestClient> {
 fn pry(outsiders: [TestClient], number: Int) {
   eve = outsiders[0]
   eve.send(Server.requests.withdraw(ask_for(eve, number, length_of(eve, number))))
-  for outsider in outsiders { use_a_link(outsider) }
+  for outsider in outsiders {
+    use_a_link(outsider)
+    try_to_retire(outsider, number)
+  }
 }
 
 test "outsiders can't tell that there was a request, once it's declined or withdrawn" {

@@ -23,6 +23,7 @@ pub data ShownRequest {
   purpose: Text,
   is_urgent: Bool,
   reply: Text,
+  is_warned: Bool,  // that its bar was wrongly described
   asker: Text,
   asking_shop: shops.Details,
   supplier: shops.Details,
@@ -88,7 +89,7 @@ fn bars_in(db: State, viewer: Member, dealings: [Dealing]) -> Map<Int, Bar> {
 fn shown(db: State, viewer: Member, dealing: Dealing, bars: Map<Int, Bar>) -> ShownRequest {
   claim if succeeds { result.id == dealing.id }
 
-  request_rows.Request { ask, status, reply, updated_at, is_warned: _ } = dealing.request
+  request_rows.Request { ask, status, reply, updated_at, is_warned } = dealing.request
   bar = bars.get(ask.bar_number) else panic("`bars_in` has each request's bar")
   supplier = shops.details_of(db, viewer, ask.supplier_id)
 
@@ -111,6 +112,7 @@ fn shown(db: State, viewer: Member, dealing: Dealing, bars: Map<Int, Bar>) -> Sh
     purpose: ask.purpose,
     is_urgent: ask.is_urgent,
     reply,
+    is_warned,
     asker: account.name_of(db, ask.asker_id),
     asking_shop: shops.details_of(db, viewer, dealing.asking_shop_id),
     supplier,

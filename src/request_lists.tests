@@ -133,7 +133,7 @@ test "requests for different bars aren't rivals, and the asker sees the owner's 
 }
 
 // The sample, in which South has been granted this many of the smallest pieces from bar 1.
-fn with_slivers(count: Int) -> State {
+pub fn with_slivers(count: Int) -> State {
   var db = sample_state(), cuts: List<Cut> = []
   ask = Ask { ..sams_ask, length: 0.01 }
   for i in 0..count {

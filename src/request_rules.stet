@@ -1,5 +1,6 @@
 // The rules about requests. `State.rules` applies each to every request that a change touches.
 import server/saved_state { Tx }
+import ../share/sizes { Stretch }
 import ./request_rows { Request }
 import ./shop_rules { is_storekeeper }
 import ./state { State }
@@ -73,9 +74,14 @@ pub fn is_agreed_with_cut(bar_number: Int, was: Request, request: Request) -> Bo
 
 // A storekeeper may correct a bar's length, but no step of a request does, except by a cut.
 pub fn holds_no_metal(before: State, after: State, request: Request) -> Bool {
-  old_bar = before.bars.get(request.ask.bar_number) else return true
-  bar = after.bars.get(request.ask.bar_number) else return false
-  bar.length == old_bar.length or bar.cuts.size > old_bar.cuts.size
+  (old_length, old_cuts) = length_and_cuts(before, request.ask.bar_number) else return true
+  (length, cuts) = length_and_cuts(after, request.ask.bar_number) else return false
+  length == old_length or cuts > old_cuts
+}
+
+// `get` would copy all of a bar's cuts for each request that retiring it touches.
+fn length_and_cuts(db: State, number: Int) -> (Stretch, Int)? {
+  db.bars.read(number, bar => (bar.length, Int(bar.cuts.size)))
 }
 
 fn is_retired(db: State, number: Int) -> Bool {

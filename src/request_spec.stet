@@ -31,6 +31,7 @@ pub spec fn offers(db: State, number: Int, piece: Stock) -> Bool {
   db.bars.row(number) is some(bar)
     and db.shops.row(bar.shop_id) is not none
     and not bar.is_held_back
+    and not bar.is_retired
     and bar.grade == piece.grade
     and bar.diameter == piece.diameter
     and bar.length >= piece.length
@@ -65,4 +66,42 @@ pub spec fn is_as_asked(request: Request, choice: Choice, shaft: Shaft?, wanted:
   choice == Choice { number: ask.bar_number, grade: ask.grade, diameter: ask.diameter }
     and wanted == Wanted { length: ask.length, purpose: ask.purpose, is_urgent: ask.is_urgent }
     and shaft == ask.shaft
+}
+
+pub spec fn relies_on(db: State, id: Str, number: Int) -> Bool {
+  request = saved_request(db, id) else return false
+  request.ask.bar_number == number
+    and (is_open(db, id) or (request.status is :collected and not request.is_warned))
+}
+
+pub spec fn may_answer(db: State, user_id: Str, id: Str) -> Bool {
+  saved_request(db, id) is some(request)
+    and db.workers.row(user_id) == Worker { shop_id: request.ask.supplier_id, job: :storekeeper }
+}
+
+pub spec fn is_untouched(before: State, after: State, id: Str) -> Bool {
+  identical(after.requests.row(id), before.requests.row(id))
+}
+
+// What retiring its bar does to a request that relied on it.
+pub spec fn is_closed_with_warning(before: State, after: State, id: Str) -> Bool {
+  (some(was), some(request)) =
+    (saved_request(before, id), saved_request(after, id)) else return false
+  after.requests.row(id)?.owner == before.requests.row(id)?.owner
+    and request.ask == was.ask
+    and request.is_warned
+    and match was.status {
+      :waiting => request.status is :declined
+      :agreed => request.status is :called_off
+      else => request == Request { ..was, is_warned: true }
+    }
+}
+
+// This reads the rows themselves, and doesn't rest on an index as the rules do.
+pub spec fn none_open_for_retired_bars(db: State) -> Bool {
+  every id: Text {
+    if saved_request(db, id) is some(request) and is_open(db, id) {
+      db.bars.row(request.ask.bar_number)?.is_retired != true
+    }
+  }
 }

@@ -139,7 +139,7 @@ export mutation decline(user: User, now: Now, edit db: State, edit tx: Tx, id: T
 }
 
 fn move_on(edit db: State, dealing: Dealing, status: Status, reply: Reply, now: Moment) {
-  request = Request { ask: dealing.request.ask, status, reply, updated_at: now }
+  request = Request { ..dealing.request, status, reply, updated_at: now }
   db.requests.put(dealing.id, Private(dealing.asking_shop_id, request))
 }
 

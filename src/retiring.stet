@@ -1,1 +1,72 @@
 // Retiring a bar that turns out, after a cut was agreed, to have been wrongly described.
+import calls { Seen }
+import server/backend { Now, Tx, User }
+import server/private_rows { Private }
+import ./access { Dealing }
+import ./bar_rows { Bar }
+import ./news_mail { News }
+import ./request_rows { Request }
+import ./request_spec { is_closed_with_warning, is_untouched, may_answer, relies_on }
+import ./state { State }
+
+// What the storekeeper confirms. `touched` is a count of requests.
+pub data Retirement { number: Int, touched: Int }
+
+// This is none unless the user may retire that bar.
+export query preview(user: User, db: State, number: Int) -> Retirement? {
+  touched = try access.touched_by_retiring(db, access.member(db, user), number)
+  Retirement { number, touched }
+}
+
+export mutation retire(user: User, now: Now, edit db: State, edit tx: Tx, seen: Seen<Retirement>) {
+  claim if succeeds { db.bars.row(seen.value.number)?.is_retired == true }
+  claim if succeeds {
+    every id: Text {
+      if relies_on(old db, id, seen.value.number) {
+        is_closed_with_warning(old db, db, id)
+      } else {
+        is_untouched(old db, db, id)
+      }
+    }
+  }
+
+  number = seen.value.number
+  bar = access.bar_to_change(db, user, number)
+  touched = access.touched_by_retiring(db, access.member(db, user), number)
+    else fail calls.invalid("No cut has been agreed from this bar, so just correct it.")
+  seen.check_unchanged(Retirement { number, touched })
+
+  db.bars.put(number, Bar { ..bar, is_retired: true })
+  ids = db.requests.all_with_key(it => it.relying, number).keys()
+  prove every id: Text { ids.has(id) == relies_on(old db, id, number) }
+  for done, id in ids {
+    invariant every other: Text {
+      if ids[..done].has(other) {
+        is_closed_with_warning(old db, db, other) and may_answer(old db, user.id, other)
+      } else {
+        is_untouched(old db, db, other)
+      }
+    }
+
+    prove not ids[..done].has(id)
+    Dealing { asking_shop_id, request, .. } = access.request_to_answer(db, user, id)
+    (closed, news) = close(request, now)
+    db.requests.put(id, Private(asking_shop_id, Request { ..closed, is_warned: true }))
+    prove is_closed_with_warning(old db, db, id) and may_answer(old db, user.id, id)
+    news_mail.tell(edit tx, request.ask.asker_id, news, id, number)
+  }
+
+  // The rules' proof can't get from the rows to their count.
+  if db.requests.count_by(it => it.relying, number) > 0 { panic("each request has been warned") }
+}
+
+// A piece that has been collected keeps its date and its reply.
+fn close(request: Request, now: Moment) -> (Request, News) {
+  ended = Request { ..request, reply: "", updated_at: now }
+  match request.status {
+    :waiting => (Request { ..ended, status: :declined }, :retired_while_waiting)
+    :agreed => (Request { ..ended, status: :called_off }, :retired_once_agreed)
+    :collected => (copy request, :retired_once_collected)
+    :declined | :withdrawn | :called_off => panic("such a request doesn't rely on its bar")
+  }
+}

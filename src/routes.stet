@@ -10,6 +10,7 @@ import ./people
 import ./request_lists
 import ./requests
 import ./reset
+import ./retiring
 import ./search
 import ./shops
 import ./state { database }
@@ -31,6 +32,7 @@ pub fn add(edit router: backend.Router) {
   request_lists.add_routes(edit router)
   requests.add_routes(edit router)
   reset.add_routes(edit router)
+  retiring.add_routes(edit router)
   search.add_routes(edit router)
   shops.add_routes(edit router)
   to_do.add_routes(edit router)

@@ -11,7 +11,7 @@ pub spec fn suitable(db: State, number: Int, shaft: Shaft) -> Candidate? {
   bar = try db.bars.row(number)
   owner = try db.shops.row(bar.shop_id)
   stock = Stock { grade: bar.grade, diameter: bar.diameter, length: bar.length }
-  if bar.is_held_back or not ranking.covers(stock, shaft) { return none }
+  if bar.is_held_back or bar.is_retired or not ranking.covers(stock, shaft) { return none }
   Candidate { number, stock, saw_width: owner.saw_width }
 }
 

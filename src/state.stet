@@ -8,6 +8,7 @@ import ./bar_rows { Bar, BarIndexes }
 import ./bar_rules
 import ./request_rows { Request, RequestIndexes }
 import ./request_rules
+import ./request_spec { none_open_for_retired_bars }
 import ./roles { Role }
 import ./shop_rows { Shop, ShopIndexes, Worker, WorkerIndexes }
 import ./shop_rules { all_have_shops }
@@ -179,6 +180,7 @@ pub State is saved_state.Stored {
     // Only the tests that break rules on purpose may skip proofs, as package.stet says.
     if not tx.skips_proof {
       proved require if all_have_shops(before) { all_have_shops(after) }
+      proved require if none_open_for_retired_bars(before) { none_open_for_retired_bars(after) }
     }
   }
 

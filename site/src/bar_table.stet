@@ -9,6 +9,7 @@ pub table availability_name(availability: Availability) -> Str {
   :on_board  => "On the board"
   :held_back => "Off the board"
   :used_up   => "Used up"
+  :retired   => "Retired"
 }
 
 pub data BarRow {
