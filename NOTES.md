@@ -8,7 +8,6 @@
 5. **Should there be a limit on what one shop sends?** Today there's none. One account can send a shop 20,000 requests in half a minute. Each is mailed, and has to be declined by itself, even once that account is disabled. It can fill the board as quickly. The alternatives are a daily limit, or approving shops.
 6. **Are staff trusted with every shop?** Today they are. One who has a second account can make it any shop's storekeeper, read its requests, give away its steel and remove its people, and nobody is mailed. The alternatives are to leave this to admins, or to mail the shop's people when staff step in.
 7. **Should a shop's bars leave the board when its only storekeeper is disabled?** Today they stay. Machinists can ask for them, aren't warned, and get no answer until staff appoint someone.
-8. **What should happen when a bar turns out to be the wrong grade after a cut was agreed?** Today the storekeeper is told to take it off the board and list it again. The asker is still told to collect the old grade, unless the storekeeper calls that off. Nothing stops the new listing from including the promised piece, or the old one from going back on the board, so the same metal can be granted twice. The alternative is a single step that calls off the uncollected pieces and retires the old listing for good.
 
 ## Rules that must always hold
 
@@ -18,7 +17,7 @@
 | A visitor | The sign-in form | Create an account |
 | Someone with no shop, or waiting to be let in | The shops' names and towns | Set up a shop, or ask to join one |
 | A machinist | Every shop's bars and phone number, their own shop's people, and the requests that it made or was sent | Search, ask for a length, withdraw their shop's waiting requests, and leave |
-| A storekeeper | The same, and the email addresses of their shop's people | All that, and for their own shop: list and correct bars, answer requests, set the saw's width, and let people in or remove them |
+| A storekeeper | The same, and the email addresses of their shop's people | All that, and for their own shop: list, correct and retire bars, answer requests, set the saw's width, and let people in or remove them |
 | The exchange's staff and admins | Also every account, and who works at each shop | Invite and disable accounts, and manage any shop's people, as when its only storekeeper has gone |
 
 ### Steel
@@ -28,6 +27,7 @@
 - Two requests are never granted from the same length of metal. Each has a cut of its own, and a bar's cuts never add up to more than the bar.
 - A bar is cut only by agreeing to a request for it, while it's on the board.
 - An agreed cut is never undone. Once a bar has one, its grade and diameter are fixed, and it can only get shorter.
+- A retired bar never has a waiting request or an uncollected piece, and is never cut or changed again.
 - Nobody is granted a different grade or diameter from the one that they asked for, or a shorter piece.
 
 ### People
@@ -48,12 +48,15 @@
 - A waiting request holds no metal. If its bar gets too short, is corrected to another grade or diameter, or is taken off the board, both shops see why it can't be agreed.
 - A shop may ask for its own steel, and its storekeeper may agree to their own request. That's how a shop books out what it uses itself.
 - If an agreed piece won't be collected, the storekeeper calls it off. It doesn't grow back onto its bar, but can be listed as a new one. Their earlier reply is erased.
+- A bar that has a cut, even a used-up one, can be retired as wrongly described. It leaves the board and the rack for good, and its page and cuts stay. A bar with no cut is corrected instead.
+- Retiring calls off the bar's agreed pieces and declines its waiting requests. Those and its collected pieces show both shops a warning, and each asker is mailed. A collected piece keeps its date and reply, and other requests don't change.
+- Retiring is refused if the number of requests that it touches has changed since the confirmation gave it.
 - Every shop can see the lengths and dates of a bar's agreed cuts, but not who they went to.
 - A bar that's used up leaves the board and its shop's rack. Bars are never deleted, so a bar's number is never reused.
 - A person works at one shop at a time. Their requests belong to that shop, and stay with it if they leave.
 - No shop can take another's name, even with a different case, spacing or style of letters, or with hidden characters.
 - A shop that has never had a bar or a request is removed when its last person leaves.
 - A disabled account keeps its job, and its shop's bars stay listed, until staff give the shop another storekeeper.
-- A shop's storekeepers are mailed about each new request, and the asker when it's agreed, declined or called off, unless they've left that shop. The mail names only the bar.
+- A shop's storekeepers are mailed about each new request, and the asker when it's agreed, declined, called off or warned, unless they've left that shop, are disabled or did it themselves. The mail names only the bar.
 - Mail that was held up isn't sent to someone who has since left the shop or stopped being the storekeeper that was asked, and doesn't say that a piece is agreed once it has been called off.
 - Open requests are listed with stopped mills first, and then the oldest. A storekeeper may agree to them in any order.

@@ -44,6 +44,7 @@ form.answer { display: flex; flex-flow: row wrap; align-items: start; gap: .5rem
 .answer textarea { display: block; width: 100%; min-height: 0; resize: none }
 .answer > button { margin: 0 }
 
+.two-lines strong { display: block }
 .two-lines small { display: block; color: var(--muted-foreground) }
 
 .crew > li { flex-wrap: wrap }

@@ -219,3 +219,58 @@ test "a storekeeper who finds that a cut bar is another grade isn't led to grant
     expect kay.send(Server.bars.set_held_back(1, false)) fails e and e.kind is :invalid
   })
 }
+
+test "the confirmation counts the requests, and both shops then see the warning on just those"
+    with test_tabs {
+  play(() => {
+    (kay, sam, eve) = three_keepers()
+    _ = deal_from_wrong_bar(kay, sam, eve)
+    (store, visit) = (kay.open_tab("/bars/1"), sam.open_tab("/bars/1"))
+    expect not visit.is_visible("Retire as wrongly described")
+    store.click("Retire as wrongly described")
+    expect store.has_text(css("dialog"), "This touches 3 requests.")
+    store.click("Cancel")
+    expect sam.send(Server.bars.board()).size == 1
+    store.click("Retire as wrongly described")
+    store.click("Retire it")
+    expect store.texts(css("main header .badge")) == ["Retired"]
+    expect store.count(css("main header button")) == 0 and store.count(css(".cuts li")) == 2
+    wait(15s)
+    expect visit.texts(css(".alert")) == ["This bar was wrongly described, and has been retired."]
+    store.click("your rack")
+    expect store.is_visible("Your shop has no bars listed.")
+
+    expect warned_in_history(kay) == ["Called off", "Collected", "Declined"]
+    expect warned_in_history(sam) == ["Called off", "Declined"]
+    expect warned_in_history(eve) == ["Collected"]
+  })
+}
+
+fn warned_in_history(member: TestClient) -> List<Text> {
+  tab = member.open_tab("/requests?show=history")
+  rows = tab.texts(css("tbody tr")).filter(row => row.contains("The bar was wrongly described."))
+  ["Called off", "Collected", "Declined", "Withdrawn"]
+    .filter(outcome => rows.any(row => row.contains(outcome)))
+    .map(outcome => Text(outcome))
+}
+
+test "a storekeeper reaches a used-up bar from the history, and is stopped if the count changes"
+    with test_tabs {
+  play(() => {
+    (kay, sam, _) = three_keepers()
+    waiting = ask_for(sam, list_bar(kay, 80, 500), 100)
+    _ = deal(sam, asking(sam, 1, 500), kay, :collected, "")
+    tab = kay.open_tab("/requests?show=history")
+    tab.click("bar 1")
+    tab.click("Retire as wrongly described")
+    sam.send(Server.requests.withdraw(waiting))
+    wait(15s)
+    tab.click("Retire it")
+    expect tab.texts(css("main header .badge")) == ["Used up"]
+      and tab.has_text(css("body"), "changed")
+    tab.click("Retire as wrongly described")
+    expect tab.has_text(css("dialog"), "This touches 1 request.")
+    tab.click("Retire it")
+    expect tab.texts(css("main header .badge")) == ["Retired"]
+  })
+}

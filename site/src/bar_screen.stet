@@ -1,7 +1,11 @@
 // One bar.
+import calls
 import locale
+import widgets/dialog
 import ../../share/sizes { mm }
 import ../../src/bars { Listing, PastCut }
+import ../../src/retiring { Retirement }
+import ../../src/shops
 import ./ask_button { AskButton }
 import ./bar_forms { BarEditor }
 import ./bar_table { availability_name }
@@ -12,6 +16,8 @@ import ./steel_text { kg, stock_name }
 view BarScreen(number: Int) at "/bars/{number}" in Shell {
   live listing = await Server.bars.one(number)
   live cuts = await Server.bars.cuts(number)
+  live retirement = await Server.retiring.preview(number)
+  live shop = await Server.shops.mine()
 
   <title>"Bar {number}"</title>
   <main class="flow">
@@ -24,8 +30,12 @@ view BarScreen(number: Int) at "/bars/{number}" in Shell {
         {availability_name(@listing.availability)}
       </span>
       <KeeperButtons listing={@listing}/>
+      if @retirement is some(retirement) { <RetireButton retirement={retirement}/> }
       if @listing.availability is :on_board { <AskButton listing={@listing}/> }
     </header>
+    if @listing.availability is :retired {
+      <RetiredNotice is_keeper={@listing.is_ours and @shop.may_edit}/>
+    }
     <div class="card stack">
       <BarDrawing stock={@listing.stock} cuts={@cuts}/>
       <Facts listing={@listing}/>
@@ -47,6 +57,36 @@ view KeeperButtons(listing: Listing) {
   if @is_editing {
     <BarEditor number={listing.number} details={details} on.close={@is_editing = false}/>
   }
+}
+
+view RetireButton(retirement: Retirement) {
+  live decision = calls.deciding_on(retirement)
+
+  fn retire() {
+    touched = retirement.touched.with_noun("request", "requests")
+    if await dialog.confirm(
+      "Retire bar {retirement.number} for good?",
+      detail: "This touches {touched}. Agreed pieces are called off, waiting requests are declined, and anyone who has collected a piece is warned.",
+      accept: "Retire it",
+      is_destructive: true,
+    ) {
+      await Server.retiring.retire(@decision.seen)
+    }
+  }
+
+  <button on.click={await retire()}>"Retire as wrongly described"</button>
+}
+
+view RetiredNotice(is_keeper: Bool) {
+  <p class="alert warning" role="status">
+    <span>
+      "This bar was wrongly described, and has been retired."
+      if is_keeper {
+        " Measure what's there and list it anew from " <a href="/rack">"your rack"</a>
+        ", unless that's been done."
+      }
+    </span>
+  </p>
 }
 
 view Facts(listing: Listing) {

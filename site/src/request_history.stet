@@ -8,10 +8,12 @@ import ./steel_text { kg, stock_name }
 pub data PastRequest {
   id: Text,
   steel: Text,
+  bar_number: Int,
   purpose: Text,
   supplier: Text,
   asker: Text,
   outcome: Text,
+  warning: Text,
   reply: Text,
   ended: Moment,
 }
@@ -31,10 +33,12 @@ fn to_row(request: ShownRequest) -> PastRequest {
   PastRequest {
     id: request.id,
     steel: stock_name(request.piece),
+    bar_number: request.bar_number,
     purpose: request.purpose,
     supplier: request.supplier.name,
     asker: request.asking_shop.name,
     outcome: status_name(request.status),
+    warning: if request.is_warned { "The bar was wrongly described." } else { "" },
     reply: request.reply,
     ended: request.updated_at,
   }
@@ -51,6 +55,7 @@ pub view History() {
     data_table.column("supplier", "From", cell_class: "wrap"),
     data_table.column("asker", "For", cell_class: "wrap"),
     data_table.column("outcome", "Outcome", filter: true, cell_class: "wrap", also_shows: [
+      "warning",
       "reply",
     ]),
     data_table.column("ended", "Date"),
@@ -77,9 +82,15 @@ pub view History() {
   <DataTable table={@table} label="Past requests" empty="No request has ended yet.">
     view cell(row, field) {
       match field {
-        "steel" => <div class="two-lines">{row.steel}<small>{row.purpose}</small></div>
+        "steel" => <div class="two-lines">
+          // A bar that's used up isn't in its rack, so this is the way to its page.
+          "{row.steel} from " <a href="/bars/{row.bar_number}">"bar {row.bar_number}"</a>
+          <small>{row.purpose}</small>
+        </div>
         "outcome" => <div class="two-lines">
-          <span class="outcome">{row.outcome}</span><small>{row.reply}</small>
+          <span class="outcome">{row.outcome}</span>
+          if not row.warning.is_empty() { <strong class="danger">{row.warning}</strong> }
+          <small>{row.reply}</small>
         </div>
         "ended" => "{locale.moment_date(row.ended)}"
         else => "{@table.cell_text(row, field)}"
