@@ -2,6 +2,7 @@
 import server/saved_state { Tx }
 import ./roles { Role }
 import ./shop_rows { Worker }
+import ./staff_mail
 import ./state { State }
 
 pub fn is_storekeeper(db: State, user_id: Str, shop_id: Str) -> Bool {
@@ -48,6 +49,16 @@ pub fn only_managers_change_others(before: State, after: State, tx: Tx) -> Bool 
     was = old_worker else return false
     if new_worker is some(worker) and worker.shop_id != was.shop_id { return false }
     is_storekeeper(before, tx.user_id, was.shop_id) or tx.role >= Role.staff.rank()
+  })
+}
+
+pub fn staff_tell_the_shop(before: State, after: State, tx: Tx) -> Bool {
+  if tx.role < Role.staff.rank() { return true }
+  after.workers.all_changes(before.workers, (id, old_worker, _) => {
+    was = old_worker else return true
+    if id == tx.user_id or is_storekeeper(before, tx.user_id, was.shop_id) { return true }
+    crew = before.workers.all_with_key(it => it.shop, was.shop_id).to_list()
+    crew.all(((user_id, it)) => it.job is :applicant or staff_mail.is_queued_for(tx, user_id))
   })
 }
 

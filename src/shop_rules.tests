@@ -33,9 +33,27 @@ test "nobody lets themselves in or promotes themselves" {
   expect not is_allowed(who, Role.admin.rank(), db => employ(edit db, who, "north", :storekeeper))
 }
 
+// The rule that a member of staff breaks, if any, by making this edit and mailing those people.
+fn rule_against_clerk(mailed: [Str], make_edit: fn(edit State)) -> Text? {
+  before = sample_state()
+  var after = copy before, tx = saved_state.fake_tx("clerk", Moment.epoch(), Role.staff.rank())
+  make_edit(edit after)
+  for user_id in mailed { staff_mail.tell(edit tx, user_id, "") }
+  saved_state.run_rules(before, after, edit tx)
+  tx.broken_rule.map(rule => Text(rule.text()))
+}
+
+test "staff don't change a shop's people unless each machinist and storekeeper is mailed" {
+  mailed: List<Str> = each([], ["kay"], ["max", "abe", "sam"])
+  rule = "staff don't change another shop's people without mail to that shop"
+  expect rule_against_clerk(mailed, db => employ(edit db, "abe", "north", :machinist)) == rule
+  expect rule_against_clerk(mailed, db => db.workers.remove(each("abe", "max"))) == rule
+}
+
 test "only a storekeeper or staff changes a shop's people, and only those who asked to join" {
   expect is_allowed("kay", db => employ(edit db, "abe", "north", :machinist))
-  expect is_allowed("clerk", Role.staff.rank(), db => employ(edit db, "max", "north", :storekeeper))
+  expect rule_against_clerk(["kay", "max"], db => employ(edit db, "max", "north", :storekeeper))
+    is none
   expect not is_allowed(each("max", "sam"), db => employ(edit db, "abe", "north", :machinist))
   expect not is_allowed("sam", db => db.workers.remove("max"))
   expect not is_allowed("kay", db => employ(edit db, "new", "north", :machinist))

@@ -91,6 +91,11 @@ pub State is saved_state.Stored {
     )
     proved require kept_other_jobs
 
+    tx.guard_rule(
+      "staff don't change another shop's people without mail to that shop",
+      shop_rules.staff_tell_the_shop(before, after, tx),
+    )
+
     kept_storekeeper = tx.keeps_rule(
       "a shop always has a storekeeper",
       shop_rules.each_has_a_storekeeper(before, after),
