@@ -6,7 +6,6 @@
 3. **Should somebody approve a new shop?** Today anyone with an account can set one up, and then sees the board. They can also imitate a shop's name with letters that look alike, such as a Cyrillic o, and staff can't remove a shop.
 4. **Is the steel paid for?** The brief has no prices, so shops settle that by phone.
 5. **Should there be a limit on what one shop sends?** Today there's none. One account can send a shop 20,000 requests in half a minute. Each is mailed, and has to be declined by itself, even once that account is disabled. It can fill the board as quickly. The alternatives are a daily limit, or approving shops.
-6. **Are staff trusted with every shop?** Today they are. One who has a second account can make it any shop's storekeeper, read its requests, give away its steel and remove its people, and nobody is mailed. The alternatives are to leave this to admins, or to mail the shop's people when staff step in.
 7. **Should a shop's bars leave the board when its only storekeeper is disabled?** Today they stay. Machinists can ask for them, aren't warned, and get no answer until staff appoint someone.
 
 ## Rules that must always hold
@@ -36,6 +35,7 @@
 - A request is answered once. Only the shop that made it can withdraw it, and only while it waits.
 - A request is seen only by the two shops that it's between.
 - Nobody lets themselves into a shop or promotes themselves, and nobody is put in a shop that they didn't ask to join.
+- Staff never change another shop's people without mail to that shop.
 - A shop always has a storekeeper. The last one who can sign in can't leave, be removed or be given another job.
 
 ## Other rules that a user would notice
@@ -58,5 +58,6 @@
 - A shop that has never had a bar or a request is removed when its last person leaves.
 - A disabled account keeps its job, and its shop's bars stay listed, until staff give the shop another storekeeper.
 - A shop's storekeepers are mailed about each new request, and the asker when it's agreed, declined, called off or warned, unless they've left that shop, are disabled or did it themselves. The mail names only the bar.
-- Mail that was held up isn't sent to someone who has since left the shop or stopped being the storekeeper that was asked, and doesn't say that a piece is agreed once it has been called off.
+- Mail about a request that was held up isn't sent to someone who has since left the shop or stopped being the storekeeper that was asked, and doesn't say that a piece is agreed once it has been called off.
+- When staff or admins let in, turn away, remove or change the job of somebody at a shop whose store they don't keep, each machinist and storekeeper that it had just before is mailed who did what to whom, with both addresses. That includes anyone who is disabled or has since gone. This mail is tried until the relay takes it.
 - Open requests are listed with stopped mills first, and then the oldest. A storekeeper may agree to them in any order.

@@ -96,6 +96,12 @@ pub fn worker_to_manage(db: State, user: User, id: Str) -> Worker {
   fail calls.not_found("That person isn't at a shop whose store you keep.")
 }
 
+// The ids of those who have to hear of it if the user changes that shop's people.
+pub fn crew_to_tell(db: State, user: User, shop_id: Str) -> List<Text> {
+  if db.workers.get(user.id) == Worker { shop_id, job: :storekeeper } { return [] }
+  crew(db, user, shop_id).filter(((_, it)) => it.job is not :applicant).map(((id, _)) => id)
+}
+
 // ## Bars
 // Every member may read every bar. Each list gives the bars with their numbers.
 

@@ -4,6 +4,7 @@ import server/backend { Tx, User }
 import ./access
 import ./account
 import ./shop_rows { Worker }
+import ./staff_mail
 import ./state { database, State }
 
 pub type Job = shop_rows.Job
@@ -59,12 +60,14 @@ fn is_in_use(db: State, shop_id: Str) -> Bool {
 
 export mutation set_job(user: User, edit db: State, edit tx: Tx, seen: Seen<Post>, job: Job) {
   was = current_post(db, user, seen)
+  if job != was.job { tell_shop(db, user, edit tx, was, job) }
   db.workers.put(was.user_id, Worker { shop_id: was.shop_id, job })
   check_has_storekeeper(db, tx, was)
 }
 
 export mutation remove(user: User, edit db: State, edit tx: Tx, seen: Seen<Post>) {
   was = current_post(db, user, seen)
+  tell_shop(db, user, edit tx, was, none)
   db.workers.remove(was.user_id)
   check_has_storekeeper(db, tx, was)
 }
@@ -75,6 +78,12 @@ fn current_post(db: State, user: User, seen: Seen<Post>) -> Post {
   post = Post { user_id, shop_id, job }
   seen.check_unchanged(post)
   post
+}
+
+// Call this before someone's post changes. `job` is none if they're being removed.
+fn tell_shop(db: State, user: User, edit tx: Tx, was: Post, job: Job?) {
+  text = staff_mail.describe(db, tx, was, job)
+  for id in access.crew_to_tell(db, user, was.shop_id) { staff_mail.tell(edit tx, id, text) }
 }
 
 // Call this once someone's post has changed. Failing here undoes that.

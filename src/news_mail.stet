@@ -7,7 +7,7 @@ import server/backend { Tx }
 import server/jobs
 import server/mail
 import ./access { Side }
-import ./mail_settings
+import ./mail_settings { Mailer }
 import ./state { database }
 
 pub type News =
@@ -79,14 +79,18 @@ fn send(letter: Letter, key: Str) {
   (mailer, site_url) = (mail_settings.mailer(), mail_settings.site_url()) catch _ { return }
   member = database.members().get(letter.user_id) else return
   if member.disabled or not still_holds(letter) { return }
-  address =
-    smtp.Address.parse_international(member.name) else fail jobs.give_up(error.other("bad address"))
   link: Href = "{site_url}/requests?show={tray_for(letter.news)}"
+  deliver(mailer, member.name, subject_of(letter), "{subject_of(letter)}.\n\n{link}\n", key)
+}
+
+// Call this in a job's handler.
+pub fn deliver(mailer: Mailer, to: Str, subject: Str, text: Str, key: Str) {
+  address = smtp.Address.parse_international(to) else fail jobs.give_up(error.other("bad address"))
   message = smtp.Mail {
     sender: smtp.Mailbox { name: "Steel Offcut Exchange", address: mailer.sender },
     to: [smtp.Mailbox { name: "", address }],
-    subject: subject_of(letter),
-    text: "{subject_of(letter)}.\n\n{link}\n",
+    subject,
+    text,
   }
 
   jobs.require_sent(mail.try_send_smtp(mailer.relay, key, message))

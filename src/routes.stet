@@ -13,6 +13,7 @@ import ./reset
 import ./retiring
 import ./search
 import ./shops
+import ./staff_mail
 import ./state { database }
 import ./to_do
 
@@ -40,6 +41,7 @@ pub fn add(edit router: backend.Router) {
   router.background(() => account_mail.send_codes(database))
   router.background(() => account_mail.send_links(database))
   router.background(() => news_mail.send_all())
+  router.background(() => staff_mail.send_all())
 }
 
 // Says who sent each request.

@@ -1,10 +1,14 @@
 import calls { Seen }
-import server/scenarios { Checkpoint, TestClient, checkpoint, wait }
-import ./account { joined }
+import server/scenarios {
+  Checkpoint, TestClient, anonymous, checkpoint, kill, set_peer, start, wait,
+}
+import ./account { joined, mailed_code, signed_in }
 import ./crew { Job, Post, hired }
 import ./main { play }
+import ./mills { race }
 import ./news_mail { first_lines_to }
 import ./people { id_of, invited }
+import ./reset
 import ./shops { set_up_shop }
 
 with scenarios
@@ -79,5 +83,61 @@ test "whatever staff do to whom, just the shop's people are mailed, unless it's 
       expect (name, lines.size) == (name, if is_news and is_reader { 1 } else { 0 })
       expect lines.all(it => it.starts_with("stan@example.com") and it.contains("tom@example.com"))
     }
+  })
+}
+
+test "the mail outlasts a crash and a long outage, and finds someone who has since been removed" {
+  set_time_limit(2m)
+  play(() => {
+    (kay, admin) = (joined("kay"), signed_in("admin"))
+    north = set_up_shop(kay, "North Mill")
+    (_, alt, since) = (hired(kay, "abe", :applicant), hired(kay, "alt"), checkpoint())
+    set_peer("smtp", :down)
+    admin.send(Server.crew.set_job(post_at(admin, north, "alt"), :storekeeper))
+    admin.send(Server.crew.remove(post_at(admin, north, "abe")))
+    alt.send(Server.crew.remove(post_at(alt, north, "kay")))
+    kill()
+    start([])
+    wait(80h)
+    set_peer("smtp", :ok)
+    wait(1h)
+
+    who = "admin@example.com (Admin), of the exchange's staff,"
+    expect first_lines_to("kay", since).sorted() == [
+      "{who} has changed the job of alt@example.com (alt) at North Mill from machinist to storekeeper.",
+      "{who} has turned abe@example.com (abe) away from North Mill.",
+    ]
+  })
+}
+
+test "a name can't stop the mail, or hide what it says" {
+  play(() => {
+    (kay, admin, since) = (joined("kay"), signed_in("admin"), checkpoint())
+    north = set_up_shop(kay, "North\r\n.\r\nMill")
+    admin.send(Server.people.invite("A\n\n\u{0}\u{202e}\u{2028}lt", "alt@example.com", :member))
+    anonymous().send(Server.reset.set_password(mailed_code("alt", since), "a-password"))
+    signed_in("alt").send(Server.crew.ask_to_join(north))
+    admin.send(Server.crew.set_job(post_at(admin, north, "alt"), :machinist))
+    wait(1m)
+    expect first_lines_to("kay", since) == [
+      "admin@example.com (Admin), of the exchange's staff, has let alt@example.com (Alt) into North.Mill as a machinist.",
+    ]
+  })
+}
+
+test "if staff and a storekeeper decide on one applicant at once, only staff's winning is mailed" {
+  play(() => {
+    (kay, admin) = (joined("kay"), signed_in("admin"))
+    north = set_up_shop(kay, "North Mill")
+    joined("alt").send(Server.crew.ask_to_join(north))
+    (post, since) = (post_at(kay, north, "alt"), checkpoint())
+    racers = [
+      admin.new_call(Server.crew.set_job(post, :storekeeper)),
+      kay.new_call(Server.crew.remove(post)),
+    ]
+    won = race(racers).map(reply => reply.status() == 200)
+    wait(1m)
+    expect won[0] != won[1]
+    expect first_lines_to("kay", since).size == if won[0] { 1 } else { 0 }
   })
 }
