@@ -43,11 +43,15 @@ pub data RequestIndexes {
 
   // By bar number, the requests whose askers are relying on what was said of that bar.
   relying: store.Index<Int>,
+
+  // By the shop that asked, the shop that was asked, and the time.
+  sent: store.Index<(Text, Text, Moment)>,
 }
 
 pub RequestIndexes is store.Indexes<Text, Private<Request>> {
   fn add_keys(edit self, _id: Text, stored: Private<Request>) {
     request = stored.read_for_index(@open)
+    @sent.add((stored.owner, request.ask.supplier_id, request.ask.at))
     if request.status.is_open() or (request.status is :collected and not request.is_warned) {
       @relying.add(request.ask.bar_number)
     }

@@ -1,6 +1,7 @@
 // The rules about requests. `State.rules` applies each to every request that a change touches.
 import server/saved_state { Tx }
 import ../share/sizes { Stretch }
+import ./request_limit
 import ./request_rows { Request }
 import ./shop_rules { is_storekeeper }
 import ./state { State }
@@ -17,6 +18,20 @@ pub fn is_honest_ask(before: State, tx: Tx, shop_id: Str, request: Request) -> B
     and request.ask.asker_id == tx.user_id
     and works_at(before, tx.user_id, shop_id)
     and before.bars.get(request.ask.bar_number)?.shop_id == request.ask.supplier_id
+}
+
+// A new request has the true time, so that it counts for as long as it should.
+pub fn is_within_limit(
+  before: State,
+  after: State,
+  tx: Tx,
+  shop_id: Str,
+  request: Request,
+) -> Bool {
+  supplier_id = request.ask.supplier_id
+  earlier = request_limit.count_since(before, shop_id, supplier_id, tx.now - 24h)
+  added = after.requests.size() - before.requests.size()
+  request.ask.at == tx.now and (shop_id == supplier_id or earlier <= 50 - added)
 }
 
 pub fn is_fair_step(before: State, tx: Tx, shop_id: Str, was: Request, request: Request) -> Bool {

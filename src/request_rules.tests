@@ -209,3 +209,28 @@ test "of the requests that are over, only a collected one is warned, and nothing
 
   expect (broken is none) == (was is :collected and reply == "")
 }
+
+const over_limit = "no shop gets over 50 requests from another in a day"
+
+// The sample has two of South's requests already.
+test "a request isn't a shop's 51st of another in 24 hours, however the others ended" {
+  (count, age) = (each(49, 50), each(24h, 24h - 1ms, 0ms, 0ms - 1h))
+  var before = sample_state()
+  for i in 2..count {
+    ask = Ask { ..sams_ask, asker_id: "mia", bar_number: i, at: Moment.epoch() - age }
+    set_request(edit before, "earlier {i}", Status.all[i % Status.all.size], ask)
+  }
+
+  broken = broken_rule(before, "sam", db => set_request(edit db, "new", :waiting))
+  expect broken == if count == 50 and age < 24h { some(over_limit) } else { none }
+}
+
+test "nobody gets around the limit by a batch, or by a false time" {
+  batch = broken_rule(sample_state(), "sam", db => {
+    for i in 0..49 { set_request(edit db, "new {i}", :waiting) }
+  })
+
+  early = Ask { ..sams_ask, at: Moment.epoch() - 24h }
+  backdated = broken_rule(sample_state(), "sam", db => set_request(edit db, "new", :waiting, early))
+  expect batch == over_limit and backdated == over_limit
+}

@@ -130,6 +130,14 @@ pub State is saved_state.Stored {
     kept_requests = tx.keeps_rule("each side of a request takes only its own steps", is_fair)
     proved require kept_requests
 
+    is_no_flood = requests.all_changes(before.requests, (_, old_row, new_row) => {
+      (none, some(row)) = (old_row, new_row) else return true
+      request_rules.is_within_limit(before, after, tx, row.owner, unseal(row))
+    })
+
+    kept_limit = tx.keeps_rule("no shop gets over 50 requests from another in a day", is_no_flood)
+    proved require kept_limit
+
     has_own_cut = requests.all_changes(before.requests, (id, old_row, new_row) => {
       (some(was), some(row)) = (old_row, new_row) else return true
       request_rules.gets_its_own_cut(before, after, id, unseal(was), unseal(row))
