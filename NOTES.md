@@ -5,7 +5,6 @@
 2. **Do near-equivalent grades match,** such as EN19 and AISI 4140? Today they don't. A grade matches only itself, and is picked from a fixed list (share/grades.stet), so that spelling can't hide a bar.
 3. **Should somebody approve a new shop?** Today anyone with an account can set one up, and then sees the board. They can also imitate a shop's name with letters that look alike, such as a Cyrillic o, and staff can't remove a shop.
 4. **Is the steel paid for?** The brief has no prices, so shops settle that by phone.
-5. **Should there be a limit on what one shop sends?** Today there's none. One account can send a shop 20,000 requests in half a minute. Each is mailed, and has to be declined by itself, even once that account is disabled. It can fill the board as quickly. The alternatives are a daily limit, or approving shops.
 7. **Should a shop's bars leave the board when its only storekeeper is disabled?** Today they stay. Machinists can ask for them, aren't warned, and get no answer until staff appoint someone.
 
 ## Rules that must always hold
@@ -32,6 +31,7 @@
 ### People
 - Only a shop's storekeeper lists or changes its bars, changes its details, or answers a request for its steel.
 - Nobody asks in the name of another person or shop, and what was asked for is never altered.
+- No shop gets more than 50 requests from another in any 24 hours, whoever makes them and however they end.
 - A request is answered once. Only the shop that made it can withdraw it, and only while it waits.
 - A request is seen only by the two shops that it's between.
 - Nobody lets themselves into a shop or promotes themselves, and nobody is put in a shop that they didn't ask to join.
@@ -46,6 +46,7 @@
 - A search shows the best 20 bars, and says how many more would do.
 - What a storekeeper is shown before agreeing is the cut as it would be then. If another cut comes first and leaves no room for the blade, the asker gets all that's left.
 - A waiting request holds no metal. If its bar gets too short, is corrected to another grade or diameter, or is taken off the board, both shops see why it can't be agreed.
+- A request over the limit is refused, mails nobody, and says how long to wait. A request stops counting when it's exactly 24 hours old. Refused attempts and requests for a shop's own steel don't count.
 - A shop may ask for its own steel, and its storekeeper may agree to their own request. That's how a shop books out what it uses itself.
 - If an agreed piece won't be collected, the storekeeper calls it off. It doesn't grow back onto its bar, but can be listed as a new one. Their earlier reply is erased.
 - A bar that has a cut, even a used-up one, can be retired as wrongly described. It leaves the board and the rack for good, and its page and cuts stay. A bar with no cut is corrected instead.

@@ -10,6 +10,7 @@ import ./access { Dealing }
 import ./bar_rows { Bar, Cut }
 import ./news_mail { News }
 import ./outlook
+import ./request_limit
 import ./request_rows { Ask, Purpose, Request, Status }
 import ./request_spec { is_as_asked, may_agree, may_ask, saved_request }
 import ./state { State }
@@ -33,7 +34,9 @@ export mutation ask(
   shaft: Shaft?,
   wanted: Wanted,
 ) -> Text {
-  claim succeeds == may_ask(old db, user.id, seen.value, shaft, wanted)
+  claim succeeds
+    == (may_ask(old db, user.id, seen.value, shaft, wanted)
+      and request_limit.allows(old db, user.id, seen.value.number, now))
   claim if succeeds {
     saved_request(db, result) is some(saved) and is_as_asked(saved, seen.value, shaft, wanted)
   }
@@ -59,6 +62,7 @@ export mutation ask(
   }
 
   _ = split_or_refuse(db, viewer, new_ask, bar)
+  request_limit.check_may_ask(db, viewer, bar.shop_id, now)
   id = tx.new_id()
   db.requests.insert(id, Private(viewer.shop_id, Request { ask: new_ask, updated_at: now }))
   tell_storekeepers(db, edit tx, id, new_ask)
