@@ -1,0 +1,1 @@
+// Whether a shop has a storekeeper who can sign in.
