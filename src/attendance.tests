@@ -1,11 +1,17 @@
+import calls { Seen }
 import test_tabs { css }
-import server/scenarios { wait }
+import server/scenarios { TestClient, kill, start, wait }
 import ./account { signed_in }
 import ./bars
+import ./crew { Post, hired }
 import ./main { play }
-import ./mills { ask_for, list_bar, three_keepers }
+import ./mills { ask_for, asking, list_bar, three_keepers }
 import ./people { id_of }
+import ./ranking { pump_shaft }
+import ./request_lists
+import ./requests
 import ./search { pump_search }
+import ./shops
 
 with scenarios
 
@@ -37,4 +43,66 @@ test "a shop's bars leave the board while its only storekeeper is disabled" with
     expect finder.texts(css(".suggestion small")).first() == "Bar 1 at East Mill, Sangli"
     expect sam.send(Server.bars.board()).map(it => it.number) == [1]
   })
+}
+
+type Who = Int where 0 <= it <= 1
+type Step = disable(Who) | enable(Who) | promote(Who) | demote(Who) | restart
+
+// East Mill starts with Eve as its storekeeper, and Ed and Max as machinists. Only Max is left
+// alone.
+test "whatever staff do, a shop's bars are on offer just while a storekeeper can sign in" (
+  steps: [Step; 5],
+) {
+  play(() => {
+    ((_, sam, eve), admin) = (three_keepers(), signed_in("admin"))
+    (_, max, shop_id) = (hired(eve, "ed"), hired(eve, "max"), eve.send(Server.shops.mine()).id)
+    _ = [list_bar(eve, 80, 1000), list_bar(eve, 70, 1000), list_bar(eve, 80, 100)]
+    eve.send(Server.bars.set_held_back(list_bar(eve, 80, 1000), true))
+    eve.send(Server.requests.agree(ask_for(sam, 1, 100), ""))
+    _ = ask_for(sam, 1, 100)
+
+    ids = [id_of(admin, "eve"), id_of(admin, "ed")]
+    var is_keeper = [true, false], is_enabled = [true, true]
+
+    // Disabling Eve first gets more runs to a shop that has nobody.
+    for step in List.filled(1, Step.disable(0)) + steps {
+      match step {
+        :disable(who) | :enable(who) => {
+          is_enabled[who] = step is :enable(_)
+          admin.send(Server.people.set_disabled(ids[who], not is_enabled[who]))
+        }
+        :promote(who) | :demote(who) => {
+          post = Post { user_id: ids[who], shop_id, job: job_of(is_keeper[who]) }
+          change = Server.crew.set_job(Seen.of(post), job_of(step is :promote(_)))
+          if admin.post_call(change).status() == 200 { is_keeper[who] = step is :promote(_) }
+        }
+        :restart => {
+          kill()
+          start([])
+        }
+      }
+
+      is_open = (is_keeper[0] and is_enabled[0]) or (is_keeper[1] and is_enabled[1])
+      for member in [copy sam, copy max] { check_offers(member, is_open) }
+    }
+  })
+}
+
+fn job_of(is_keeper: Bool) -> crew.Job {
+  if is_keeper { :storekeeper } else { :machinist }
+}
+
+fn check_offers(member: TestClient, is_open: Bool) {
+  each_kind = if is_open { 1 } else { 0 }
+  found = member.send(Server.search.suggest(pump_shaft))
+  expect [found.suggestions.size, found.too_thin, found.too_short].all(it => it == each_kind)
+  expect member.send(Server.search.grades_on_offer()).sum(it => it.count) == 3 * each_kind
+  expect member.send(Server.bars.board()).size == 3 * each_kind
+  expect (member.send(Server.bars.one(1)).availability is :on_board) == is_open
+  expect member.send(Server.bars.one(4)).availability is :held_back
+  expect member.send(Server.request_lists.open()).map(it => it.status) == [:agreed, :waiting]
+
+  asked = member.post_call(asking(member, 1, 100))
+  expect asked.status() == if is_open { 200 } else { 400 }
+  if is_open { member.send(Server.requests.withdraw(asked.text_at(""))) }
 }

@@ -3,6 +3,7 @@
 import server/private_rows
 import ../share/cutting { Shaft, Stock }
 import ./access
+import ./attendance { has_working_storekeeper }
 import ./ranking
 import ./request_rows { Request }
 import ./requests { Choice, Wanted }
@@ -58,7 +59,10 @@ pub spec fn may_ask(
 ) -> Bool {
   piece = Stock { grade: choice.grade, diameter: choice.diameter, length: wanted.length }
   if shaft is some(finished) and not ranking.covers(piece, finished) { return false }
-  access.shop_of(db, user_id) is not none and offers(db, choice.number, piece)
+  access.shop_of(db, user_id) is not none
+    and offers(db, choice.number, piece)
+    and db.bars.row(choice.number) is some(bar)
+    and has_working_storekeeper(db, bar.shop_id)
 }
 
 pub spec fn is_as_asked(request: Request, choice: Choice, shaft: Shaft?, wanted: Wanted) -> Bool {

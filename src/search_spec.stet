@@ -1,6 +1,7 @@
 // The words that `search.suggest` makes its claims in. They read the saved rows themselves, and use
 // no index and none of the code that they judge.
 import ../share/cutting { Shaft, Stock }
+import ./attendance { has_working_storekeeper }
 import ./ranking { Candidate }
 import ./search { Suggestion }
 import ./shops
@@ -12,6 +13,7 @@ pub spec fn suitable(db: State, number: Int, shaft: Shaft) -> Candidate? {
   owner = try db.shops.row(bar.shop_id)
   stock = Stock { grade: bar.grade, diameter: bar.diameter, length: bar.length }
   if bar.is_held_back or bar.is_retired or not ranking.covers(stock, shaft) { return none }
+  if not has_working_storekeeper(db, bar.shop_id) { return none }
   Candidate { number, stock, saw_width: owner.saw_width }
 }
 

@@ -78,13 +78,18 @@ pub fn each_has_a_storekeeper(before: State, after: State) -> Bool {
 
 fn is_disabled(tx: Tx, user_id: Str) -> Bool { tx.members.get(user_id)?.disabled == true }
 
+// This goes by the accounts themselves, and not by the copy in `State.disabled`.
+pub fn has_one_who_can_sign_in(db: State, tx: Tx, shop_id: Str) -> Bool {
+  keepers = db.workers.all_with_key(it => it.storekeepers, shop_id).keys()
+  keepers.any(keeper => not is_disabled(tx, keeper))
+}
+
 // Staff can still disable a shop's last storekeeper, which changes no worker.
 pub fn keeps_one_who_can_sign_in(before: State, after: State, tx: Tx) -> Bool {
   after.workers.all_changes(before.workers, (id, old_worker, _) => {
     was = old_worker else return true
     if was.job is not :storekeeper or is_disabled(tx, id) { return true }
-    keepers = after.workers.all_with_key(it => it.storekeepers, was.shop_id).keys()
-    not after.shops.has(was.shop_id) or keepers.any(keeper => not is_disabled(tx, keeper))
+    not after.shops.has(was.shop_id) or has_one_who_can_sign_in(after, tx, was.shop_id)
   })
 }
 

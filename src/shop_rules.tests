@@ -115,3 +115,19 @@ test "a shop's last storekeeper who can sign in keeps that job" {
   after.workers.remove("kay")
   expect keeps_one_who_can_sign_in(before, after, tx) == not is_disabled
 }
+
+test "a new request goes only to a shop that has a storekeeper who can sign in" {
+  var before = sample_state(), tx = saved_state.fake_tx("sam", Moment.epoch())
+  kit = members.add_account(edit tx, "kit@example.com", members.no_password(), database).to_member()
+  is_disabled = each(false, true)
+  if is_disabled {
+    members.disable(edit tx, kit.id, members.allowed_by_app(), database)
+  }
+
+  before.workers.remove("kay")
+  employ(edit before, kit.id, "north", :storekeeper)
+  var after = copy before
+  set_request(edit after, "new", :waiting)
+  saved_state.run_rules(before, after, edit tx)
+  expect (tx.broken_rule is not none) == is_disabled
+}

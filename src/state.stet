@@ -27,6 +27,10 @@ pub type State {
 
   // By id. Each row's owner is the shop that asked.
   pub requests: store.Table<Text, Private<Request>, store.InMemory, RequestIndexes> = store.Table(),
+
+  // The ids of the accounts that are disabled. A query that reads these tables can't read the
+  // accounts themselves, so attendance.stet keeps this copy.
+  pub disabled: store.Table<Text, (), store.Unsaved> = store.Table(),
 }
 
 pub State is store.Tables
@@ -60,7 +64,7 @@ pub State is saved_state.Stored {
   // nothing is saved. Each `proved require` has `stet prove` show that no mutation breaks its rule.
   fn rules(before: State, after: State, edit tx: saved_state.Tx) {
     // A new table won't compile until it's listed here.
-    State { names, shops: _, workers: _, bars, requests } = after
+    State { names, shops: _, workers: _, bars, requests, disabled: _ } = after
 
     only_own_name = names.all_changes(before.names, (member_id, _, _) => member_id == tx.user_id)
     tx.guard_rule(
@@ -129,6 +133,13 @@ pub State is saved_state.Stored {
 
     kept_requests = tx.keeps_rule("each side of a request takes only its own steps", is_fair)
     proved require kept_requests
+
+    can_be_answered = requests.all_changes(before.requests, (_, old_row, new_row) => {
+      (none, some(row)) = (old_row, new_row) else return true
+      shop_rules.has_one_who_can_sign_in(after, tx, unseal(row).ask.supplier_id)
+    })
+
+    tx.guard_rule("a new request has a storekeeper who can sign in to answer it", can_be_answered)
 
     is_no_flood = requests.all_changes(before.requests, (_, old_row, new_row) => {
       (none, some(row)) = (old_row, new_row) else return true
