@@ -5,7 +5,6 @@
 2. **Do near-equivalent grades match,** such as EN19 and AISI 4140? Today they don't. A grade matches only itself, and is picked from a fixed list (share/grades.stet), so that spelling can't hide a bar.
 3. **Should somebody approve a new shop?** Today anyone with an account can set one up, and then sees the board. They can also imitate a shop's name with letters that look alike, such as a Cyrillic o, and staff can't remove a shop.
 4. **Is the steel paid for?** The brief has no prices, so shops settle that by phone.
-7. **Should a shop's bars leave the board when its only storekeeper is disabled?** Today they stay. Machinists can ask for them, aren't warned, and get no answer until staff appoint someone.
 
 ## Rules that must always hold
 
@@ -57,7 +56,7 @@
 - A person works at one shop at a time. Their requests belong to that shop, and stay with it if they leave.
 - No shop can take another's name, even with a different case, spacing or style of letters, or with hidden characters.
 - A shop that has never had a bar or a request is removed when its last person leaves.
-- A disabled account keeps its job, and its shop's bars stay listed, until staff give the shop another storekeeper.
+- A disabled account keeps its job. While a shop has no storekeeper who can sign in, its bars aren't on the board, suggested, counted in a search or open to new requests, even its own. Its waiting requests stay, and say that nobody can answer. Its bars come back as they were once it has one.
 - A shop's storekeepers are mailed about each new request, and the asker when it's agreed, declined, called off or warned, unless they've left that shop, are disabled or did it themselves. The mail names only the bar.
 - Mail about a request that was held up isn't sent to someone who has since left the shop or stopped being the storekeeper that was asked, and doesn't say that a piece is agreed once it has been called off.
 - When staff or admins let in, turn away, remove or change the job of somebody at a shop whose store they don't keep, each machinist and storekeeper that it had just before is mailed who did what to whom, with both addresses. That includes anyone who is disabled or has since gone. This mail is tried until the relay takes it.

@@ -4,6 +4,7 @@ import calls
 import server/backend { User }
 import server/private_rows { Private }
 import ../share/grades { Grade }
+import ./attendance { has_working_storekeeper, is_attended }
 import ./bar_rows { Bar }
 import ./request_rows { Request, Status }
 import ./request_spec { is_open, is_party_to }
@@ -110,11 +111,20 @@ pub fn bar(db: State, _viewer: Member, number: Int) -> Bar {
 }
 
 pub fn board(db: State, _viewer: Member) -> List<(Int, Bar)> {
-  db.bars.all_by(it => it.on_board).to_list()
+  db.bars.all_by(it => it.on_board).to_list().filter(((_, it)) => is_attended(db, it.shop_id))
 }
 
 pub fn board_of_grade(db: State, _viewer: Member, grade: Grade) -> List<(Int, Bar)> {
-  db.bars.all_with_key(it => it.on_board, grade.name).to_list()
+  claim every number: Int {
+    if db.bars.row(number) is some(saved)
+        and saved.grade == grade
+        and saved.availability(has_working_storekeeper(db, saved.shop_id)) is :on_board {
+      result.has((number, saved))
+    }
+  }
+
+  listed = db.bars.all_with_key(it => it.on_board, grade.name).to_list()
+  listed.filter(((_, it)) => is_attended(db, it.shop_id))
 }
 
 pub fn rack(db: State, viewer: Member) -> List<(Int, Bar)> {

@@ -1,11 +1,11 @@
 import calls { Seen }
 import test_tabs { css }
-import server/scenarios { TestClient, kill, start, wait }
+import server/scenarios { TestClient, kill, set_disk_fault, start, wait }
 import ./account { signed_in }
 import ./bars
-import ./crew { Post, hired }
+import ./crew { Post, hired, post_of }
 import ./main { play }
-import ./mills { ask_for, asking, list_bar, three_keepers }
+import ./mills { ask_for, asking, list_bar, race, three_keepers }
 import ./people { id_of }
 import ./ranking { pump_shaft }
 import ./request_lists
@@ -100,9 +100,53 @@ fn check_offers(member: TestClient, is_open: Bool) {
   expect member.send(Server.bars.board()).size == 3 * each_kind
   expect (member.send(Server.bars.one(1)).availability is :on_board) == is_open
   expect member.send(Server.bars.one(4)).availability is :held_back
-  expect member.send(Server.request_lists.open()).map(it => it.status) == [:agreed, :waiting]
+  expect member.send(Server.request_lists.open()).map(it => (it.status, it.is_unattended))
+    == [(:agreed, false), (:waiting, not is_open)]
 
   asked = member.post_call(asking(member, 1, 100))
   expect asked.status() == if is_open { 200 } else { 400 }
   if is_open { member.send(Server.requests.withdraw(asked.text_at(""))) }
+}
+
+test "bars stay if a second storekeeper can sign in, and come back when staff appoint another" {
+  play(() => {
+    ((_, sam, eve), admin) = (three_keepers(), signed_in("admin"))
+    _ = (hired(eve, "ed", :storekeeper), hired(eve, "abe", :applicant), list_bar(eve, 80, 1000))
+    (applicant, shown) = (post_of(eve, "abe"), sam.send(Server.bars.board()))
+    admin.send(Server.people.set_disabled(id_of(admin, "eve"), true))
+    expect shown.size == 1 and sam.send(Server.bars.board()) == shown
+    admin.send(Server.people.set_disabled(id_of(admin, "ed"), true))
+    expect sam.send(Server.bars.board()).is_empty()
+    admin.send(Server.crew.set_job(applicant, :storekeeper))
+    expect sam.send(Server.bars.board()) == shown
+  })
+}
+
+test "a server that starts with a full disk still knows who is disabled" {
+  play(() => {
+    ((_, sam, eve), admin) = (three_keepers(), signed_in("admin"))
+    _ = list_bar(eve, 80, 1000)
+    admin.send(Server.people.set_disabled(id_of(admin, "eve"), true))
+    kill()
+    set_disk_fault(:full, optional: true)
+    start([])
+    expect sam.send(Server.bars.board()).is_empty()
+  })
+}
+
+test "a request that's sent as the storekeeper is disabled is refused, or shows that it's stuck" {
+  play(() => {
+    ((_, sam, eve), admin) = (three_keepers(), signed_in("admin"))
+    racers = [
+      sam.new_call(asking(sam, list_bar(eve, 80, 1000), 100)),
+      admin.new_call(Server.people.set_disabled(id_of(admin, "eve"), true)),
+    ]
+    reply = race(racers)[0]
+    flags = sam.send(Server.request_lists.open()).map(it => it.is_unattended)
+    expect if reply.status() == 200 {
+      flags == [true]
+    } else {
+      reply.status() == 400 and flags.is_empty()
+    }
+  })
 }

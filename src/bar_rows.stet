@@ -30,19 +30,20 @@ pub fn Bar.stock(self) -> Stock {
   Stock { grade: @grade, diameter: @diameter, length: @length }
 }
 
-pub type Availability = on_board | held_back | used_up | retired
+pub type Availability = on_board | unattended | held_back | used_up | retired
 
-pub fn Bar.availability(self) -> Availability {
+pub fn Bar.availability(self, is_shop_attended: Bool) -> Availability {
   if @is_retired { return :retired }
-  if @length == 0 { :used_up } else if @is_held_back { :held_back } else { :on_board }
+  if @length == 0 { return :used_up }
+  if @is_held_back { :held_back } else if is_shop_attended { :on_board } else { :unattended }
 }
 
-// `on_board` is by the grade's name.
+// `on_board` is by the grade's name. It can't tell whether a shop is attended, so access.stet does.
 pub data BarIndexes { shop: store.Index<Text>, on_board: store.Index<Text> }
 
 pub BarIndexes is store.Indexes<Int, Bar> {
   fn add_keys(edit self, _number: Int, bar: Bar) {
     @shop.add(bar.shop_id)
-    if bar.availability() is :on_board { @on_board.add(bar.grade.name) }
+    if bar.availability(true) is :on_board { @on_board.add(bar.grade.name) }
   }
 }

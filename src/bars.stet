@@ -5,6 +5,7 @@ import ../share/cutting { Stock }
 import ../share/grades { Grade }
 import ../share/sizes { Diameter, Length, Stretch, mm }
 import ./access { Member }
+import ./attendance { is_attended }
 import ./bar_rows { Bar, Note, Place }
 import ./shops
 import ./state { State }
@@ -40,7 +41,7 @@ pub fn listing(db: State, viewer: Member, number: Int, bar: Bar) -> Listing {
   Listing {
     number,
     stock: bar.stock(),
-    availability: bar.availability(),
+    availability: bar.availability(is_attended(db, bar.shop_id)),
     place: bar.place,
     note: bar.note,
     listed_at: bar.listed_at,

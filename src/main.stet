@@ -10,9 +10,11 @@ import server/compression
 import server/config
 import server/earlier_pages
 import server/http
+import server/members
 import server/private_rows
 import server/saved_state
 import ./access
+import ./attendance
 import ./news_mail
 import ./people
 import ./privacy
@@ -25,6 +27,10 @@ claim never uses private_rows.read_as except [access.read_request, state.State.r
 // That function takes anyone's id, so an export could use it to ask in another person's name.
 claim never uses access.status_to_mail except [news_mail.still_holds]
 
+// That mutation keeps `State.disabled` up to date.
+claim never uses members.disable except [people.set_disabled]
+claim never uses members.enable except [people.set_disabled]
+
 fn main() {
   system.private_file_modes()  // so that this machine's other users can't read what it saves
   host = settings.host("HOST") else "127.0.0.1"
@@ -35,6 +41,7 @@ fn main() {
     // After a deploy, a returning visitor then downloads only what has changed in the scripts.
     earlier_pages.remember(edit page, database.upload_folder().path)
     people.add_first_admin()
+    attendance.copy_accounts_at_start()
 
     // Up to four cores serve requests. They share what's provided above, and each has its own
     // copy of anything that's created inside this call (stet doc SERVICE.cores).

@@ -3,6 +3,7 @@ import server/backend { User }
 import ../share/cutting { Shaft, Stock }
 import ./access { Dealing, Member }
 import ./account
+import ./attendance { is_attended }
 import ./bar_rows { Bar }
 import ./outlook
 import ./request_rows
@@ -20,6 +21,7 @@ pub data ShownRequest {
   piece: Stock,
   shaft: Shaft?,
   outlook: outlook.Outlook?,  // none unless it's waiting
+  is_unattended: Bool,        // It's waiting, and nobody can answer it.
   purpose: Text,
   is_urgent: Bool,
   reply: Text,
@@ -109,6 +111,7 @@ fn shown(db: State, viewer: Member, dealing: Dealing, bars: Map<Int, Bar>) -> Sh
     piece: Stock { grade: ask.grade, diameter: ask.diameter, length },
     shaft: ask.shaft,
     outlook: if status is :waiting { outlook.of(ask, bar, supplier.saw_width) } else { none },
+    is_unattended: status is :waiting and not is_attended(db, ask.supplier_id),
     purpose: ask.purpose,
     is_urgent: ask.is_urgent,
     reply,

@@ -7,6 +7,7 @@ import ../share/cutting { Shaft, Split, Stock }
 import ../share/grades { Grade }
 import ../share/sizes { Diameter, Length, mm }
 import ./access { Dealing }
+import ./attendance { is_attended }
 import ./bar_rows { Bar, Cut }
 import ./news_mail { News }
 import ./outlook
@@ -62,6 +63,11 @@ export mutation ask(
   }
 
   _ = split_or_refuse(db, viewer, new_ask, bar)
+  if not is_attended(db, bar.shop_id) {
+    supplier = access.shop(db, viewer, bar.shop_id).name
+    fail calls.invalid("{supplier} has no storekeeper who can sign in, so nobody could answer.")
+  }
+
   request_limit.check_may_ask(db, viewer, bar.shop_id, now)
   id = tx.new_id()
   db.requests.insert(id, Private(viewer.shop_id, Request { ask: new_ask, updated_at: now }))

@@ -50,9 +50,23 @@ export query suggest(user: User, db: State, wanted: Shaft?) -> Found {
   shaft = wanted else return Found {}
   candidates = candidates_for(db, viewer, shaft)
   fits = ranking.rank(candidates, shaft)
+  prove every fit in fits { suitable(db, fit.candidate.number, shaft) == fit.candidate }
+  prove every number: Int {
+    if suitable(db, number, shaft) is some(bar) {
+      any fit in fits { fit.candidate == bar }
+    }
+  }
+
   shown = min(fits.size, most_suggestions)
+  suggestions = fits[..shown].map(fit => suggestion(db, viewer, fit))
+  prove suggestions.size == shown
+  prove every i in 0..shown { suggestions[i].listing.number == fits[i].candidate.number }
+  prove every i in 0..shown {
+    suitable(db, suggestions[i].listing.number, shaft) == fits[i].candidate
+  }
+
   Found {
-    suggestions: fits[..shown].map(fit => suggestion(db, viewer, fit)),
+    suggestions,
     more: fits.size - shown,
     too_thin: candidates.count(it => cutting.shortfall(it.stock, shaft) == :too_thin),
     too_short: candidates.count(it => cutting.shortfall(it.stock, shaft) == :too_short),
@@ -81,6 +95,10 @@ fn candidates_for(db: State, viewer: access.Member, shaft: Shaft) -> List<Candid
 }
 
 fn suggestion(db: State, viewer: access.Member, fit: ranking.Fit) -> Suggestion {
+  claim if succeeds {
+    result.listing.number == fit.candidate.number and result.split == fit.split
+  }
+
   number = fit.candidate.number
   Suggestion {
     listing: bars.listing(db, viewer, number, access.bar(db, viewer, number)),

@@ -9,6 +9,8 @@ import ./state { State }
 
 // The saved bar with that number and its own shop's saw, if it's on the board and covers the shaft.
 pub spec fn suitable(db: State, number: Int, shaft: Shaft) -> Candidate? {
+  opaque
+
   bar = try db.bars.row(number)
   owner = try db.shops.row(bar.shop_id)
   stock = Stock { grade: bar.grade, diameter: bar.diameter, length: bar.length }

@@ -28,8 +28,8 @@ pub type State {
   // By id. Each row's owner is the shop that asked.
   pub requests: store.Table<Text, Private<Request>, store.InMemory, RequestIndexes> = store.Table(),
 
-  // The ids of the accounts that are disabled. A query that reads these tables can't read the
-  // accounts themselves, so attendance.stet keeps this copy.
+  // Has the id of each worker whose account is disabled. A query that reads these tables can't read
+  // the accounts themselves, so attendance.stet keeps this copy.
   pub disabled: store.Table<Text, (), store.Unsaved> = store.Table(),
 }
 

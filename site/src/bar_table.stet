@@ -6,10 +6,11 @@ import ../../src/bars { Availability, Listing }
 import ./steel_text { kg }
 
 pub table availability_name(availability: Availability) -> Str {
-  :on_board  => "On the board"
-  :held_back => "Off the board"
-  :used_up   => "Used up"
-  :retired   => "Retired"
+  :on_board   => "On the board"
+  :unattended => "No storekeeper"
+  :held_back  => "Off the board"
+  :used_up    => "Used up"
+  :retired    => "Retired"
 }
 
 pub data BarRow {

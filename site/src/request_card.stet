@@ -15,6 +15,11 @@ pub view RequestCard(request: ShownRequest, is_incoming: Bool, others: [ShownReq
   <article class="card stack request" tabindex="-1">
     <Heading request={request} is_incoming={is_incoming}/>
     <Purpose request={request}/>
+    if request.is_unattended {
+      <p class="alert warning">
+        "Nobody can answer this, since {request.supplier.name} has no storekeeper who can sign in."
+      </p>
+    }
     match request.outlook {
       some(:fits(split)) => {
         <SplitDrawing stock={request.bar} split={split} shaft={request.shaft}/>
