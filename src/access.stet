@@ -111,27 +111,50 @@ pub fn bar(db: State, _viewer: Member, number: Int) -> Bar {
 }
 
 pub fn board(db: State, _viewer: Member) -> List<(Int, Bar)> {
-  db.bars.all_by(it => it.on_board).to_list().filter(((_, it)) => is_attended(db, it.shop_id))
+  only_attended(db, db.bars.all_by(it => it.on_board).to_list())
+}
+
+spec fn is_on_board(db: State, saved: Bar) -> Bool {
+  saved.availability(has_working_storekeeper(db, saved.shop_id)) is :on_board
 }
 
 pub fn board_of_grade(db: State, _viewer: Member, grade: Grade) -> List<(Int, Bar)> {
+  claim every row in result { db.bars.row(row.0) == row.1 and is_on_board(db, row.1) }
   claim every number: Int {
-    if db.bars.row(number) is some(saved)
-        and saved.grade == grade
-        and saved.availability(has_working_storekeeper(db, saved.shop_id)) is :on_board {
+    if db.bars.row(number) is some(saved) and saved.grade == grade and is_on_board(db, saved) {
       result.has((number, saved))
     }
   }
 
-  listed = db.bars.all_with_key(it => it.on_board, grade.name).to_list()
-  listed.filter(((_, it)) => is_attended(db, it.shop_id))
+  only_attended(db, db.bars.all_with_key(it => it.on_board, grade.name).to_list())
+}
+
+// Each shop is looked up once, however many bars it has.
+fn only_attended(db: State, take bars: List<(Int, Bar)>) -> List<(Int, Bar)> {
+  claim every row in result {
+    (old bars).has(row) and has_working_storekeeper(db, row.1.shop_id)
+  }
+
+  claim every row in old bars {
+    result.has(row) or not has_working_storekeeper(db, row.1.shop_id)
+  }
+
+  claim if (old bars).all_distinct(row => row.0) { result.all_distinct(row => row.0) }
+
+  var unattended = Set.of(bars.map(((_, it)) => it.shop_id))
+  unattended.retain(shop_id => not is_attended(db, shop_id))
+  prove every row in bars {
+    unattended.has(row.1.shop_id) != has_working_storekeeper(db, row.1.shop_id)
+  }
+
+  bars.retain(((_, it)) => not unattended.has(it.shop_id))
+  bars
 }
 
 pub fn rack(db: State, viewer: Member) -> List<(Int, Bar)> {
-  db.bars
-    .all_with_key(it => it.shop, viewer.shop_id)
-    .to_list()
-    .filter(((_, it)) => not it.is_retired)
+  var bars = db.bars.all_with_key(it => it.shop, viewer.shop_id).to_list()
+  bars.retain(((_, it)) => not it.is_retired)
+  bars
 }
 
 pub fn bar_to_change(db: State, user: User, number: Int) -> Bar {

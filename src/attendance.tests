@@ -84,6 +84,8 @@ test "whatever staff do, a shop's bars are on offer just while a storekeeper can
 
       is_open = (is_keeper[0] and is_enabled[0]) or (is_keeper[1] and is_enabled[1])
       for member in [copy sam, copy max] { check_offers(member, is_open) }
+      expect max.send(Server.bars.rack()).count(it => it.availability is :unattended)
+        == if is_open { 0 } else { 3 }
     }
   })
 }
@@ -111,12 +113,13 @@ fn check_offers(member: TestClient, is_open: Bool) {
 test "bars stay if a second storekeeper can sign in, and come back when staff appoint another" {
   play(() => {
     ((_, sam, eve), admin) = (three_keepers(), signed_in("admin"))
-    _ = (hired(eve, "ed", :storekeeper), hired(eve, "abe", :applicant), list_bar(eve, 80, 1000))
+    _ = (hired(eve, "ed", :storekeeper), hired(eve, "abe", :applicant))
+    _ = [list_bar(eve, 80, 1000), list_bar(sam, 80, 1000)]
     (applicant, shown) = (post_of(eve, "abe"), sam.send(Server.bars.board()))
     admin.send(Server.people.set_disabled(id_of(admin, "eve"), true))
-    expect shown.size == 1 and sam.send(Server.bars.board()) == shown
+    expect shown.size == 2 and sam.send(Server.bars.board()) == shown
     admin.send(Server.people.set_disabled(id_of(admin, "ed"), true))
-    expect sam.send(Server.bars.board()).is_empty()
+    expect sam.send(Server.bars.board()).map(it => it.number) == [2]
     admin.send(Server.crew.set_job(applicant, :storekeeper))
     expect sam.send(Server.bars.board()) == shown
   })

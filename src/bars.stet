@@ -36,12 +36,18 @@ pub data Listing {
   editable: BarDetails?,  // none unless the viewer may correct it
 }
 
-pub fn listing(db: State, viewer: Member, number: Int, bar: Bar) -> Listing {
+pub fn listing(
+  db: State,
+  viewer: Member,
+  number: Int,
+  bar: Bar,
+  is_shop_attended: Bool,
+) -> Listing {
   may_edit = viewer.keeps_store_of(bar.shop_id) and bar.length > 0 and not bar.is_retired
   Listing {
     number,
     stock: bar.stock(),
-    availability: bar.availability(is_attended(db, bar.shop_id)),
+    availability: bar.availability(is_shop_attended),
     place: bar.place,
     note: bar.note,
     listed_at: bar.listed_at,
@@ -53,18 +59,20 @@ pub fn listing(db: State, viewer: Member, number: Int, bar: Bar) -> Listing {
 
 export query board(user: User, db: State) -> List<Listing> {
   viewer = access.member(db, user)
-  access.board(db, viewer).map(((number, bar)) => listing(db, viewer, number, bar))
+  access.board(db, viewer).map(((number, bar)) => listing(db, viewer, number, bar, true))
 }
 
 // All of the user's shop's bars, on the board or not, apart from those that are retired.
 export query rack(user: User, db: State) -> List<Listing> {
   viewer = access.member(db, user)
-  access.rack(db, viewer).map(((number, bar)) => listing(db, viewer, number, bar))
+  is_shop_attended = is_attended(db, viewer.shop_id)
+  access.rack(db, viewer).map(((number, bar)) => listing(db, viewer, number, bar, is_shop_attended))
 }
 
 export query one(user: User, db: State, number: Int) -> Listing {
   viewer = access.member(db, user)
-  listing(db, viewer, number, access.bar(db, viewer, number))
+  bar = access.bar(db, viewer, number)
+  listing(db, viewer, number, bar, is_attended(db, bar.shop_id))
 }
 
 // This leaves out who each piece went to, which is private to them.

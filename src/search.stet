@@ -101,7 +101,7 @@ fn suggestion(db: State, viewer: access.Member, fit: ranking.Fit) -> Suggestion 
 
   number = fit.candidate.number
   Suggestion {
-    listing: bars.listing(db, viewer, number, access.bar(db, viewer, number)),
+    listing: bars.listing(db, viewer, number, access.bar(db, viewer, number), true),
     split: fit.split,
     shaved_kilograms: cutting.kilograms(fit.shaved),
   }
