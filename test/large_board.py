@@ -1,5 +1,6 @@
 #!/usr/bin/env python3
-"""Runs the built server with no mail settings, a board of 3,000 bars, and the largest sizes."""
+"""Runs the built server with no mail settings, a board of 3,000 bars, the largest sizes, and a
+bar that's retired with 2,000 requests."""
 import http.client
 import json
 import os
@@ -8,6 +9,7 @@ import time
 import uuid
 
 BARS = 3000
+REQUESTS = 2000
 ADMIN = {"email": "admin@example.com", "password": "a-long-password"}
 headers = {"content-type": "application/json", "origin": os.environ["URL"].rstrip("/")}
 connection = http.client.HTTPConnection("127.0.0.1", int(os.environ["PORT"]), timeout=30)
@@ -58,12 +60,25 @@ def fill_and_search():
     assert call("bars/one", number=2001)["stock"]["length"] == 480
 
 
+def flood_and_retire():
+    seen = {"number": 1, "grade": "en8", "diameter": 1000}
+    wanted = {"length": 1, "purpose": "Shim"}
+    ids = [call("requests/ask", seen=seen, shaft=None, wanted=wanted) for _ in range(REQUESTS)]
+    for request_id in ids[:500]:
+        call("requests/agree", id=request_id, reply="")
+
+    timed("retiring/retire", seen={"number": 1, "touched": REQUESTS})
+    assert sum(request["is_warned"] for request in call("request_lists/closed")) == REQUESTS
+    assert len(call("bars/rack")) == BARS - 1
+
+
 settings = {"ADMIN_EMAIL": ADMIN["email"], "ADMIN_PASSWORD": ADMIN["password"]}
 with open("server.log", "w") as log:
     server = subprocess.Popen([os.environ["PROGRAM"]], env=os.environ | settings, stderr=log)
     try:
         wait_for_server()
         fill_and_search()
+        flood_and_retire()
     finally:
         connection.close()
         server.terminate()
