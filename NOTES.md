@@ -1,10 +1,8 @@
 # Notes
 
 ## Open questions for the owner
-1. **Does the last piece of a bar lose the saw's width?** Today it doesn't. If a bar covers the length that's asked for, but has no room for the blade as well, nothing is sawn and the asker gets the whole bar. Every piece that is sawn off costs the saw's full width.
-2. **Do near-equivalent grades match,** such as EN19 and AISI 4140? Today they don't. A grade matches only itself, and is picked from a fixed list (share/grades.stet), so that spelling can't hide a bar.
-3. **Should somebody approve a new shop?** Today anyone with an account can set one up, and then sees the board. They can also imitate a shop's name with letters that look alike, such as a Cyrillic o, and staff can't remove a shop.
-4. **Is the steel paid for?** The brief has no prices, so shops settle that by phone.
+1. **Who should be warned of a collected piece if its asker has gone?** Today nobody is mailed if they've left the shop or are disabled, as with all mail about requests. The piece may be in a mill, and the warning shows only in the shop's history. The alternative is to mail that shop's storekeepers.
+2. **Should a shop be mailed when staff disable one of its people?** Today it isn't, although disabling its only storekeeper takes its bars off the board.
 
 ## Rules that must always hold
 
@@ -20,7 +18,7 @@
 ### Steel
 - A bar is suggested only if its grade matches, and its diameter and length both cover the shaft plus its allowance.
 - The bar from which the least metal would be shaved away comes first.
-- Every agreed cut takes the length that was asked for and the width of the owning shop's saw. The remainder stays listed at its new size.
+- Every piece that's sawn off takes the length that was asked for and the width of the owning shop's saw. The remainder stays listed at its new size.
 - Two requests are never granted from the same length of metal. Each has a cut of its own, and a bar's cuts never add up to more than the bar.
 - A bar is cut only by agreeing to a request for it, while it's on the board.
 - An agreed cut is never undone. Once a bar has one, its grade and diameter are fixed, and it can only get shorter.
@@ -39,6 +37,9 @@
 
 ## Other rules that a user would notice
 - Sizes are in millimeters, to a hundredth. Diameters go up to 1,000 mm, lengths to 12,000 mm, allowances to 500 mm, and a saw's width from 0.1 to 20 mm.
+- If a bar covers the length that's asked for, but has no room for the blade as well, nothing is sawn and the asker gets the whole bar.
+- A grade is picked from a fixed list, and matches only itself.
+- There are no prices. Shops settle that by phone.
 - An allowance is the total that's added to the diameter or the length, and isn't per side or per end.
 - The metal that's shaved away is all that leaves the bar, with the saw's width, less the finished shaft. The remainder isn't waste. Weights take all steel as 7.85 g/cm³.
 - Of two bars that waste the same, the shorter comes first, to save long bars for long shafts, and then the older.
@@ -54,6 +55,7 @@
 - Every shop can see the lengths and dates of a bar's agreed cuts, but not who they went to.
 - A bar that's used up leaves the board and its shop's rack. Bars are never deleted, so a bar's number is never reused.
 - A person works at one shop at a time. Their requests belong to that shop, and stay with it if they leave.
+- Anyone with an account can set up a shop, with nobody's approval, and then sees the board.
 - No shop can take another's name, even with a different case, spacing or style of letters, or with hidden characters.
 - A shop that has never had a bar or a request is removed when its last person leaves.
 - A disabled account keeps its job. While a shop has no storekeeper who can sign in, its bars aren't on the board, suggested, counted in a search or open to new requests, even its own. Its waiting requests stay, and say that nobody can answer. Its bars come back as they were once it has one.
