@@ -104,6 +104,9 @@ fn set_up_users(name: Str) -> Customer {
   wrong = list_bar(user, 80, 1000)
   user.send(Server.requests.agree(ask_for(machinist, wrong, 400), ""))
   user.send(retiring_of(user, wrong))
+
+  // This refused call shows the search a retirement that the storekeeper can still make.
+  expect machinist.send(retiring_of(user, number)) fails e and e.kind is :forbidden
   _ = hired(user, "gone-{name}")
   user.send(Server.crew.remove(post_of(user, "gone-{name}")))
   joined("waiting-{name}").send(Server.crew.ask_to_join(user.send(Server.shops.mine()).id))
