@@ -1,8 +1,7 @@
 # Notes
 
 ## Open questions for the owner
-1. **Who should be warned of a collected piece if its asker has gone?** Today nobody is mailed if they've left the shop or are disabled, as with all mail about requests. The piece may be in a mill, and the warning shows only in the shop's history. The alternative is to mail that shop's storekeepers.
-2. **Should a shop be mailed when staff disable one of its people?** Today it isn't, although disabling its only storekeeper takes its bars off the board.
+1. **Is a new bar worth a mail if 20 better ones would do already?** Today it is: a bar counts as offered if it's on the board and fits, wherever it ranks. The need's page shows only the best 20, so it may not show that bar. The alternative is to mail only about one that's among them.
 
 ## Rules that must always hold
 
@@ -11,12 +10,12 @@
 |-|-|-|
 | A visitor | The sign-in form | Create an account |
 | Someone with no shop, or waiting to be let in | The shops' names and towns | Set up a shop, or ask to join one |
-| A machinist | Every shop's bars and phone number, their own shop's people, and the requests that it made or was sent | Search, ask for a length, withdraw their shop's waiting requests, and leave |
+| A machinist | Every shop's bars and phone number, their own shop's people and needs, and the requests that it made or was sent | Search, ask for a length, withdraw their shop's waiting requests, save, ask for and cancel its needs, and leave |
 | A storekeeper | The same, and the email addresses of their shop's people | All that, and for their own shop: list, correct and retire bars, answer requests, set the saw's width, and let people in or remove them |
 | The exchange's staff and admins | Also every account, and who works at each shop | Invite and disable accounts, and manage any shop's people, as when its only storekeeper has gone |
 
 ### Steel
-- A bar is suggested only if its grade matches, and its diameter and length both cover the shaft plus its allowance.
+- A bar is suggested or granted for a shaft only in a grade that the asker named, and only if its diameter and length both cover the shaft plus its allowance.
 - The bar from which the least metal would be shaved away comes first.
 - Every piece that's sawn off takes the length that was asked for and the width of the owning shop's saw. The remainder stays listed at its new size.
 - Two requests are never granted from the same length of metal. Each has a cut of its own, and a bar's cuts never add up to more than the bar.
@@ -29,21 +28,29 @@
 - Only a shop's storekeeper lists or changes its bars, changes its details, or answers a request for its steel.
 - Nobody asks in the name of another person or shop, and what was asked for is never altered.
 - No shop gets more than 50 requests from another in any 24 hours, whoever makes them and however they end.
-- A request is answered once. Only the shop that made it can withdraw it, and only while it waits.
+- A request is answered once. It's withdrawn only while it waits, and only by the shop that made it, or because another request has just met its need.
 - A request is seen only by the two shops that it's between.
 - Nobody lets themselves into a shop or promotes themselves, and nobody is put in a shop that they didn't ask to join.
 - Staff never change another shop's people without mail to that shop.
 - A shop always has a storekeeper. The last one who can sign in can't leave, be removed or be given another job.
 
+### Needs
+- A need never has more than one piece that's agreed or collected, and has no waiting request unless it's open.
+- Only its own shop sees a need, its other grades, or who else was asked. Anyone else is refused just as if there were no such need.
+- A need's shaft, grades, purpose and urgency never change, and each of its requests has that purpose and urgency.
+- A finished or cancelled need stays so. Only its own shop cancels one, and only while it's open.
+- A shop has at most 30 needs that are open or met. A need has at most five waiting requests, and one for any bar.
+
 ## Other rules that a user would notice
 - Sizes are in millimeters, to a hundredth. Diameters go up to 1,000 mm, lengths to 12,000 mm, allowances to 500 mm, and a saw's width from 0.1 to 20 mm.
 - If a bar covers the length that's asked for, but has no room for the blade as well, nothing is sawn and the asker gets the whole bar.
-- A grade is picked from a fixed list, and matches only itself.
+- A grade is picked from a fixed list, and matches only itself. A search may name up to three other grades, and the app never adds one. A repeat, or the shaft's own grade, doesn't count, and a fourth is refused.
+- A bar of another grade is marked so. Its request shows the shaft in that bar's grade, so the supplier doesn't learn the first choice.
 - There are no prices. Shops settle that by phone.
 - An allowance is the total that's added to the diameter or the length, and isn't per side or per end.
 - The metal that's shaved away is all that leaves the bar, with the saw's width, less the finished shaft. The remainder isn't waste. Weights take all steel as 7.85 g/cm³.
 - Of two bars that waste the same, the shorter comes first, to save long bars for long shafts, and then the older.
-- A search shows the best 20 bars, and says how many more would do.
+- A search shows the best 20 bars of all its grades together, and says how many more would do. Its address keeps the grades.
 - What a storekeeper is shown before agreeing is the cut as it would be then. If another cut comes first and leaves no room for the blade, the asker gets all that's left.
 - A waiting request holds no metal. If its bar gets too short, is corrected to another grade or diameter, or is taken off the board, both shops see why it can't be agreed.
 - A request over the limit is refused, mails nobody, and says how long to wait. A request stops counting when it's exactly 24 hours old. Refused attempts and requests for a shop's own steel don't count.
@@ -57,9 +64,17 @@
 - A person works at one shop at a time. Their requests belong to that shop, and stay with it if they leave.
 - Anyone with an account can set up a shop, with nobody's approval, and then sees the board.
 - No shop can take another's name, even with a different case, spacing or style of letters, or with hidden characters.
-- A shop that has never had a bar or a request is removed when its last person leaves.
+- A shop that has never had a bar or a request is removed when its last person leaves, and its needs go with it.
 - A disabled account keeps its job. While a shop has no storekeeper who can sign in, its bars aren't on the board, suggested, counted in a search or open to new requests, even its own. Its waiting requests stay, and say that nobody can answer. Its bars come back as they were once it has one.
 - A shop's storekeepers are mailed about each new request, and the asker when it's agreed, declined, called off or warned, unless they've left that shop, are disabled or did it themselves. The mail names only the bar.
+- If whoever should get the warning about a collected piece, or word of a bar, has left the shop or is disabled, its storekeepers who can sign in are mailed instead, apart from one who did it. That includes mail that was held up. If it has none, nobody is mailed.
+- Disabling someone mails nobody.
 - Mail about a request that was held up isn't sent to someone who has since left the shop or stopped being the storekeeper that was asked, and doesn't say that a piece is agreed once it has been called off.
 - When staff or admins let in, turn away, remove or change the job of somebody at a shop whose store they don't keep, each machinist and storekeeper that it had just before is mailed who did what to whom, with both addresses. That includes anyone who is disabled or has since gone. This mail is tried until the relay takes it.
 - Open requests are listed with stopped mills first, and then the oldest. A storekeeper may agree to them in any order.
+- Any search can be saved as a need. A shop's list has its open and met needs first. Within those, and within the rest, stopped mills come first, and then the oldest.
+- Agreeing to one of a need's requests meets the need, and withdraws its other waiting requests with no mail. Cancelling it withdraws them too. The asking shop sees why, and a supplier sees an ordinary withdrawn request.
+- A need is open again if its piece is called off, by retiring the bar too. Withdrawn requests stay withdrawn. It's finished once the piece is collected, even if that bar is retired later.
+- Whoever saved an open need is mailed when a bar that didn't fit it, or wasn't on the board, comes to fit it on the board: by being listed, corrected or put back, or by its shop having a storekeeper again. The mail names only the bar, or the best of several, and links to the need. Nobody is mailed about what they did themselves, or about bars that came while the need was met.
+- A need gets at most one such mail an hour, and the rest are dropped. A bar that nobody is mailed about doesn't start the hour.
+- If that mail is held up, it isn't sent unless the need is open, and the hour starts again when it's sent. One that's still held up after an hour gives way to word of a newer bar.
