@@ -129,6 +129,23 @@ pub fn board_of_grade(db: State, _viewer: Member, grade: Grade) -> List<(Int, Ba
   only_attended(db, db.bars.all_with_key(it => it.on_board, grade.name).to_list())
 }
 
+pub fn board_of_grades(db: State, viewer: Member, grades: [Grade]) -> List<(Int, Bar)> {
+  claim result.all_distinct(row => row.0)
+  claim every row in result { db.bars.row(row.0) == row.1 and is_on_board(db, row.1) }
+  claim every number: Int {
+    if db.bars.row(number) is some(saved) and grades.has(saved.grade) and is_on_board(db, saved) {
+      result.has((number, saved))
+    }
+  }
+
+  var bars = List<(Int, Bar)>()
+  for done, grade in grades {
+    if not grades[..done].has(grade) { bars.append(board_of_grade(db, viewer, grade)) }
+  }
+
+  bars
+}
+
 // Each shop is looked up once, however many bars it has.
 fn only_attended(db: State, take bars: List<(Int, Bar)>) -> List<(Int, Bar)> {
   claim every row in result {

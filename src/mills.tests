@@ -33,6 +33,22 @@ pub fn three_keepers() -> (TestClient, TestClient, TestClient) {
   (kay, sam, eve)
 }
 
+// Those three, and Mia, who is a machinist at South Mill.
+pub data Neighbors { kay: TestClient, eve: TestClient, sam: TestClient, mia: TestClient }
+
+// They start with five bars on the board. Bars 1 and 4 fit the pump shaft, and so does bar 2 if AISI 1045 will do.
+pub fn neighbors() -> Neighbors {
+  (kay, sam, eve) = three_keepers()
+  _ = [
+    list_bar(kay, 90, 1000),
+    list_bar(eve, 80, 700, grade: :aisi_1045),
+    list_bar(kay, 80, 650, grade: :en19),
+    list_bar(eve, 80, 800),
+    list_bar(kay, 70, 2000, grade: :aisi_1045),
+  ]
+  Neighbors { kay, eve, mia: hired(sam, "mia"), sam }
+}
+
 pub fn list_bar(
   keeper: TestClient,
   diameter: Diameter,

@@ -4,6 +4,7 @@ import calls { CallError, Seen }
 import error
 import server/backend { Now, Tx, User }
 import ../share/cutting { Shaft }
+import ../share/grades { Grade }
 import ./access
 import ./bars
 import ./request_lists
@@ -42,13 +43,13 @@ type Board {
   own_shop: Outcome<shops.OwnShop>,
 }
 
-fn read_board(user: User, db: State, number: Int, shaft: Shaft?) -> Board {
+fn read_board(user: User, db: State, number: Int, shaft: Shaft?, others: List<Grade>) -> Board {
   Board {
     board: outcome(() => bars.board(user, db)),
     rack: outcome(() => bars.rack(user, db)),
     one: outcome(() => bars.one(user, db, number)),
     cuts: outcome(() => bars.cuts(user, db, number)),
-    found: outcome(() => search.suggest(user, db, shaft)),
+    found: outcome(() => search.suggest(user, db, shaft, others)),
     grades: outcome(() => search.grades_on_offer(user, db)),
     directory: outcome(() => shops.directory(user, db)),
     workplace: outcome(() => shops.my_workplace(user, db)),
@@ -63,22 +64,23 @@ pub fn board_hides_requests(
   other: State,
   number: Int,
   shaft: Shaft?,
+  others: List<Grade>,
 ) -> ProofOnly<Bool> fails nothing {
   claim result
 
-  before = read_board(user, db, number, shaft)
+  before = read_board(user, db, number, shaft, others)
   db.requests = copy other.requests
-  after = read_board(user, db, number, shaft)
+  after = read_board(user, db, number, shaft, others)
   proof_only(identical(before, after))
 }
 
 // Until they're let into a shop, people get only the directory and their own application.
-pub fn board_is_for_members(user: User, db: State, number: Int, shaft: Shaft?) -> ProofOnly<Bool>
+pub fn board_is_for_members(user: User, db: State, number: Int, shaft: Shaft?, others: List<Grade>) -> ProofOnly<Bool>
     fails nothing {
   claim result
 
   Board { board, rack, one, cuts, found, grades, directory: _, workplace: _, own_shop } =
-    read_board(user, db, number, shaft)
+    read_board(user, db, number, shaft, others)
   gets_any = board is :replied(_)
     or rack is :replied(_)
     or one is :replied(_)

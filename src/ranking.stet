@@ -1,5 +1,7 @@
 // Which bars a shaft could come from, and in what order to suggest them.
 import ../share/cutting { Shaft, Split, Stock, bulk }
+import ../share/grades { Grade }
+import ../share/searches { Search }
 import ../share/sizes { SawWidth }
 
 pub data Candidate { number: Int, stock: Stock, saw_width: SawWidth }
@@ -7,8 +9,8 @@ pub data Candidate { number: Int, stock: Stock, saw_width: SawWidth }
 // `shaved` is a bulk, as in cutting.stet.
 pub data Fit { candidate: Candidate, split: Split, shaved: Int }
 
-pub spec fn covers(stock: Stock, shaft: Shaft) -> Bool {
-  stock.grade == shaft.grade
+pub spec fn covers(stock: Stock, shaft: Shaft, other_grades: [Grade]) -> Bool {
+  (stock.grade == shaft.grade or other_grades.has(stock.grade))
     and stock.diameter >= shaft.diameter + shaft.turning_allowance
     and stock.length >= shaft.length + shaft.cutting_allowance
 }
@@ -42,8 +44,9 @@ pub spec fn is_better(a: Candidate, b: Candidate, shaft: Shaft) -> Bool {
   a.number < b.number
 }
 
-fn try_fit(candidate: Candidate, shaft: Shaft) -> Fit? {
-  claim (result is not none) == covers(candidate.stock, shaft)
+fn try_fit(candidate: Candidate, search: Search) -> Fit? {
+  spec shaft = search.shaft
+  claim (result is not none) == covers(candidate.stock, shaft, search.other_grades)
   claim if result is some(fit) {
     fit.candidate == candidate
       and fit.shaved == metal_lost(candidate, shaft)
@@ -51,20 +54,21 @@ fn try_fit(candidate: Candidate, shaft: Shaft) -> Fit? {
       and fit.split.piece >= shaft.length + shaft.cutting_allowance
   }
 
-  stock = candidate.stock
-  if cutting.shortfall(stock, shaft) is not none { return none }
-  split = try cutting.split(stock.length, shaft.rough_length(), candidate.saw_width)
+  (stock, finished) = (candidate.stock, search.shaft)
+  if search.shortfall(stock) is not none { return none }
+  split = try cutting.split(stock.length, finished.rough_length(), candidate.saw_width)
   taken = bulk(stock.diameter, split.piece + split.sawn_away)
-  Fit { candidate, split, shaved: taken - bulk(shaft.diameter, shaft.length) }
+  Fit { candidate, split, shaved: taken - bulk(finished.diameter, finished.length) }
 }
 
-pub fn rank(candidates: [Candidate], shaft: Shaft) -> List<Fit> {
+pub fn rank(candidates: [Candidate], search: Search) -> List<Fit> {
+  spec shaft = search.shaft
   claim every fit in result {
-    candidates.has(fit.candidate) and covers(fit.candidate.stock, shaft)
+    candidates.has(fit.candidate) and covers(fit.candidate.stock, shaft, search.other_grades)
   }
 
   claim every candidate in candidates {
-    if covers(candidate.stock, shaft) {
+    if covers(candidate.stock, shaft, search.other_grades) {
       any fit in result { fit.candidate == candidate }
     }
   }
@@ -80,7 +84,7 @@ pub fn rank(candidates: [Candidate], shaft: Shaft) -> List<Fit> {
   }
 
   // No bar is suggested twice.
-  claim result.size == candidates.count(it => covers(it.stock, shaft))
+  claim result.size == candidates.count(it => covers(it.stock, shaft, search.other_grades))
   claim if candidates.all_distinct(it => it.number) {
     result.all_distinct(fit => fit.candidate.number)
   }
@@ -88,7 +92,7 @@ pub fn rank(candidates: [Candidate], shaft: Shaft) -> List<Fit> {
   // Nobody is sent to fetch a piece that's too short for the job.
   claim every fit in result { fit.split.piece >= shaft.length + shaft.cutting_allowance }
 
-  var fits = candidates.filter_map(candidate => try_fit(candidate, shaft))
+  var fits = candidates.filter_map(candidate => try_fit(candidate, search))
   fits.sort_by(fit => (fit.shaved, fit.candidate.stock.length.units, fit.candidate.number))
   fits
 }

@@ -19,8 +19,8 @@ fn bar(
   Candidate { number, stock: Stock { grade, diameter, length }, saw_width }
 }
 
-fn order(candidates: [Candidate]) -> List<Int> {
-  rank(candidates, pump_shaft).map(fit => fit.candidate.number)
+fn order(candidates: [Candidate], other_grades: searches.OtherGrades = []) -> List<Int> {
+  rank(candidates, Search { shaft: pump_shaft, other_grades }).map(fit => fit.candidate.number)
 }
 
 test "a bar has to cover the allowance too, to the last hundredth" {
@@ -39,4 +39,14 @@ test "the saw's width counts as waste" {
 
 test "a tie goes to the shorter bar, and then to the older" {
   expect order([bar(3, 80, 900), bar(1, 80, 2000), bar(2, 80, 900)]) == [2, 3, 1]
+}
+
+test "a named grade is ranked with the shaft's own, which wins no tie" {
+  bars = [
+    bar(1, 90, 900),
+    bar(2, 80, 900, grade: :en9),
+    bar(3, 80, 900),
+    bar(4, 80, 610, grade: :en19),
+  ]
+  expect order(bars, other_grades: [:en9]) == [2, 3, 1]
 }

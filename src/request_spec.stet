@@ -58,7 +58,7 @@ pub spec fn may_ask(
   wanted: Wanted,
 ) -> Bool {
   piece = Stock { grade: choice.grade, diameter: choice.diameter, length: wanted.length }
-  if shaft is some(finished) and not ranking.covers(piece, finished) { return false }
+  if shaft is some(finished) and not ranking.covers(piece, finished, []) { return false }
   access.shop_of(db, user_id) is not none
     and offers(db, choice.number, piece)
     and db.bars.row(choice.number) is some(bar)

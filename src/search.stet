@@ -1,12 +1,14 @@
 // Finding the bars that a shaft could come from.
+import calls
 import server/backend { User }
 import ../share/cutting { Shaft, Split }
 import ../share/grades { Grade }
+import ../share/searches { Search }
 import ../share/sizes { Diameter, Stretch }
 import ./access
 import ./bars { Listing }
 import ./ranking { Candidate }
-import ./search_spec { beats_any, is_best_first, is_truthful, suitable }
+import ./search_spec { is_best_first, is_truthful, misses_none, names_too_many, suitable }
 import ./shop_rules { all_have_shops }
 import ./state { State }
 
@@ -14,7 +16,7 @@ const most_suggestions = 20
 
 pub data Suggestion { listing: Listing, split: Split, shaved_kilograms: F64 }
 
-// The counts are of the grade's other bars, and explain a short list.
+// The counts are of the other bars in any of the search's grades, and explain a short list.
 pub data Found {
   suggestions: List<Suggestion> = [],
   more: Int = 0,
@@ -23,36 +25,40 @@ pub data Found {
 }
 
 // The search screen calls this with none until its form has been filled in.
-export query suggest(user: User, db: State, wanted: Shaft?) -> Found {
-  claim if all_have_shops(db) { succeeds == (access.shop_of(db, user.id) is not none) }
+export query suggest(
+  user: User,
+  db: State,
+  wanted: Shaft?,
+  other_grades: List<Grade> = [],
+) -> Found {
+  claim if all_have_shops(db) {
+    succeeds
+      == (access.shop_of(db, user.id) is not none and not names_too_many(wanted, other_grades))
+  }
 
   claim if succeeds and wanted is some(shaft) {
-    every sent in result.suggestions { is_truthful(db, sent, shaft) }
+    every sent in result.suggestions { is_truthful(db, sent, shaft, other_grades) }
   }
 
   claim if succeeds { result.suggestions.size <= 20 }
   claim if succeeds { result.suggestions.all_distinct(sent => sent.listing.number) }
-  claim if succeeds and wanted is some(shaft) { is_best_first(db, result.suggestions, shaft) }
-
-  // A bar that would do is left out only for 20 that are at least as good, and the reply says so.
   claim if succeeds and wanted is some(shaft) {
-    every number: Int {
-      is_sent = any sent in result.suggestions { sent.listing.number == number }
-      if suitable(db, number, shaft) is not none and not is_sent {
-        result.suggestions.size == 20
-          and result.more > 0
-          and not beats_any(db, number, result.suggestions, shaft)
-      }
-    }
+    is_best_first(db, result.suggestions, shaft, other_grades)
   }
+
+  claim if succeeds and wanted is some(shaft) { misses_none(db, result, shaft, other_grades) }
 
   viewer = access.member(db, user)
   shaft = wanted else return Found {}
-  candidates = candidates_for(db, viewer, shaft)
-  fits = ranking.rank(candidates, shaft)
-  prove every fit in fits { suitable(db, fit.candidate.number, shaft) == fit.candidate }
+  search = search_or_refuse(shaft, other_grades)
+  candidates = candidates_for(db, viewer, search)
+  fits = ranking.rank(candidates, search)
+  prove every fit in fits {
+    suitable(db, fit.candidate.number, shaft, other_grades) == fit.candidate
+  }
+
   prove every number: Int {
-    if suitable(db, number, shaft) is some(bar) {
+    if suitable(db, number, shaft, other_grades) is some(bar) {
       any fit in fits { fit.candidate == bar }
     }
   }
@@ -62,32 +68,38 @@ export query suggest(user: User, db: State, wanted: Shaft?) -> Found {
   prove suggestions.size == shown
   prove every i in 0..shown { suggestions[i].listing.number == fits[i].candidate.number }
   prove every i in 0..shown {
-    suitable(db, suggestions[i].listing.number, shaft) == fits[i].candidate
+    suitable(db, suggestions[i].listing.number, shaft, other_grades) == fits[i].candidate
   }
 
   Found {
     suggestions,
     more: fits.size - shown,
-    too_thin: candidates.count(it => cutting.shortfall(it.stock, shaft) == :too_thin),
-    too_short: candidates.count(it => cutting.shortfall(it.stock, shaft) == :too_short),
+    too_thin: candidates.count(it => search.shortfall(it.stock) == :too_thin),
+    too_short: candidates.count(it => search.shortfall(it.stock) == :too_short),
   }
 }
 
-fn candidates_for(db: State, viewer: access.Member, shaft: Shaft) -> List<Candidate> {
+pub fn search_or_refuse(shaft: Shaft, other_grades: [Grade]) -> Search {
+  searches.search_for(shaft, other_grades) else fail calls.invalid(searches.too_many_grades)
+}
+
+fn candidates_for(db: State, viewer: access.Member, search: Search) -> List<Candidate> {
   claim if succeeds { result.all_distinct(it => it.number) }
   claim if succeeds {
     every bar in result {
-      if ranking.covers(bar.stock, shaft) { suitable(db, bar.number, shaft) == bar }
+      if ranking.covers(bar.stock, search.shaft, search.other_grades) {
+        suitable(db, bar.number, search.shaft, search.other_grades) == bar
+      }
     }
   }
 
   claim if succeeds {
     every number: Int {
-      if suitable(db, number, shaft) is some(bar) { result.has(bar) }
+      if suitable(db, number, search.shaft, search.other_grades) is some(bar) { result.has(bar) }
     }
   }
 
-  access.board_of_grade(db, viewer, shaft.grade).map(((number, bar)) => Candidate {
+  access.board_of_grades(db, viewer, search.grades()).map(((number, bar)) => Candidate {
     number,
     stock: bar.stock(),
     saw_width: access.shop(db, viewer, bar.shop_id).saw_width,

@@ -2,7 +2,7 @@ import test_tabs { css }
 import server/scenarios
 import ./account { joined }
 import ./main { play }
-import ./mills { Mills, ask_for, list_bar, two_mills }
+import ./mills { Mills, ask_for, list_bar, neighbors, two_mills }
 import ./ranking { pump_shaft }
 import ./requests
 
@@ -100,5 +100,43 @@ test "a remainder is suggested at its new size, until it's too short" {
     kay.send(Server.requests.agree(ask_for(mia, number, 0.01), ""))
     found = mia.send(Server.search.suggest(pump_shaft))
     expect found.suggestions.is_empty() and found.too_short == 1 and found.more == 0
+  })
+}
+
+// ## Other grades
+
+pub fn numbers_in(found: Found) -> List<Int> { found.suggestions.map(it => it.listing.number) }
+
+test "a search takes in just the grades that it names, each once, and up to three others" {
+  play(() => {
+    mia = neighbors().mia
+    plain = mia.send(Server.search.suggest(pump_shaft))
+    expect numbers_in(plain) == [4, 1] and plain.too_thin == 0
+    expect mia.send(Server.search.suggest(pump_shaft, [:en8])) == plain
+
+    wider = mia.send(Server.search.suggest(pump_shaft, [:aisi_1045]))
+    expect numbers_in(wider) == [2, 4, 1] and wider.too_thin == 1 and wider.too_short == 0
+    repeats: List<Grade> = [:aisi_1045, :en8, :aisi_1045, :en3, :en9, :en3]
+    expect mia.send(Server.search.suggest(pump_shaft, repeats)) == wider
+    expect mia.send(Server.search.suggest(pump_shaft, [:aisi_1045, :en3, :en9, :en19])) fails e
+      and e.message == "Name up to three other grades."
+  })
+}
+
+test "several grades share one list of twenty, and the counts cover them all" {
+  play(() => {
+    kay = two_mills().kay
+    grades: List<Grade> = [:en8, :en9, :en19, :en24]
+    for i in 0..24 {
+      _ = list_bar(kay, sizes.Millimeters(80 + i), 1000, grade: grades[i % 4])
+    }
+
+    for grade in grades + [:en3] {
+      _ = [list_bar(kay, 79, 900, grade: grade), list_bar(kay, 80, 609, grade: grade)]
+    }
+
+    found = kay.send(Server.search.suggest(pump_shaft, [:en24, :en9, :en19]))
+    expect numbers_in(found) == List.filled_by(20, i => i + 1)
+    expect found.more == 4 and found.too_thin == 4 and found.too_short == 4
   })
 }
