@@ -12,10 +12,9 @@ pub const too_many_grades = "Name up to three other grades."
 pub fn search_for(shaft: Shaft, named: [Grade]) -> Search? {
   claim (result is none) == (Grade.all.count(it => it != shaft.grade and named.has(it)) > 3)
   claim if result is some(search) {
-    search.shaft == shaft
-      and every grade: Grade {
-        search.other_grades.has(grade) == (grade != shaft.grade and named.has(grade))
-      }
+    search.shaft == shaft and every grade: Grade {
+      search.other_grades.has(grade) == (grade != shaft.grade and named.has(grade))
+    }
   }
 
   others = Grade.all.filter(grade => grade != shaft.grade and named.has(grade))

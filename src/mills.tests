@@ -36,7 +36,8 @@ pub fn three_keepers() -> (TestClient, TestClient, TestClient) {
 // Those three, and Mia, who is a machinist at South Mill.
 pub data Neighbors { kay: TestClient, eve: TestClient, sam: TestClient, mia: TestClient }
 
-// They start with five bars on the board. Bars 1 and 4 fit the pump shaft, and so does bar 2 if AISI 1045 will do.
+// They start with five bars on the board. Bars 1 and 4 fit the pump shaft, and so does bar 2 if
+// AISI 1045 will do.
 pub fn neighbors() -> Neighbors {
   (kay, sam, eve) = three_keepers()
   _ = [

@@ -75,8 +75,13 @@ pub fn board_hides_requests(
 }
 
 // Until they're let into a shop, people get only the directory and their own application.
-pub fn board_is_for_members(user: User, db: State, number: Int, shaft: Shaft?, others: List<Grade>) -> ProofOnly<Bool>
-    fails nothing {
+pub fn board_is_for_members(
+  user: User,
+  db: State,
+  number: Int,
+  shaft: Shaft?,
+  others: List<Grade>,
+) -> ProofOnly<Bool> fails nothing {
   claim result
 
   Board { board, rack, one, cuts, found, grades, directory: _, workplace: _, own_shop } =

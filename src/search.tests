@@ -1,9 +1,10 @@
-import test_tabs { css }
-import server/scenarios
+import test_tabs { BrowserTab, css }
+import server/scenarios { wait }
 import ./account { joined }
 import ./main { play }
-import ./mills { Mills, ask_for, list_bar, neighbors, two_mills }
+import ./mills { Mills, Neighbors, ask_for, list_bar, neighbors, two_mills }
 import ./ranking { pump_shaft }
+import ./request_lists
 import ./requests
 
 with scenarios
@@ -138,5 +139,87 @@ test "several grades share one list of twenty, and the counts cover them all" {
     found = kay.send(Server.search.suggest(pump_shaft, [:en24, :en9, :en19]))
     expect numbers_in(found) == List.filled_by(20, i => i + 1)
     expect found.more == 4 and found.too_thin == 4 and found.too_short == 4
+  })
+}
+
+fn name_grade(tab: BrowserTab, label: Str) {
+  tab.type("Other grades", label)
+  tab.click(css("[role=option]", text: label))
+}
+
+test "a bar of another grade is marked, is asked for in its own, and stays in the address"
+    with test_tabs {
+  play(() => {
+    Neighbors { eve, mia, .. } = neighbors()
+    tab = mia.open_tab(pump_search)
+    expect tab.texts(css(".suggestion a")) == ["EN8 Ø80 × 800 mm", "EN8 Ø90 × 1000 mm"]
+    name_grade(tab, "AISI 1045")
+    name_grade(tab, "EN9")
+    tab.click("Find bars")
+    expect tab.address() == "{pump_search}&also=en9&also=aisi_1045"
+    tab.reload()
+    tab.click("Find bars")
+    expect tab.is_visible("You need EN8, EN9 or AISI 1045, at least Ø80 × 610 mm.")
+    expect tab.texts(css(".suggestion a"))
+      == ["AISI 1045 Ø80 × 700 mm", "EN8 Ø80 × 800 mm", "EN8 Ø90 × 1000 mm"]
+    expect tab.texts(css(".suggestion .badge")) == ["Least waste", "Another grade"]
+    expect tab.has_text(css(".best"), "Another grade")
+    expect tab.is_visible("Other EN8, EN9 or AISI 1045 bars: 1 too thin, 0 too short.")
+
+    tab.click("Ask for a length of bar 2")
+    tab.type("What it's for", "Juice pump")
+    tab.click("Send the request")
+    expect eve.send(Server.request_lists.open()).map(it => it.shaft)
+      == [some(Shaft { ..pump_shaft, grade: :aisi_1045 })]
+  })
+}
+
+test "the form refuses a fourth other grade, and an address may repeat one" with test_tabs {
+  play(() => {
+    address: Text = "{pump_search}&also=en3&also=en9&also=en8&also=en9&also=aisi_1045"
+    tab = neighbors().mia.open_tab(address)
+    expect tab.is_visible("3 bars will do")
+    name_grade(tab, "EN19")
+    tab.click("Find bars")
+    expect tab.has_text(css("form"), "Name up to three other grades.") and tab.address() == address
+    tab.visit("{address}&also=en19")
+    expect tab.is_visible("Name up to three other grades.") and tab.count(css(".suggestion")) == 0
+  })
+}
+
+test "the form's other grades follow the address, even on a slow network" with test_tabs {
+  play(() => {
+    tab = neighbors().mia.open_tab(pump_search)
+    tab.set_network(:late_request(2s), only: "suggest")
+    name_grade(tab, "AISI 1045")
+    tab.click("Find bars")
+    wait(10s)
+    expect tab.has_text(css(".other-grades"), "AISI 1045") and tab.is_visible("3 bars will do")
+    tab.back()
+    wait(10s)
+    expect not tab.has_text(css(".other-grades"), "AISI 1045") and tab.is_visible("2 bars will do")
+  })
+}
+
+test "on a phone, each search brings its results into view" with test_tabs {
+  set_time_limit(2m)
+  play(() => {
+    tab = neighbors().mia.open_tab("/")
+    tab.resize(390, 640)
+    tab.type("Grade", "en8")
+    tab.type("Length", "600")
+    tab.set_network(:late_request(2s), only: "suggest")
+
+    // The second search is the same as the first, and the third finds nothing.
+    for (diameter, heading) in [
+      ("75", "2 bars will do"), ("75", "2 bars will do"), ("200", "No bar will do"),
+    ] {
+      tab.type("Diameter", diameter)
+      tab.click("Find bars")
+      wait(5s)
+      expect 0.0 <= tab.bounding_box(css("h2", text: heading)).y < 400.0
+    }
+
+    expect not tab.overflows_horizontally(css("html"))
   })
 }

@@ -42,7 +42,13 @@ spec fn is_shop_of(db: State, sent: shops.Details, number: Int) -> Bool {
     and sent.phone == owner.phone
 }
 
-spec fn beats_any(db: State, number: Int, sent: [Suggestion], shaft: Shaft, others: [Grade]) -> Bool {
+spec fn beats_any(
+  db: State,
+  number: Int,
+  sent: [Suggestion],
+  shaft: Shaft,
+  others: [Grade],
+) -> Bool {
   any other in sent { beats(db, number, other.listing.number, shaft, others) }
 }
 

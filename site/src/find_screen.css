@@ -1,6 +1,9 @@
 .finder { display: grid; gap: 2rem; align-items: start }
 .finder form { max-width: none }
 .finder form h2 { margin: .25rem 0 -.5rem; font-size: 1rem }
+.other-grades label { margin-bottom: .4rem }
+.other-grades small { display: block; margin-top: .4rem }
+#results { scroll-margin-top: 4.5rem }
 .pair { display: grid; grid-template-columns: repeat(2, minmax(0, 1fr)); gap: .75rem }
 
 @media (min-width: 64rem) {

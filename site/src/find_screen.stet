@@ -1,22 +1,29 @@
 // The first screen, where a machinist describes a shaft and gets the bars that it could come from.
+import calls
 import icons { Icon }
 import locale
+import page { Window }
 import router
 import ../../share/cutting { Shaft, bulk, kilograms }
 import ../../share/grades { Grade }
+import ../../share/searches { Search, search_for }
 import ../../share/sizes { Allowance, Diameter, Length, figure, mm }
 import ../../src/search { Found, GradeOnOffer, Suggestion }
 import ./ask_button { AskButton }
 import ./bar_forms { GradeOptions }
 import ./drawings { SplitDrawing }
 import ./layout { Shell, SizeField }
-import ./steel_text { kg, stock_name }
+import ./other_grades { OtherGradesField }
+import ./steel_text { any_of, kg, stock_name }
 
 // The search is in the address, so Back returns to it, and it can be sent to a colleague.
-pub fn search_address(shaft: Shaft) -> Href {
+pub fn search_address(search: Search) -> Href {
+  shaft = search.shaft
   (diameter, length) = (figure(shaft.diameter), figure(shaft.length))
   (turning, sawing) = (figure(shaft.turning_allowance), figure(shaft.cutting_allowance))
-  "/?grade={shaft.grade.name}&diameter={diameter}&length={length}&turn={turning}&cut={sawing}"
+  others = search.other_grades.map(grade => "&also={grade.name}").join("")
+  path: Text = "/?grade={shaft.grade.name}&diameter={diameter}&length={length}&turn={turning}&cut={sawing}{others}"
+  Href.on_this_site(path) else panic("it has only figures and the grades' names")
 }
 
 fn shaft_of(
@@ -41,11 +48,28 @@ view FindScreen(
   length: Length? = none,
   turn: Allowance = 5,
   cut: Allowance = 10,
+  also: List<Grade> = [],
 ) at "/" in Shell {
-  live found = await Server.search.suggest(shaft_of(grade, diameter, length, turn, cut))
+  live found = await Server.search.suggest(shaft_of(grade, diameter, length, turn, cut), also)
   live on_offer = await Server.search.grades_on_offer()
+  live shown = shaft_of(grade, diameter, length, turn, cut).map(shaft => (shaft, also))
+  var searches_made = 0
 
-  fn find(shaft: Shaft) { router.push(search_address(shaft)) }
+  fn find(shaft: Shaft, other_grades: List<Grade>) {
+    search = search_for(shaft, other_grades) else fail calls.invalid(searches.too_many_grades)
+    router.push(search_address(search))
+    @searches_made += 1
+  }
+
+  // On a phone the results are below the form, where nobody would see them change.
+  task show_results {
+    restart on @shown, @searches_made
+
+    _ = await Window.next_frame()
+    if router.arrival is :pushed | :replaced and not Window.matches_media("(min-width: 64rem)") {
+      Window.scroll_to("results")
+    }
+  }
 
   <title>"Find steel"</title>
   <main class="flow">
@@ -61,6 +85,7 @@ view FindScreen(
             <select name="grade" value={grade?.name else ""} required><GradeOptions/></select>
           </label>
         </div>
+        <OtherGradesField key={(grade, copy also)} named={also.filter(it => it != grade)}/>
         <h2>"Finished size"</h2>
         <div class="pair">
           <SizeField
@@ -87,8 +112,9 @@ view FindScreen(
         </div>
         <button class="primary"><Icon name={icons.search}/>"Find bars"</button>
       </form>
-      if shaft_of(grade, diameter, length, turn, cut) is some(shaft) {
-        <Results shaft={shaft} found={@found}/>
+      if shaft_of(grade, diameter, length, turn, cut) is some(shaft)
+          and search_for(shaft, also) is some(search) {
+        <Results search={search} found={@found}/>
       } else {
         <OnOffer offers={@on_offer}/>
       }
@@ -116,39 +142,41 @@ view OnOffer(offers: [GradeOnOffer]) {
   </div>
 }
 
-view Results(shaft: Shaft, found: Found) {
+view Results(search: Search, found: Found) {
   live count = found.suggestions.size + found.more
+  live grades = any_of(search.grades())
 
-  <div class="stack">
+  <div class="stack" id="results">
     <hgroup role="status">
       <h2>
         if @count == 0 { "No bar will do" } else { "{@count.with_noun("bar", "bars")} will do" }
       </h2>
       <p>
-        "You need {shaft.grade.label}, at least Ø{figure(shaft.rough_diameter())} × {mm(shaft.rough_length())}."
+        "You need {@grades}, at least Ø{figure(search.shaft.rough_diameter())} × {mm(search.shaft.rough_length())}."
       </p>
     </hgroup>
     if @count == 0 {
       <p class="empty">"Try less extra metal, or another grade that's approved for this shaft."</p>
     }
     for i, suggestion in found.suggestions key suggestion.listing.number {
-      <SuggestionCard shaft={shaft} suggestion={suggestion} is_best={i == 0}/>
+      <SuggestionCard search={search} suggestion={suggestion} is_best={i == 0}/>
     }
     if found.more > 0 {
       <p class="muted">"Not shown: {found.more} more, none with less waste."</p>
     }
     if found.too_thin + found.too_short > 0 {
       <p class="muted">
-        "Other {shaft.grade.label} bars: {found.too_thin} too thin, {found.too_short} too short."
+        "Other {@grades} bars: {found.too_thin} too thin, {found.too_short} too short."
       </p>
     }
   </div>
 }
 
-view SuggestionCard(shaft: Shaft, suggestion: Suggestion, is_best: Bool) {
+view SuggestionCard(search: Search, suggestion: Suggestion, is_best: Bool) {
   live listing = suggestion.listing
+  live shaft = search.shaft_from(@listing.stock.grade)
   live shaved = suggestion.shaved_kilograms
-  live share = @shaved / (@shaved + kilograms(bulk(shaft.diameter, shaft.length)))
+  live share = @shaved / (@shaved + kilograms(bulk(@shaft.diameter, @shaft.length)))
 
   <article class="card stack suggestion" class.best={is_best}>
     <div class="heading">
@@ -156,6 +184,9 @@ view SuggestionCard(shaft: Shaft, suggestion: Suggestion, is_best: Bool) {
         <h3>
           <a href="/bars/{@listing.number}">{stock_name(@listing.stock)}</a>
           if is_best { <span class="badge success">"Least waste"</span> }
+          if @listing.stock.grade != search.shaft.grade {
+            <span class="badge warning">"Another grade"</span>
+          }
           if @listing.is_ours { <span class="badge">"Your own rack"</span> }
         </h3>
         <small>"Bar {@listing.number} at {@listing.shop.name}, {@listing.shop.town}"</small>
@@ -166,8 +197,8 @@ view SuggestionCard(shaft: Shaft, suggestion: Suggestion, is_best: Bool) {
       </div>
     </div>
     <div class="offer">
-      <div><SplitDrawing stock={@listing.stock} split={suggestion.split} shaft={shaft}/></div>
-      <AskButton listing={@listing} shaft={shaft} is_primary={is_best}/>
+      <div><SplitDrawing stock={@listing.stock} split={suggestion.split} shaft={@shaft}/></div>
+      <AskButton listing={@listing} shaft={@shaft} is_primary={is_best}/>
     </div>
   </article>
 }

@@ -2,6 +2,7 @@
 import widgets/dialog
 import widgets/relative_time { RelativeTime }
 import ../../share/cutting { Split }
+import ../../share/searches { Search }
 import ../../share/sizes { figure, mm }
 import ../../src/request_lists { ShownRequest }
 import ../../src/requests
@@ -140,7 +141,7 @@ view AskerButtons(request: ShownRequest) {
   <div class="row">
     <button on.click={await Server.requests.withdraw(request.id)}>"Withdraw"</button>
     if request.shaft is some(shaft) {
-      <a class="button ghost" href={search_address(shaft)}>"See other bars"</a>
+      <a class="button ghost" href={search_address(Search { shaft })}>"See other bars"</a>
     }
   </div>
 }

@@ -1,6 +1,7 @@
 // How steel is written on every screen.
 import locale
 import ../../share/cutting { Stock }
+import ../../share/grades { Grade }
 import ../../share/sizes { figure, mm }
 
 pub fn kg(weight: F64) -> Text {
@@ -9,4 +10,11 @@ pub fn kg(weight: F64) -> Text {
 
 pub fn stock_name(stock: Stock) -> Text {
   "{stock.grade.label} Ø{figure(stock.diameter)} × {mm(stock.length)}"
+}
+
+// Gives "EN8", or "EN8, EN9 or EN19".
+pub fn any_of(grades: [Grade]) -> Text {
+  labels = grades.map(it => it.label)
+  if labels.size < 2 { return labels.join("") }
+  "{labels[..labels.size - 1].join(", ")} or {labels[labels.size - 1]}"
 }
