@@ -6,6 +6,7 @@ import server/private_rows { Private }
 import ../share/grades { Grade }
 import ./attendance { has_working_storekeeper, is_attended }
 import ./bar_rows { Bar }
+import ./need_rows { Need }
 import ./request_rows { Request, Status }
 import ./request_spec { is_open, is_party_to }
 import ./roles { Role }
@@ -286,4 +287,24 @@ pub fn status_to_mail(db: State, user_id: Str, side: Side, id: Str) -> Status? {
   }
 
   if is_theirs { dealing.request.status } else { none }
+}
+
+// ## Needs
+// A need tells who else its shop has asked, so it's private even from those suppliers.
+
+pub fn read_need(viewer: Member, stored: Private<Need>) -> Need? {
+  claim (result is not none) == (viewer.shop_id == stored.owner)
+
+  stored.read(private_rows.read_as(viewer.shop_id))
+}
+
+pub fn need(db: State, viewer: Member, id: Str) -> Need {
+  if db.needs.get(id) is some(stored) and read_need(viewer, stored) is some(own) { return own }
+  fail calls.not_found("Your shop has no such need.")
+}
+
+// Gives each with its id.
+pub fn needs(db: State, viewer: Member) -> List<(Text, Need)> {
+  rows = db.needs.all_with_key(it => it.shop, viewer.shop_id).to_list()
+  rows.filter_map(((id, stored)) => some((copy id, try read_need(viewer, stored))))
 }

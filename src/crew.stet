@@ -48,6 +48,7 @@ export mutation leave(user: User, edit db: State, edit tx: Tx, shop_id: Text) {
     check_has_storekeeper(db, tx, Post { user_id: user.id, shop_id, job: :storekeeper })
   } else {
     db.shops.remove(shop_id)
+    for id in db.needs.all_with_key(it => it.shop, shop_id).keys() { db.needs.remove(id) }
   }
 }
 

@@ -21,8 +21,12 @@ import ./privacy
 import ./routes
 import ./state { database }
 
-// Nothing else can look inside a saved request. This doesn't cover a copy of what's in one.
-claim never uses private_rows.read_as except [access.read_request, state.State.rules]
+// Nothing else can look inside a saved request or need. This doesn't cover a copy of what's in one.
+claim never uses private_rows.read_as except [
+  access.read_request,
+  access.read_need,
+  state.State.rules,
+]
 
 // That function takes anyone's id, so an export could use it to ask in another person's name.
 claim never uses access.status_to_mail except [news_mail.still_holds]

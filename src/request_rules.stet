@@ -6,7 +6,7 @@ import ./request_rows { Request }
 import ./shop_rules { is_storekeeper }
 import ./state { State }
 
-fn works_at(db: State, user_id: Str, shop_id: Str) -> Bool {
+pub fn works_at(db: State, user_id: Str, shop_id: Str) -> Bool {
   db.workers.get(user_id) is some(worker)
     and worker.shop_id == shop_id
     and worker.job is not :applicant

@@ -5,6 +5,7 @@ import ./account
 import ./account_mail
 import ./bars
 import ./crew
+import ./needs
 import ./news_mail
 import ./people
 import ./request_lists
@@ -29,6 +30,7 @@ pub fn add(edit router: backend.Router) {
   account.add_routes(edit router)
   bars.add_routes(edit router)
   crew.add_routes(edit router)
+  needs.add_routes(edit router)
   people.add_routes(edit router)
   request_lists.add_routes(edit router)
   requests.add_routes(edit router)

@@ -6,6 +6,8 @@ import server/saved_state
 import server/store
 import ./bar_rows { Bar, BarIndexes }
 import ./bar_rules
+import ./need_rows { Need, NeedIndexes }
+import ./need_rules
 import ./request_rows { Request, RequestIndexes }
 import ./request_rules
 import ./request_spec { none_open_for_retired_bars }
@@ -28,6 +30,9 @@ pub type State {
   // By id. Each row's owner is the shop that asked.
   pub requests: store.Table<Text, Private<Request>, store.InMemory, RequestIndexes> = store.Table(),
 
+  // By id. Each row's owner is the shop that has the need.
+  pub needs: store.Table<Text, Private<Need>, store.InMemory, NeedIndexes> = store.Table(),
+
   // Has the id of each worker whose account is disabled. A query that reads these tables can't read
   // the accounts themselves, so attendance.stet keeps this copy.
   pub disabled: store.Table<Text, (), store.Unsaved> = store.Table(),
@@ -38,7 +43,7 @@ pub State is store.Tables
 pub proof fn starts_with_no_orphans() { claim all_have_shops(State {}) }
 
 // Only the rules may call this, as main.stet claims.
-fn unseal(stored: Private<Request>) -> Request {
+fn unseal<T: Copy>(stored: Private<T>) -> T {
   stored.read(private_rows.read_as(stored.owner)) else panic("an owner can read their own row")
 }
 
@@ -64,7 +69,7 @@ pub State is saved_state.Stored {
   // nothing is saved. Each `proved require` has `stet prove` show that no mutation breaks its rule.
   fn rules(before: State, after: State, edit tx: saved_state.Tx) {
     // A new table won't compile until it's listed here.
-    State { names, shops: _, workers: _, bars, requests, disabled: _ } = after
+    State { names, shops: _, workers: _, bars, requests, needs, disabled: _ } = after
 
     only_own_name = names.all_changes(before.names, (member_id, _, _) => member_id == tx.user_id)
     tx.guard_rule(
@@ -200,6 +205,17 @@ pub State is saved_state.Stored {
 
     kept_warnings = tx.keeps_rule("a retired bar's requests are closed, with a warning", is_heeded)
     proved require kept_warnings
+
+    is_fair_to_needs = needs.all_changes(before.needs, (_, old_row, new_row) => {
+      row = new_row else return old_row is some(gone) and not after.shops.has(gone.owner)
+      was = old_row else return need_rules.is_honest_save(before, after, tx, row.owner, unseal(row))
+      row.owner == was.owner
+        and need_rules.is_fair_step(before, tx, row.owner, unseal(was), unseal(row))
+    })
+
+    kept_needs =
+      tx.keeps_rule("a need is saved by its shop, and takes only its own steps", is_fair_to_needs)
+    proved require kept_needs
 
     // Only the tests that break rules on purpose may skip proofs, as package.stet says.
     if not tx.skips_proof {

@@ -1,8 +1,11 @@
 // These tests break each rule in `State.rules` on purpose. The mutations never do, so nothing else
 // would notice if a rule were weakened or removed.
 
+import ../share/searches { Search }
 import ../share/sizes { Length, Stretch }
 import ./bar_rows { Cut }
+import ./need_rows { Brief }
+import ./ranking { pump_shaft }
 import ./request_rows { Ask, Status }
 import ./shop_rows { Job }
 
@@ -40,6 +43,18 @@ pub fn set_request(edit db: State, id: Str, status: Status, ask: Ask = sams_ask)
 pub fn set_warned(edit db: State, id: Str, status: Status) {
   request = Request { ask: sams_ask, status, updated_at: Moment.epoch(), is_warned: true }
   db.requests.put(id, Private("south", request))
+}
+
+pub const sams_brief: Brief = Brief {
+  saver_id: "sam",
+  search: Search { shaft: pump_shaft, other_grades: [:aisi_1045] },
+  purpose: "Pump shaft",
+  is_urgent: false,
+  at: Moment.epoch(),
+}
+
+pub fn set_need(edit db: State, id: Str, status: need_rows.Status, brief: Brief = sams_brief) {
+  db.needs.put(id, Private("south", Need { brief, status }))
 }
 
 pub fn retired_bar() -> Bar { Bar { ..north_bar(), is_retired: true } }

@@ -1,0 +1,94 @@
+// A shop keeps a shaft as a need until it has the steel.
+import calls
+import server/backend { Now, Tx, User }
+import server/private_rows { Private }
+import ../share/cutting { Shaft }
+import ../share/grades { Grade }
+import ../share/searches { Search }
+import ./access
+import ./account
+import ./need_rows { Brief, Need }
+import ./request_rows { Purpose }
+import ./search { search_or_refuse }
+import ./state { State }
+
+const most_needs = 30
+
+pub type Status = need_rows.Status
+
+pub data Reason { purpose: Purpose, is_urgent: Bool = false }
+
+export mutation save(
+  user: User,
+  now: Now,
+  edit db: State,
+  edit tx: Tx,
+  shaft: Shaft,
+  other_grades: List<Grade>,
+  reason: Reason,
+) -> Text {
+  viewer = access.member(db, user)
+  wanted = search_or_refuse(shaft, other_grades)
+  if db.needs.count_by(it => it.live, viewer.shop_id) >= most_needs {
+    fail calls.invalid(
+      "A shop can have {most_needs} needs that are open or met. One has to be finished or cancelled first."
+    )
+  }
+
+  Reason { purpose, is_urgent } = reason
+  brief = Brief { saver_id: user.id, search: wanted, purpose, is_urgent, at: now }
+  id = tx.new_id()
+  db.needs.insert(id, Private(viewer.shop_id, Need { brief }))
+  id
+}
+
+// What a need is for never changes, so its id is enough for a screen that's out of date.
+export mutation cancel(user: User, edit db: State, id: Text) {
+  viewer = access.member(db, user)
+  need = access.need(db, viewer, id)
+  check_is_open(need)
+  db.needs.put(id, Private(viewer.shop_id, Need { ..need, status: :cancelled }))
+}
+
+fn check_is_open(need: Need) {
+  match need.status {
+    :open => {}
+    :met(_) => fail calls.invalid("A piece has already been agreed for this need.")
+    :finished(_) => fail calls.invalid("This need is finished.")
+    :cancelled => fail calls.invalid("This need has been cancelled.")
+  }
+}
+
+pub data ShownNeed {
+  key id: Text,
+  search: Search,
+  purpose: Text,
+  is_urgent: Bool,
+  status: Status,
+  saver: Text,
+  saved_at: Moment,
+}
+
+// Those that are open or met come first, then stopped mills, and then the oldest.
+export query list(user: User, db: State) -> List<ShownNeed> {
+  access.needs(db, access.member(db, user))
+    .map(((id, need)) => shown(db, id, need))
+    .sorted_by(need => (not need.status.is_live(), not need.is_urgent, need.saved_at))
+}
+
+export query one(user: User, db: State, id: Text) -> ShownNeed {
+  shown(db, id, access.need(db, access.member(db, user), id))
+}
+
+fn shown(db: State, id: Str, need: Need) -> ShownNeed {
+  brief = need.brief
+  ShownNeed {
+    id,
+    search: brief.search,
+    purpose: brief.purpose,
+    is_urgent: brief.is_urgent,
+    status: need.status,
+    saver: account.name_of(db, brief.saver_id),
+    saved_at: brief.at,
+  }
+}
