@@ -308,3 +308,9 @@ pub fn needs(db: State, viewer: Member) -> List<(Text, Need)> {
   rows = db.needs.all_with_key(it => it.shop, viewer.shop_id).to_list()
   rows.filter_map(((id, stored)) => some((copy id, try read_need(viewer, stored))))
 }
+
+pub fn requests_for_need(db: State, viewer: Member, id: Str) -> List<Dealing> {
+  _ = need(db, viewer, id)
+  rows = db.requests.all_with_key(it => it.for_need, id).to_list()
+  rows.filter_map(((request_id, stored)) => read_request(viewer, request_id, stored))
+}

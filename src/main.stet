@@ -15,6 +15,7 @@ import server/private_rows
 import server/saved_state
 import ./access
 import ./attendance
+import ./need_steps
 import ./news_mail
 import ./people
 import ./privacy
@@ -25,6 +26,8 @@ import ./state { database }
 claim never uses private_rows.read_as except [
   access.read_request,
   access.read_need,
+  need_steps.move_on,
+  need_steps.withdraw_waiting,
   state.State.rules,
 ]
 

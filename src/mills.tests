@@ -63,6 +63,11 @@ pub fn length_of(member: TestClient, number: Int) -> Stretch {
   member.send(Server.bars.one(number)).stock.length
 }
 
+pub fn choosing(member: TestClient, number: Int) -> Seen<requests.Choice> {
+  stock = member.send(Server.bars.one(number)).stock
+  Seen.of(requests.Choice { number, grade: stock.grade, diameter: stock.diameter })
+}
+
 // The call that asks for a length of a bar, as the member sees that bar now.
 pub fn asking(
   member: TestClient,
@@ -71,9 +76,11 @@ pub fn asking(
   purpose: Str = "Pump shaft",
   is_urgent: Bool = false,
 ) -> ExportCall<Text> {
-  stock = member.send(Server.bars.one(number)).stock
-  seen = Seen.of(requests.Choice { number, grade: stock.grade, diameter: stock.diameter })
-  Server.requests.ask(seen, none, requests.Wanted { length, purpose, is_urgent })
+  Server.requests.ask(choosing(member, number), none, requests.Wanted {
+    length,
+    purpose,
+    is_urgent,
+  })
 }
 
 // Returns the request's id.

@@ -12,6 +12,10 @@ pub type Status = open | met(request_id: Text) | finished(request_id: Text) | ca
 
 pub fn Status.is_live(self) -> Bool { self is :open | :met(_) }
 
+pub fn Status.request_id(self) -> Text? {
+  if self is :met(id) | :finished(id) { id } else { none }
+}
+
 pub data Need { brief: Brief, status: Status = :open }
 
 // Both are by shop id.

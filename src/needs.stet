@@ -1,18 +1,22 @@
 // A shop keeps a shaft as a need until it has the steel.
-import calls
+import calls { Seen }
 import server/backend { Now, Tx, User }
 import server/private_rows { Private }
 import ../share/cutting { Shaft }
 import ../share/grades { Grade }
 import ../share/searches { Search }
+import ../share/sizes { Length }
 import ./access
 import ./account
 import ./need_rows { Brief, Need }
+import ./need_steps
 import ./request_rows { Purpose }
+import ./requests { Choice, Wanted }
 import ./search { search_or_refuse }
 import ./state { State }
 
 const most_needs = 30
+const most_waiting = 5
 
 pub type Status = need_rows.Status
 
@@ -42,12 +46,39 @@ export mutation save(
   id
 }
 
-// What a need is for never changes, so its id is enough for a screen that's out of date.
-export mutation cancel(user: User, edit db: State, id: Text) {
+// Returns the request's id.
+export mutation ask(
+  user: User,
+  now: Now,
+  edit db: State,
+  edit tx: Tx,
+  id: Text,
+  seen: Seen<Choice>,
+  length: Length,
+) -> Text {
   viewer = access.member(db, user)
   need = access.need(db, viewer, id)
   check_is_open(need)
-  db.needs.put(id, Private(viewer.shop_id, Need { ..need, status: :cancelled }))
+  if db.requests.count_by(it => it.waiting_on, (id, seen.value.number)) > 0 {
+    fail calls.invalid("A request for this bar is already waiting for this need.")
+  }
+
+  if db.requests.count_by(it => it.waiting_for, id) >= most_waiting {
+    fail calls.invalid(
+      "A need can have {most_waiting} requests waiting. Withdraw one, or wait for an answer."
+    )
+  }
+
+  // The supplier is shown the shaft in their own bar's grade, and learns of no other.
+  shaft = need.brief.search.shaft_from(seen.value.grade)
+  wanted = Wanted { length, purpose: need.brief.purpose, is_urgent: need.brief.is_urgent }
+  requests.place(viewer, now, edit db, edit tx, seen, shaft, wanted, id)
+}
+
+// What a need is for never changes, so its id is enough for a screen that's out of date.
+export mutation cancel(user: User, now: Now, edit db: State, id: Text) {
+  check_is_open(access.need(db, access.member(db, user), id))
+  need_steps.cancel(edit db, id, now)
 }
 
 fn check_is_open(need: Need) {

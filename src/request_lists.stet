@@ -13,6 +13,8 @@ import ./state { State }
 
 pub type Status = request_rows.Status
 
+pub type Cause = request_rows.Cause
+
 pub data ShownRequest {
   key id: Text,
   status: Status,
@@ -34,6 +36,10 @@ pub data ShownRequest {
   is_from_us: Bool,
   is_to_us: Bool,
   may_answer: Bool,
+
+  // These are none unless it's from us.
+  need_id: Text?,
+  cause: Cause?,
 }
 
 // Stopped mills come first, and then whoever has waited longest.
@@ -77,6 +83,14 @@ export query closed(user: User, db: State) -> List<ShownRequest> {
   dealings.map(dealing => shown(db, viewer, dealing, bars))
 }
 
+// The oldest comes first.
+export query for_need(user: User, db: State, id: Text) -> List<ShownRequest> {
+  viewer = access.member(db, user)
+  dealings = access.requests_for_need(db, viewer, id)
+  bars = bars_in(db, viewer, dealings)
+  dealings.map(dealing => shown(db, viewer, dealing, bars))
+}
+
 // Reading a bar copies all of its cuts, so each is read once, however many requests it has.
 fn bars_in(db: State, viewer: Member, dealings: [Dealing]) -> Map<Int, Bar> {
   var bars = Map<Int, Bar>()
@@ -91,7 +105,8 @@ fn bars_in(db: State, viewer: Member, dealings: [Dealing]) -> Map<Int, Bar> {
 fn shown(db: State, viewer: Member, dealing: Dealing, bars: Map<Int, Bar>) -> ShownRequest {
   claim if succeeds { result.id == dealing.id }
 
-  request_rows.Request { ask, status, reply, updated_at, is_warned } = dealing.request
+  request_rows.Request { ask, status, reply, updated_at, is_warned, cause } = dealing.request
+  is_from_us = dealing.asking_shop_id == viewer.shop_id
   bar = bars.get(ask.bar_number) else panic("`bars_in` has each request's bar")
   supplier = shops.details_of(db, viewer, ask.supplier_id)
 
@@ -121,8 +136,10 @@ fn shown(db: State, viewer: Member, dealing: Dealing, bars: Map<Int, Bar>) -> Sh
     supplier,
     asked_at: ask.at,
     updated_at,
-    is_from_us: dealing.asking_shop_id == viewer.shop_id,
+    is_from_us,
     is_to_us: ask.supplier_id == viewer.shop_id,
     may_answer: viewer.keeps_store_of(ask.supplier_id),
+    need_id: if is_from_us { ask.need_id } else { none },
+    cause: if is_from_us { cause } else { none },
   }
 }

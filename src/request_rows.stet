@@ -22,11 +22,15 @@ pub data Ask {
   purpose: Purpose,
   is_urgent: Bool,
   at: Moment,
+  need_id: Text? = none,  // The supplier mustn't be shown this.
 }
 
 pub type Status = waiting | agreed | declined | withdrawn | collected | called_off
 
 pub fn Status.is_open(self) -> Bool { self is :waiting | :agreed }
+
+// Why a request was withdrawn, if that was for its need. The supplier mustn't be shown this.
+pub type Cause = need_met | need_cancelled
 
 pub data Request {
   ask: Ask,
@@ -34,6 +38,7 @@ pub data Request {
   reply: Note = "",
   updated_at: Moment,
   is_warned: Bool = false,  // that its bar was wrongly described
+  cause: Cause? = none,
 }
 
 pub data RequestIndexes {
@@ -46,6 +51,11 @@ pub data RequestIndexes {
 
   // By the shop that asked, the shop that was asked, and the time.
   sent: store.Index<(Text, Text, Moment)>,
+
+  // By need id: all of its requests, those that wait, and those again with their bar's number.
+  for_need: store.Index<Text>,
+  waiting_for: store.Index<Text>,
+  waiting_on: store.Index<(Text, Int)>,
 }
 
 pub RequestIndexes is store.Indexes<Text, Private<Request>> {
@@ -54,6 +64,14 @@ pub RequestIndexes is store.Indexes<Text, Private<Request>> {
     @sent.add((stored.owner, request.ask.supplier_id, request.ask.at))
     if request.status.is_open() or (request.status is :collected and not request.is_warned) {
       @relying.add(request.ask.bar_number)
+    }
+
+    if request.ask.need_id is some(need_id) {
+      @for_need.add(need_id)
+      if request.status is :waiting {
+        @waiting_for.add(need_id)
+        @waiting_on.add((need_id, request.ask.bar_number))
+      }
     }
 
     edit index = if request.status.is_open() { @open } else { @closed }

@@ -34,10 +34,18 @@ pub fn is_within_limit(
   request.ask.at == tx.now and (shop_id == supplier_id or earlier <= 50 - added)
 }
 
-pub fn is_fair_step(before: State, tx: Tx, shop_id: Str, was: Request, request: Request) -> Bool {
+// `is_need_met` says that this change has met the request's need.
+pub fn is_fair_step(
+  before: State,
+  tx: Tx,
+  shop_id: Str,
+  was: Request,
+  request: Request,
+  is_need_met: Bool,
+) -> Bool {
   if request.ask != was.ask { return false }
   match (was.status, request.status) {
-    (:waiting, :withdrawn) => works_at(before, tx.user_id, shop_id)
+    (:waiting, :withdrawn) => works_at(before, tx.user_id, shop_id) or is_need_met
     (:waiting, :agreed | :declined) | (:agreed, :collected | :called_off) =>
       is_storekeeper(before, tx.user_id, was.ask.supplier_id)
     (:collected, :collected) => is_storekeeper(before, tx.user_id, was.ask.supplier_id)

@@ -9,6 +9,7 @@ import ../share/sizes { Diameter, Length, mm }
 import ./access { Dealing }
 import ./attendance { is_attended }
 import ./bar_rows { Bar, Cut }
+import ./need_steps
 import ./news_mail { News }
 import ./outlook
 import ./request_limit
@@ -42,7 +43,20 @@ export mutation ask(
     saved_request(db, result) is some(saved) and is_as_asked(saved, seen.value, shaft, wanted)
   }
 
-  viewer = access.member(db, user)
+  place(access.member(db, user), now, edit db, edit tx, seen, shaft, wanted, none)
+}
+
+// Every request is made here, so one for a need follows the same rules.
+pub fn place(
+  viewer: access.Member,
+  now: Moment,
+  edit db: State,
+  edit tx: Tx,
+  seen: Seen<Choice>,
+  shaft: Shaft?,
+  wanted: Wanted,
+  need_id: Text?,
+) -> Text {
   Choice { number, grade, diameter } = seen.value
   bar = access.bar(db, viewer, number)
   seen.check_unchanged(Choice { number, grade: bar.grade, diameter: bar.diameter })
@@ -50,7 +64,7 @@ export mutation ask(
   Wanted { length, purpose, is_urgent } = wanted
   if shaft is some(finished) { check_covers(Stock { grade, diameter, length }, finished) }
   new_ask = Ask {
-    asker_id: user.id,
+    asker_id: viewer.user_id,
     supplier_id: bar.shop_id,
     bar_number: number,
     grade,
@@ -60,6 +74,7 @@ export mutation ask(
     purpose,
     is_urgent,
     at: now,
+    need_id,
   }
 
   _ = split_or_refuse(db, viewer, new_ask, bar)
@@ -151,6 +166,7 @@ export mutation decline(user: User, now: Now, edit db: State, edit tx: Tx, id: T
 fn move_on(edit db: State, dealing: Dealing, status: Status, reply: Reply, now: Moment) {
   request = Request { ..dealing.request, status, reply, updated_at: now }
   db.requests.put(dealing.id, Private(dealing.asking_shop_id, request))
+  need_steps.follow(edit db, dealing.id, request)
 }
 
 fn check_status(dealing: Dealing, expected: Status) {

@@ -4,6 +4,7 @@ import server/backend { Now, Tx, User }
 import server/private_rows { Private }
 import ./access { Dealing }
 import ./bar_rows { Bar }
+import ./need_steps
 import ./news_mail { News }
 import ./request_rows { Request }
 import ./request_spec { is_closed_with_warning, is_untouched, may_answer, relies_on }
@@ -52,6 +53,7 @@ export mutation retire(user: User, now: Now, edit db: State, edit tx: Tx, seen: 
     Dealing { asking_shop_id, request, .. } = access.request_to_answer(db, user, id)
     (closed, news) = close(request, now)
     db.requests.put(id, Private(asking_shop_id, Request { ..closed, is_warned: true }))
+    if closed.status is :called_off { need_steps.follow(edit db, id, closed) }
     prove is_closed_with_warning(old db, db, id) and may_answer(old db, user.id, id)
     news_mail.tell(edit tx, request.ask.asker_id, news, id, number)
   }

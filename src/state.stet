@@ -47,6 +47,16 @@ fn unseal<T: Copy>(stored: Private<T>) -> T {
   stored.read(private_rows.read_as(stored.owner)) else panic("an owner can read their own row")
 }
 
+fn need_behind(db: State, request: Request) -> Need? {
+  unseal(try db.needs.get(try request.ask.need_id))
+}
+
+// The request that a need's status names, if it's really one of that need's.
+fn piece_of(db: State, need_id: Text, need: Need) -> Request? {
+  request = unseal(try db.requests.get(try need.status.request_id()))
+  if request.ask.need_id == need_id { request } else { none }
+}
+
 pub const database = saved_state.Database<State>.new()
 
 // Users sign in with an email address that they've shown is theirs. Their session is in a cookie.
@@ -132,8 +142,11 @@ pub State is saved_state.Stored {
     is_fair = requests.all_changes(before.requests, (_, old_row, new_row) => {
       row = new_row else return false
       was = old_row else return request_rules.is_honest_ask(before, tx, row.owner, unseal(row))
+      request = unseal(row)
+      is_need_met = need_behind(before, request)?.status == :open
+        and need_behind(after, request)?.status is some(:met(_))
       row.owner == was.owner
-        and request_rules.is_fair_step(before, tx, row.owner, unseal(was), unseal(row))
+        and request_rules.is_fair_step(before, tx, row.owner, unseal(was), request, is_need_met)
     })
 
     kept_requests = tx.keeps_rule("each side of a request takes only its own steps", is_fair)
@@ -206,16 +219,51 @@ pub State is saved_state.Stored {
     kept_warnings = tx.keeps_rule("a retired bar's requests are closed, with a warning", is_heeded)
     proved require kept_warnings
 
-    is_fair_to_needs = needs.all_changes(before.needs, (_, old_row, new_row) => {
+    is_fair_to_needs = needs.all_changes(before.needs, (id, old_row, new_row) => {
       row = new_row else return old_row is some(gone) and not after.shops.has(gone.owner)
       was = old_row else return need_rules.is_honest_save(before, after, tx, row.owner, unseal(row))
+      (old_need, need) = (unseal(was), unseal(row))
+      piece = piece_of(after, id, if need.status is :open { old_need } else { need })
       row.owner == was.owner
-        and need_rules.is_fair_step(before, tx, row.owner, unseal(was), unseal(row))
+        and need_rules.is_fair_step(before, tx, row.owner, old_need, need, piece)
     })
 
     kept_needs =
       tx.keeps_rule("a need is saved by its shop, and takes only its own steps", is_fair_to_needs)
     proved require kept_needs
+
+    none_wait = needs.all_changes(before.needs, (id, old_row, new_row) => {
+      (some(was), some(_)) = (old_row, new_row) else return true
+      unseal(was).status is not :open or requests.count_by(it => it.waiting_for, id) == 0
+    })
+
+    kept_none_waiting =
+      tx.keeps_rule("a need that's met or cancelled leaves no request waiting", none_wait)
+    proved require kept_none_waiting
+
+    is_in_step = requests.all_changes(before.requests, (id, old_row, new_row) => {
+      request = unseal(new_row else return true)
+      if request.ask.need_id is none { return true }
+      if old_row is some(was) and unseal(was).status == request.status { return true }
+      need_rules.is_in_step(id, request, need_behind(after, request))
+    })
+
+    kept_step = tx.keeps_rule("a need has one piece at most, and follows it", is_in_step)
+    proved require kept_step
+
+    is_as_needed = requests.all_changes(before.requests, (_, old_row, new_row) => {
+      (none, some(row)) = (old_row, new_row) else return true
+      ask = copy unseal(row).ask
+      need_id = ask.need_id else return true
+      stored = needs.get(need_id) else return false
+      stored.owner == row.owner
+        and need_rules.is_asked_as_needed(ask, unseal(stored))
+        and need_rules.has_few_waiting(after, need_id, ask.bar_number)
+    })
+
+    kept_asks =
+      tx.keeps_rule("a request suits its shop's need, which has few waiting", is_as_needed)
+    proved require kept_asks
 
     // Only the tests that break rules on purpose may skip proofs, as package.stet says.
     if not tx.skips_proof {
