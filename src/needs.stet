@@ -12,7 +12,7 @@ import ./need_rows { Brief, Need }
 import ./need_steps
 import ./request_rows { Purpose }
 import ./requests { Choice, Wanted }
-import ./search { search_or_refuse }
+import ./search { Found, search_or_refuse }
 import ./state { State }
 
 const most_needs = 30
@@ -109,6 +109,13 @@ export query list(user: User, db: State) -> List<ShownNeed> {
 
 export query one(user: User, db: State, id: Text) -> ShownNeed {
   shown(db, id, access.need(db, access.member(db, user), id))
+}
+
+// This is none unless the need is open.
+export query suggestions(user: User, db: State, id: Text) -> Found? {
+  need = access.need(db, access.member(db, user), id)
+  if need.status is not :open { return none }
+  search.suggest(user, db, need.brief.search.shaft, need.brief.search.other_grades)
 }
 
 fn shown(db: State, id: Str, need: Need) -> ShownNeed {

@@ -6,6 +6,7 @@ import ./layout { Layout }
 import ./account_screen
 import ./bar_screen
 import ./find_screen
+import ./need_screens
 import ./people_screen
 import ./requests_screen
 import ./reset_screens

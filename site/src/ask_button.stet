@@ -6,12 +6,18 @@ import widgets/dialog
 import ../../share/cutting { Shaft, Split }
 import ../../share/sizes { Length, figure, mm }
 import ../../src/bars { Listing }
+import ../../src/needs { ShownNeed }
 import ../../src/requests { Choice, Wanted }
 import ./drawings { SplitDrawing }
 import ./layout { Field, SizeField }
 import ./steel_text { stock_name }
 
-pub view AskButton(listing: Listing, shaft: Shaft? = none, is_primary: Bool = true) {
+pub view AskButton(
+  listing: Listing,
+  shaft: Shaft? = none,
+  need: ShownNeed? = none,
+  is_primary: Bool = true,
+) {
   live stock = listing.stock
   live decision = calls.deciding_on(Choice {
     number: listing.number,
@@ -20,6 +26,17 @@ pub view AskButton(listing: Listing, shaft: Shaft? = none, is_primary: Bool = tr
   })
 
   var is_open = false
+
+  fn ask(wanted: Wanted) {
+    if need is some(own) {
+      // They stay on the need's page, where they may ask another shop too.
+      _ = await Server.needs.ask(own.id, @decision.seen, wanted.length)
+      @is_open = false
+    } else {
+      _ = await Server.requests.ask(@decision.seen, shaft, wanted)
+      router.push("/requests?show=outgoing")
+    }
+  }
 
   <button
     class.primary={is_primary}
@@ -33,11 +50,9 @@ pub view AskButton(listing: Listing, shaft: Shaft? = none, is_primary: Bool = tr
       <AskForm
         listing={listing}
         shaft={shaft}
+        need={need}
         on.cancel={@is_open = false}
-        on.ask={
-          _ = await Server.requests.ask(@decision.seen, shaft, value)
-          router.push("/requests?show=outgoing")
-        }
+        on.ask={await ask(value)}
       />
     </dialog.Dialog>
   }
@@ -47,11 +62,13 @@ fn preview(listing: Listing, length: Length?) -> Split? {
   cutting.split(listing.stock.length, try length, listing.shop.saw_width)
 }
 
-view AskForm(listing: Listing, shaft: Shaft?, on.ask: Wanted, on.cancel) {
+view AskForm(listing: Listing, shaft: Shaft?, need: ShownNeed?, on.ask: Wanted, on.cancel) {
   var draft = Draft<Wanted>.blank().preset((edit new) => {
     if shaft is some(finished) {
       editing.enter(edit new.length, figure(finished.rough_length()))
     }
+
+    if need is some(own) { editing.enter(edit new.purpose, own.purpose) }
   })
 
   <form edits={edit @draft} key={listing.number} on.submit={await on.ask(form)}>
@@ -67,16 +84,20 @@ view AskForm(listing: Listing, shaft: Shaft?, on.ask: Wanted, on.cancel) {
     if preview(listing, @draft.length.value()) is some(split) {
       <SplitDrawing stock={listing.stock} split={split}/>
     }
-    <Field
-      label="What it's for"
-      placeholder="Juice pump shaft"
-      value={edit @draft.purpose}
-      required
-    />
-    <label>
-      <input type="checkbox" checked={edit @draft.is_urgent}/>
-      "The mill is stopped until this is made"
-    </label>
+    if need is some(own) {
+      <p>"It's for: {own.purpose}"</p>
+    } else {
+      <Field
+        label="What it's for"
+        placeholder="Juice pump shaft"
+        value={edit @draft.purpose}
+        required
+      />
+      <label>
+        <input type="checkbox" checked={edit @draft.is_urgent}/>
+        "The mill is stopped until this is made"
+      </label>
+    }
     <footer>
       <button type="button" on.click={on.cancel()}>"Cancel"</button>
       <button class="primary">"Send the request"</button>

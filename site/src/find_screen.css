@@ -3,7 +3,6 @@
 .finder form h2 { margin: .25rem 0 -.5rem; font-size: 1rem }
 .other-grades label { margin-bottom: .4rem }
 .other-grades small { display: block; margin-top: .4rem }
-#results { scroll-margin-top: 4.5rem }
 .pair { display: grid; grid-template-columns: repeat(2, minmax(0, 1fr)); gap: .75rem }
 
 @media (min-width: 64rem) {
@@ -23,9 +22,3 @@
   border-radius: 50%;
   background: conic-gradient(#8d97a3, #eef1f4, #8d97a3, #eef1f4, #8d97a3);
 }
-
-.best { border-color: var(--primary); box-shadow: 0 0 0 1px var(--primary) }
-.waste { flex: none; text-align: end }
-.waste strong { display: block; font-size: 1.25rem; line-height: 1.2 }
-.offer { display: flex; flex-wrap: wrap; align-items: center; gap: 1rem 1.5rem }
-.offer > div { flex: 1 1 20rem; min-width: 0 }

@@ -1,20 +1,18 @@
 // The first screen, where a machinist describes a shaft and gets the bars that it could come from.
 import calls
 import icons { Icon }
-import locale
 import page { Window }
 import router
-import ../../share/cutting { Shaft, bulk, kilograms }
+import ../../share/cutting { Shaft }
 import ../../share/grades { Grade }
 import ../../share/searches { Search, search_for }
 import ../../share/sizes { Allowance, Diameter, Length, figure, mm }
-import ../../src/search { Found, GradeOnOffer, Suggestion }
-import ./ask_button { AskButton }
+import ../../src/search { GradeOnOffer }
 import ./bar_forms { GradeOptions }
-import ./drawings { SplitDrawing }
 import ./layout { Shell, SizeField }
 import ./other_grades { OtherGradesField }
-import ./steel_text { any_of, kg, stock_name }
+import ./results { Results }
+import ./save_need { SaveNeedButton }
 
 // The search is in the address, so Back returns to it, and it can be sent to a colleague.
 pub fn search_address(search: Search) -> Href {
@@ -114,7 +112,7 @@ view FindScreen(
       </form>
       if shaft_of(grade, diameter, length, turn, cut) is some(shaft)
           and search_for(shaft, also) is some(search) {
-        <Results search={search} found={@found}/>
+        <Results search={search} found={@found}><SaveNeedButton search={search}/></Results>
       } else {
         <OnOffer offers={@on_offer}/>
       }
@@ -140,65 +138,4 @@ view OnOffer(offers: [GradeOnOffer]) {
       }
     </ul>
   </div>
-}
-
-view Results(search: Search, found: Found) {
-  live count = found.suggestions.size + found.more
-  live grades = any_of(search.grades())
-
-  <div class="stack" id="results">
-    <hgroup role="status">
-      <h2>
-        if @count == 0 { "No bar will do" } else { "{@count.with_noun("bar", "bars")} will do" }
-      </h2>
-      <p>
-        "You need {@grades}, at least Ø{figure(search.shaft.rough_diameter())} × {mm(search.shaft.rough_length())}."
-      </p>
-    </hgroup>
-    if @count == 0 {
-      <p class="empty">"Try less extra metal, or another grade that's approved for this shaft."</p>
-    }
-    for i, suggestion in found.suggestions key suggestion.listing.number {
-      <SuggestionCard search={search} suggestion={suggestion} is_best={i == 0}/>
-    }
-    if found.more > 0 {
-      <p class="muted">"Not shown: {found.more} more, none with less waste."</p>
-    }
-    if found.too_thin + found.too_short > 0 {
-      <p class="muted">
-        "Other {@grades} bars: {found.too_thin} too thin, {found.too_short} too short."
-      </p>
-    }
-  </div>
-}
-
-view SuggestionCard(search: Search, suggestion: Suggestion, is_best: Bool) {
-  live listing = suggestion.listing
-  live shaft = search.shaft_from(@listing.stock.grade)
-  live shaved = suggestion.shaved_kilograms
-  live share = @shaved / (@shaved + kilograms(bulk(@shaft.diameter, @shaft.length)))
-
-  <article class="card stack suggestion" class.best={is_best}>
-    <div class="heading">
-      <div>
-        <h3>
-          <a href="/bars/{@listing.number}">{stock_name(@listing.stock)}</a>
-          if is_best { <span class="badge success">"Least waste"</span> }
-          if @listing.stock.grade != search.shaft.grade {
-            <span class="badge warning">"Another grade"</span>
-          }
-          if @listing.is_ours { <span class="badge">"Your own rack"</span> }
-        </h3>
-        <small>"Bar {@listing.number} at {@listing.shop.name}, {@listing.shop.town}"</small>
-      </div>
-      <div class="waste">
-        <strong>{kg(@shaved)}</strong>
-        <small>"shaved away ({locale.percent(@share)})"</small>
-      </div>
-    </div>
-    <div class="offer">
-      <div><SplitDrawing stock={@listing.stock} split={suggestion.split} shaft={@shaft}/></div>
-      <AskButton listing={@listing} shaft={@shaft} is_primary={is_best}/>
-    </div>
-  </article>
 }

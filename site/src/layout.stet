@@ -33,6 +33,7 @@ pub view Shell(children: view()) in Layout {
       <a class="brand" href="/"><Icon name={icons.cylinder}/>"Offcut Exchange"</a>
       <nav>
         <NavLink section=""><Icon name={icons.search}/>"Find steel"</NavLink>
+        <NavLink section="needs"><Icon name={icons.clipboard_list}/>"Needs"</NavLink>
         <NavLink section="requests" waiting={@waiting.requests}>
           <Icon name={icons.inbox}/>"Requests"
         </NavLink>

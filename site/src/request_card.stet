@@ -10,7 +10,12 @@ import ./drawings { SplitDrawing }
 import ./find_screen { search_address }
 import ./steel_text { stock_name }
 
-pub view RequestCard(request: ShownRequest, is_incoming: Bool, others: [ShownRequest] = []) {
+pub view RequestCard(
+  request: ShownRequest,
+  is_incoming: Bool,
+  others: [ShownRequest] = [],
+  is_under_need: Bool = false,
+) {
   live may_answer = is_incoming and request.may_answer
 
   <article class="card stack request" tabindex="-1">
@@ -36,7 +41,9 @@ pub view RequestCard(request: ShownRequest, is_incoming: Bool, others: [ShownReq
     }
     if request.status is :waiting {
       if @may_answer { <AnswerForm request={request}/> }
-      if not is_incoming { <AskerButtons request={request}/> }
+      if not is_incoming {
+        <AskerButtons request={request} is_under_need={is_under_need}/>
+      }
     } else if @may_answer {
       <HandOverButtons request={request}/>
     }
@@ -137,10 +144,14 @@ view AnswerForm(request: ShownRequest) {
   </form>
 }
 
-view AskerButtons(request: ShownRequest) {
+view AskerButtons(request: ShownRequest, is_under_need: Bool) {
   <div class="row">
     <button on.click={await Server.requests.withdraw(request.id)}>"Withdraw"</button>
-    if request.shaft is some(shaft) {
+    if request.need_id is some(id) {
+      if not is_under_need {
+        <a class="button ghost" href="/needs/{id}">"See its need"</a>
+      }
+    } else if request.shaft is some(shaft) {
       <a class="button ghost" href={search_address(Search { shaft })}>"See other bars"</a>
     }
   </div>

@@ -2,7 +2,7 @@
 import fields
 import locale
 import extra/data_table { DataTable }
-import ../../src/request_lists { ShownRequest, Status }
+import ../../src/request_lists { Cause, ShownRequest, Status }
 import ./steel_text { kg, stock_name }
 
 pub data PastRequest {
@@ -14,6 +14,7 @@ pub data PastRequest {
   asker: Text,
   outcome: Text,
   warning: Text,
+  cause: Text,
   reply: Text,
   ended: Moment,
 }
@@ -29,6 +30,11 @@ table status_name(status: Status) -> Str {
   :called_off => "Called off"
 }
 
+table cause_text(cause: Cause) -> Str {
+  :need_met       => "Another piece was agreed for this need."
+  :need_cancelled => "The need was cancelled."
+}
+
 fn to_row(request: ShownRequest) -> PastRequest {
   PastRequest {
     id: request.id,
@@ -39,6 +45,7 @@ fn to_row(request: ShownRequest) -> PastRequest {
     asker: request.asking_shop.name,
     outcome: status_name(request.status),
     warning: if request.is_warned { "The bar was wrongly described." } else { "" },
+    cause: request.cause.map(it => cause_text(it)) else "",
     reply: request.reply,
     ended: request.updated_at,
   }
@@ -50,22 +57,6 @@ fn weight_collected(requests: [ShownRequest]) -> Text {
 
 pub view History() {
   live closed = Server.request_lists.closed()
-  live columns = [
-    data_table.column("steel", "Steel", cell_class: "wrap", also_shows: ["purpose"]),
-    data_table.column("supplier", "From", cell_class: "wrap"),
-    data_table.column("asker", "For", cell_class: "wrap"),
-    data_table.column("outcome", "Outcome", filter: true, cell_class: "wrap", also_shows: [
-      "warning",
-      "reply",
-    ]),
-    data_table.column("ended", "Date"),
-  ]
-  live table = data_table.table(
-    @closed.map(all => all.map(to_row)),
-    row => row.id,
-    @columns,
-    default_sort: "-ended",
-  )
 
   if @closed is some(closed) {
     <dl class="stats">
@@ -79,6 +70,29 @@ pub view History() {
       </div>
     </dl>
   }
+  <PastRequests requests={@closed}/>
+}
+
+// `requests` is none while they're loading.
+pub view PastRequests(requests: List<ShownRequest>?) {
+  live columns = [
+    data_table.column("steel", "Steel", cell_class: "wrap", also_shows: ["purpose"]),
+    data_table.column("supplier", "From", cell_class: "wrap"),
+    data_table.column("asker", "For", cell_class: "wrap"),
+    data_table.column("outcome", "Outcome", filter: true, cell_class: "wrap", also_shows: [
+      "warning",
+      "cause",
+      "reply",
+    ]),
+    data_table.column("ended", "Date"),
+  ]
+  live table = data_table.table(
+    requests.map(all => all.map(to_row)),
+    row => row.id,
+    @columns,
+    default_sort: "-ended",
+  )
+
   <DataTable table={@table} label="Past requests" empty="No request has ended yet.">
     view cell(row, field) {
       match field {
@@ -90,6 +104,7 @@ pub view History() {
         "outcome" => <div class="two-lines">
           <span class="outcome">{row.outcome}</span>
           if not row.warning.is_empty() { <strong class="danger">{row.warning}</strong> }
+          if not row.cause.is_empty() { <small>{row.cause}</small> }
           <small>{row.reply}</small>
         </div>
         "ended" => "{locale.moment_date(row.ended)}"

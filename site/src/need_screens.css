@@ -1,0 +1,1 @@
+.need hgroup { min-width: 0; overflow-wrap: anywhere }
