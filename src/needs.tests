@@ -175,7 +175,13 @@ test "a need is open again if its piece is called off, and finished for good onc
     eve.send(Server.requests.hand_over(last))
     expect status_of(mia, id) == :finished(last)
     mia.send(Server.crew.leave(mia.send(Server.shops.mine()).id))
+    wait(1m)
+    since = checkpoint()
     eve.send(retiring_of(eve, 4))
+    wait(1m)
+    expect since.outgoing_calls("MAIL").size == 1
+      and first_lines_to("sam", since)
+        == ["Check the piece of bar 4 that you collected, as the bar was wrongly described."]
     expect status_of(sam, id) == :finished(last)
     expect endings(sam, id) == [:withdrawn, :called_off, :withdrawn, :called_off, :collected]
     expect sam.send(Server.needs.cancel(id)) fails e and e.message == "This need is finished."

@@ -8,7 +8,8 @@ import server/jobs
 import server/mail
 import ./access { Side }
 import ./mail_settings { Mailer }
-import ./state { database }
+import ./stand_ins { Addressee }
+import ./state { database, State }
 
 pub type News =
   | asked
@@ -20,9 +21,22 @@ pub type News =
   | retired_once_agreed
   | retired_once_collected
 
-// A letter that an earlier release queued has no request id.
-data Letter { user_id: Text, news: News, bar_number: Int, request_id: Text? = none }
+// A letter that an earlier release queued has no request id. The last two fields are an
+// Addressee's.
+data Letter {
+  user_id: Text,
+  news: News,
+  bar_number: Int,
+  request_id: Text? = none,
+  is_stand_in: Bool = false,
+  passed_over: List<Text> = [],
+}
+
 Letter is Json { is_saved = true }
+
+fn Letter.addressee(self) -> Addressee {
+  Addressee { user_id: @user_id, is_stand_in: @is_stand_in, passed_over: @passed_over }
+}
 
 data Letters {}
 
@@ -38,9 +52,43 @@ pub fn tell(edit tx: Tx, user_id: Str, news: News, request_id: Str, bar_number: 
   }
 }
 
+// A collected piece may be in a mill by now, so its shop is warned even if its asker has gone.
+pub fn warn_of_collected(db: State, edit tx: Tx, asker_id: Str, request_id: Str, bar_number: Int) {
+  for to in stand_ins.addressees(db, tx, asking_shop_id(db, request_id), asker_id) {
+    add_warning(edit tx, to, request_id, bar_number)
+  }
+}
+
+fn add_warning(edit tx: Tx, to: Addressee, request_id: Str, bar_number: Int) {
+  Addressee { user_id, is_stand_in, passed_over } = to
+  letter = Letter {
+    user_id,
+    news: :retired_once_collected,
+    bar_number,
+    request_id,
+    is_stand_in,
+    passed_over,
+  }
+
+  Letters {}.add(edit tx, user_id, letter)
+}
+
+fn asking_shop_id(db: State, request_id: Str) -> Text {
+  db.requests.get(request_id)?.owner else panic("a request is never removed")
+}
+
+type Outcome = done | pass_on(request_id: Text)
+
 // Sends the mail until the server stops.
 pub fn send_all() {
-  Letters {}.run_calls(database, :one_peer, job => send(job.value, job.idempotency_key))
+  Letters {}.run(database, :one_peer, job => send(job.value, job.idempotency_key), save)
+}
+
+fn save(edit db: State, edit tx: Tx, letter: Letter, outcome: Outcome) {
+  :pass_on(id) = outcome else return
+  for to in letter.addressee().or_stand_ins(db, asking_shop_id(db, id)) {
+    add_warning(edit tx, to, id, letter.bar_number)
+  }
 }
 
 fn subject_of(letter: Letter) -> Text {
@@ -67,20 +115,27 @@ table tray_for(news: News) -> Str {
 }
 
 // A letter can wait for days if the relay is down, and a later one can overtake it.
-fn still_holds(letter: Letter) -> Bool {
+fn still_holds(db: State, letter: Letter) -> Bool {
   id = letter.request_id else return true
   side = if letter.news is :asked | :asked_urgently { Side.supplying } else { Side.asking }
-  status = access.status_to_mail(database.state(), letter.user_id, side, id) else return false
+  status = access.status_to_mail(db, letter.user_id, side, id) else return false
   not (letter.news is :agreed and status is :called_off)
 }
 
-fn send(letter: Letter, key: Str) {
+fn send(letter: Letter, key: Str) -> Outcome {
   // The server has already logged what's wrong with these settings, when it started.
-  (mailer, site_url) = (mail_settings.mailer(), mail_settings.site_url()) catch _ { return }
-  member = database.members().get(letter.user_id) else return
-  if member.disabled or not still_holds(letter) { return }
+  (mailer, site_url) = (mail_settings.mailer(), mail_settings.site_url()) catch _ { return :done }
+  member = database.members().get(letter.user_id) else return :done
+  db = database.state()
+  if letter.news is :retired_once_collected and letter.request_id is some(id) {
+    if not letter.addressee().is_there(db, asking_shop_id(db, id)) { return :pass_on(id) }
+  } else if member.disabled or not still_holds(db, letter) {
+    return :done
+  }
+
   link: Href = "{site_url}/requests?show={tray_for(letter.news)}"
   deliver(mailer, member.name, subject_of(letter), "{subject_of(letter)}.\n\n{link}\n", key)
+  :done
 }
 
 // Call this in a job's handler.

@@ -55,7 +55,11 @@ export mutation retire(user: User, now: Now, edit db: State, edit tx: Tx, seen: 
     db.requests.put(id, Private(asking_shop_id, Request { ..closed, is_warned: true }))
     if closed.status is :called_off { need_steps.follow(edit db, id, closed) }
     prove is_closed_with_warning(old db, db, id) and may_answer(old db, user.id, id)
-    news_mail.tell(edit tx, request.ask.asker_id, news, id, number)
+    if news is :retired_once_collected {
+      news_mail.warn_of_collected(db, edit tx, request.ask.asker_id, id, number)
+    } else {
+      news_mail.tell(edit tx, request.ask.asker_id, news, id, number)
+    }
   }
 
   // The rules' proof can't get from the rows to their count.

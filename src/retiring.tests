@@ -166,7 +166,7 @@ test "a request that's agreed as its bar is retired ends up called off or declin
   })
 }
 
-test "the warning isn't mailed to the storekeeper who retired the bar, or to an asker who has gone" {
+test "the warning isn't mailed to whoever retired the bar, and goes on from an asker who has gone" {
   play(() => {
     Mills { kay, sam, mia } = two_mills()
     (ned, number) = (hired(sam, "ned"), list_bar(kay, 80, 1000))
@@ -183,8 +183,8 @@ test "the warning isn't mailed to the storekeeper who retired the bar, or to an 
     wait(1m)
     set_peer("smtp", :ok)
     wait(20m)
-    expect since.outgoing_calls("MAIL").size == 1
-      and first_lines_to("sam", since) == [was_collected]
+    expect since.outgoing_calls("MAIL").size == 3
+      and first_lines_to("sam", since) == [was_collected, was_collected, was_collected]
   })
 }
 
