@@ -4,6 +4,7 @@ import calls
 import server/backend { User }
 import server/private_rows { Private }
 import ../share/grades { Grade }
+import ../share/searches { Search }
 import ./attendance { has_working_storekeeper, is_attended }
 import ./bar_rows { Bar }
 import ./need_rows { Need }
@@ -313,4 +314,20 @@ pub fn requests_for_need(db: State, viewer: Member, id: Str) -> List<Dealing> {
   _ = need(db, viewer, id)
   rows = db.requests.all_with_key(it => it.for_need, id).to_list()
   rows.filter_map(((request_id, stored)) => read_request(viewer, request_id, stored))
+}
+
+pub data OpenNeed { id: Text, shop_id: Text, saver_id: Text, search: Search }
+
+// This has no caller to test, so it's only for word of a bar, as main.stet claims.
+pub fn open_need(db: State, id: Str) -> OpenNeed? {
+  stored = try db.needs.get(id)
+  Need { brief, status } = try stored.read(private_rows.read_as(stored.owner))
+  if status is not :open { return none }
+  OpenNeed { id, shop_id: stored.owner, saver_id: brief.saver_id, search: brief.search }
+}
+
+// Every shop's open needs that name one of those grades, each once.
+pub fn open_needs(db: State, grades: [Grade]) -> List<OpenNeed> {
+  ids = Set.of(grades.flat_map(grade => db.needs.all_with_key(it => it.open, grade.name).keys()))
+  ids.filter_map(id => open_need(db, id))
 }

@@ -1,6 +1,6 @@
 // The bars that shops have listed.
 import calls { Edit }
-import server/backend { Now, User }
+import server/backend { Now, Tx, User }
 import ../share/cutting { Stock }
 import ../share/grades { Grade }
 import ../share/sizes { Diameter, Length, Stretch, mm }
@@ -9,6 +9,7 @@ import ./attendance { is_attended }
 import ./bar_rows { Bar, Note, Place }
 import ./shops
 import ./state { State }
+import ./word_of_bars { tell_of_bar }
 
 // So the `where` on `Bar` is proved here, and doesn't wait to be caught at run time.
 must only panic explicitly
@@ -84,27 +85,21 @@ export query cuts(user: User, db: State, number: Int) -> List<PastCut> {
 }
 
 // Returns the bar's number, which is short enough to chalk on its end.
-export mutation add(user: User, now: Now, edit db: State, details: BarDetails) -> Int {
+export mutation add(user: User, now: Now, edit db: State, edit tx: Tx, details: BarDetails) -> Int {
   shop_id = copy access.storekeeper(db, user).shop_id
   BarDetails { grade, diameter, length, place, note } = details
   number = db.bars.size() + 1
-  db.bars.insert(number, Bar {
-    shop_id,
-    grade,
-    diameter,
-    length,
-    uncut_length: length,
-    place,
-    note,
-    listed_at: now,
-  })
+  bar = Bar { shop_id, grade, diameter, length, uncut_length: length, place, note, listed_at: now }
 
+  db.bars.insert(number, bar)
+  tell_of_bar(edit db, edit tx, number, none, bar)
   number
 }
 
 export mutation correct(
   user: User,
   edit db: State,
+  edit tx: Tx,
   number: Int,
   change: Edit<BarDetails>,
 ) -> BarDetails {
@@ -114,7 +109,9 @@ export mutation correct(
   BarDetails { grade, diameter, length, place, note } = details
   if not saved.cuts.is_empty() { check_keeps_promises(saved, details) }
   uncut_length = if saved.cuts.is_empty() { length } else { saved.uncut_length }
-  db.bars.put(number, Bar { ..saved, grade, diameter, length, uncut_length, place, note })
+  bar = Bar { ..saved, grade, diameter, length, uncut_length, place, note }
+  db.bars.put(number, bar)
+  tell_of_bar(edit db, edit tx, number, saved, bar)
   details
 }
 
@@ -142,7 +139,15 @@ fn details_of(bar: Bar) -> BarDetails {
   BarDetails { grade, diameter, length, place, note }
 }
 
-export mutation set_held_back(user: User, edit db: State, number: Int, is_held_back: Bool) {
+export mutation set_held_back(
+  user: User,
+  edit db: State,
+  edit tx: Tx,
+  number: Int,
+  is_held_back: Bool,
+) {
   saved = access.bar_to_change(db, user, number)
-  db.bars.put(number, Bar { ..saved, is_held_back })
+  bar = Bar { ..saved, is_held_back }
+  db.bars.put(number, bar)
+  tell_of_bar(edit db, edit tx, number, saved, bar)
 }

@@ -3,9 +3,11 @@ import calls { Seen }
 import server/backend { Tx, User }
 import ./access
 import ./account
+import ./attendance { is_attended }
 import ./shop_rows { Worker }
 import ./staff_mail
 import ./state { database, State }
+import ./word_of_bars
 
 pub type Job = shop_rows.Job
 
@@ -48,7 +50,10 @@ export mutation leave(user: User, edit db: State, edit tx: Tx, shop_id: Text) {
     check_has_storekeeper(db, tx, Post { user_id: user.id, shop_id, job: :storekeeper })
   } else {
     db.shops.remove(shop_id)
-    for id in db.needs.all_with_key(it => it.shop, shop_id).keys() { db.needs.remove(id) }
+    for id in db.needs.all_with_key(it => it.shop, shop_id).keys() {
+      db.needs.remove(id)
+      db.last_word.remove(id)
+    }
   }
 }
 
@@ -61,9 +66,11 @@ fn is_in_use(db: State, shop_id: Str) -> Bool {
 
 export mutation set_job(user: User, edit db: State, edit tx: Tx, seen: Seen<Post>, job: Job) {
   was = current_post(db, user, seen)
+  was_attended = is_attended(db, was.shop_id)
   if job != was.job { tell_shop(db, user, edit tx, was, job) }
   db.workers.put(was.user_id, Worker { shop_id: was.shop_id, job })
   check_has_storekeeper(db, tx, was)
+  word_of_bars.tell_of_shop(edit db, edit tx, was.shop_id, was_attended)
 }
 
 export mutation remove(user: User, edit db: State, edit tx: Tx, seen: Seen<Post>) {

@@ -21,11 +21,13 @@ import ./people
 import ./privacy
 import ./routes
 import ./state { database }
+import ./word_of_bars
 
 // Nothing else can look inside a saved request or need. This doesn't cover a copy of what's in one.
 claim never uses private_rows.read_as except [
   access.read_request,
   access.read_need,
+  access.open_need,
   need_steps.move_on,
   need_steps.withdraw_waiting,
   state.State.rules,
@@ -33,6 +35,13 @@ claim never uses private_rows.read_as except [
 
 // That function takes anyone's id, so an export could use it to ask in another person's name.
 claim never uses access.status_to_mail except [news_mail.still_holds]
+
+// That one gives any shop's need.
+claim never uses access.open_need except [
+  word_of_bars.tell_of_bar,
+  word_of_bars.tell_of_shop,
+  word_of_bars.send_all,
+]
 
 // That mutation keeps `State.disabled` up to date.
 claim never uses members.disable except [people.set_disabled]

@@ -14,6 +14,7 @@ import ./attendance
 import ./roles
 import ./roles { Role }
 import ./state { database, State }
+import ./word_of_bars
 
 // If the role went to whoever joined first, a stranger could take over a new server. If no admin
 // can sign in, a new ADMIN_EMAIL adds another, who can then disable the old ones.
@@ -88,6 +89,8 @@ export mutation set_disabled(
   id: Text,
   is_disabled: Bool,
 ) {
+  worker = db.workers.get(id)
+  was_attended = worker is some(it) and attendance.is_attended(db, it.shop_id)
   if is_disabled {
     members.disable(edit tx, id, members.as_staff(staff), database)
   } else {
@@ -95,4 +98,7 @@ export mutation set_disabled(
   }
 
   attendance.copy_account(edit db, tx, id)
+  if worker is some(it) {
+    word_of_bars.tell_of_shop(edit db, edit tx, it.shop_id, was_attended)
+  }
 }

@@ -61,6 +61,10 @@ fn try_fit(candidate: Candidate, search: Search) -> Fit? {
   Fit { candidate, split, shaved: taken - bulk(finished.diameter, finished.length) }
 }
 
+fn rank_key(fit: Fit) -> (Int, Int, Int) {
+  (fit.shaved, fit.candidate.stock.length.units, fit.candidate.number)
+}
+
 pub fn rank(candidates: [Candidate], search: Search) -> List<Fit> {
   spec shaft = search.shaft
   claim every fit in result {
@@ -93,6 +97,21 @@ pub fn rank(candidates: [Candidate], search: Search) -> List<Fit> {
   claim every fit in result { fit.split.piece >= shaft.length + shaft.cutting_allowance }
 
   var fits = candidates.filter_map(candidate => try_fit(candidate, search))
-  fits.sort_by(fit => (fit.shaved, fit.candidate.stock.length.units, fit.candidate.number))
+  fits.sort_by(rank_key)
   fits
+}
+
+// The first that `rank` would give, with no sorting.
+pub fn best(candidates: [Candidate], search: Search) -> Fit? {
+  claim if result is some(fit) {
+    candidates.has(fit.candidate) and covers(fit.candidate.stock, search.shaft, search.other_grades)
+  }
+
+  claim every candidate in candidates {
+    if covers(candidate.stock, search.shaft, search.other_grades) {
+      result is some(fit) and not is_better(candidate, fit.candidate, search.shaft)
+    }
+  }
+
+  candidates.filter_map(candidate => try_fit(candidate, search)).min_by(rank_key)
 }

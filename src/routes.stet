@@ -17,6 +17,7 @@ import ./shops
 import ./staff_mail
 import ./state { database }
 import ./to_do
+import ./word_of_bars
 
 // To keep one user from filling the server, add `calls_per_tenant` (`stet doc OVERLOAD`).
 pub fn config() -> http.Config {
@@ -44,6 +45,7 @@ pub fn add(edit router: backend.Router) {
   router.background(() => account_mail.send_links(database))
   router.background(() => news_mail.send_all())
   router.background(() => staff_mail.send_all())
+  router.background(() => word_of_bars.send_all())
 }
 
 // Says who sent each request.

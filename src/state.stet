@@ -33,6 +33,9 @@ pub type State {
   // By id. Each row's owner is the shop that has the need.
   pub needs: store.Table<Text, Private<Need>, store.InMemory, NeedIndexes> = store.Table(),
 
+  // By need id, when word of a bar was last queued or sent for it.
+  pub last_word: store.Table<Text, Moment> = store.Table(),
+
   // Has the id of each worker whose account is disabled. A query that reads these tables can't read
   // the accounts themselves, so attendance.stet keeps this copy.
   pub disabled: store.Table<Text, (), store.Unsaved> = store.Table(),
@@ -79,7 +82,7 @@ pub State is saved_state.Stored {
   // nothing is saved. Each `proved require` has `stet prove` show that no mutation breaks its rule.
   fn rules(before: State, after: State, edit tx: saved_state.Tx) {
     // A new table won't compile until it's listed here.
-    State { names, shops: _, workers: _, bars, requests, needs, disabled: _ } = after
+    State { names, shops: _, workers: _, bars, requests, needs, last_word: _, disabled: _ } = after
 
     only_own_name = names.all_changes(before.names, (member_id, _, _) => member_id == tx.user_id)
     tx.guard_rule(
