@@ -7,6 +7,7 @@ import ./account { joined, mailed_code, signed_in }
 import ./crew { hired, post_of }
 import ./main { play }
 import ./mills { Mills, ask_for, asking, list_bar, two_mills }
+import ./needs { asking_for, saving, try_to_ask_for }
 import ./people { id_of, invited }
 import ./reset { use_a_link }
 import ./shops { set_up_shop }
@@ -27,6 +28,9 @@ test "each route keeps users apart" with scenarios {
     :shared_input("POST /_calls/bars/cuts", "number"),
     :shared("/_calls/search/*"),
     :shared("/_calls/requests/ask"),
+    :shared_input("POST /_calls/needs/ask", "number"),
+    :shared_reply("POST /_calls/needs/suggestions"),  // It has other shops' bars, as a search does.
+    :shared_table("last_word"),  // Any shop's bar can start a need's hour. No query reads this.
   ])
 }
 
@@ -50,6 +54,7 @@ test "only staff can tell what a member's email address is" with scenarios {
       outsider.send(Server.reset.send_link("ann@example.com"))
       use_a_link(outsider)
       try_to_retire(outsider, 1)
+      try_to_ask_for(outsider, "guess", 1)
     }
   })
 }
@@ -67,6 +72,7 @@ test "a third shop and the admin can't tell that one shop has asked another for 
     for outsider in outsiders {
       use_a_link(outsider)
       try_to_retire(outsider, number)
+      try_to_ask_for(outsider, "guess", number)
     }
   })
 }
@@ -101,6 +107,7 @@ fn set_up_users(name: Str) -> Customer {
     _ => machinist.send(asking(machinist, number, 400, purpose: "{name} pump")),
   )
   user.send(Server.requests.agree(ids[0], "{name} agrees"))
+  keep_needs(user, machinist, name)
   wrong = list_bar(user, 80, 1000)
   user.send(Server.requests.agree(ask_for(machinist, wrong, 400), ""))
   user.send(retiring_of(user, wrong))
@@ -132,4 +139,14 @@ fn leave_invitation_open(admin: TestClient, user: TestClient, name: Str) {
   expect user.send(Server.people.withdraw(id_of(admin, name))) fails e and e.kind is :forbidden
   expect user.send(Server.reset.set_password(mailed_code(name, since), "short")) fails e
     and e.kind is :invalid
+}
+
+// Leaves one need cancelled, one met, and one open with a waiting request.
+fn keep_needs(keeper: TestClient, machinist: TestClient, name: Str) {
+  (first, second) = (list_bar(keeper, 80, 2000), list_bar(keeper, 80, 2000))
+  ids = List.filled_by(3, _ => machinist.send(saving("{name} roller")))
+  keeper.send(Server.needs.cancel(ids[0]))
+  _ = machinist.send(asking_for(machinist, ids[1], first))
+  keeper.send(Server.requests.agree(machinist.send(asking_for(machinist, ids[1], second)), ""))
+  _ = machinist.send(asking_for(machinist, ids[2], first))
 }

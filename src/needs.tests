@@ -27,6 +27,12 @@ pub fn asking_for(
   Server.needs.ask(id, choosing(member, number), length)
 }
 
+// An outsider asks for a need that isn't theirs.
+pub fn try_to_ask_for(outsider: TestClient, id: Str, number: Int) {
+  seen = Seen.of(Choice { number, grade: :en8, diameter: 80 })
+  expect outsider.send(Server.needs.ask(id, seen, 610)) fails _
+}
+
 // Mia saves the need, and asks for 610 mm of bars 1, 2 and 4. Returns its id, and then theirs.
 pub fn ask_three_times(mia: TestClient) -> (Text, List<Text>) {
   id = mia.send(saving())

@@ -5,11 +5,13 @@ import error
 import server/backend { Now, Tx, User }
 import ../share/cutting { Shaft }
 import ../share/grades { Grade }
+import ../share/sizes { Length }
 import ./access
 import ./bars
+import ./needs
 import ./request_lists
 import ./request_spec { may_see }
-import ./requests { Reply }
+import ./requests { Choice, Reply }
 import ./retiring { Retirement }
 import ./search
 import ./shop_rows { Worker }
@@ -57,7 +59,7 @@ fn read_board(user: User, db: State, number: Int, shaft: Shaft?, others: List<Gr
   }
 }
 
-// Those replies would be the same with any other requests, or with none.
+// Those replies would be the same with any other requests and needs, or with none.
 pub fn board_hides_requests(
   user: User,
   edit db: State,
@@ -70,6 +72,7 @@ pub fn board_hides_requests(
 
   before = read_board(user, db, number, shaft, others)
   db.requests = copy other.requests
+  db.needs = copy other.needs
   after = read_board(user, db, number, shaft, others)
   proof_only(identical(before, after))
 }
@@ -147,4 +150,35 @@ pub fn retiring_hides_requests(
   shown_again = outcome(() => retiring.preview(user, db, number))
   tried_again = outcome(() => retiring.retire(user, now, edit db, edit tx, seen))
   proof_only(is_keeper or (identical(shown, shown_again) and identical(tried, tried_again)))
+}
+
+// The queries and mutations that take a need's id. Add a case for each new one.
+pub type NeedCall = one | suggestions | requests | ask(Seen<Choice>, Length) | cancel
+
+fn call_need(user: User, now: Now, edit db: State, edit tx: Tx, id: Text, call: NeedCall) {
+  match call {
+    :one => _ = needs.one(user, db, id)
+    :suggestions => _ = needs.suggestions(user, db, id)
+    :requests => _ = request_lists.for_need(user, db, id)
+    :ask(seen, length) => _ = needs.ask(user, now, edit db, edit tx, id, seen, length)
+    :cancel => needs.cancel(user, now, edit db, id)
+  }
+}
+
+// Anyone outside its shop, even a supplier, is refused just as if there were no such need.
+pub fn refusals_hide_needs(
+  user: User,
+  now: Now,
+  edit db: State,
+  edit tx: Tx,
+  id: Text,
+  call: NeedCall,
+) -> ProofOnly<Bool> fails nothing {
+  claim result
+
+  spec is_insider = db.needs.row(id) is some(stored) and access.shop_of(db, user.id) == stored.owner
+  with_it = outcome(() => call_need(user, now, edit db, edit tx, id, call))
+  db.needs.remove(id)
+  without_it = outcome(() => call_need(user, now, edit db, edit tx, id, call))
+  proof_only(is_insider or (with_it is :refused(_) and identical(with_it, without_it)))
 }

@@ -105,6 +105,11 @@ fn bars_in(db: State, viewer: Member, dealings: [Dealing]) -> Map<Int, Bar> {
 fn shown(db: State, viewer: Member, dealing: Dealing, bars: Map<Int, Bar>) -> ShownRequest {
   claim if succeeds { result.id == dealing.id }
 
+  // A supplier isn't told that a request is for a need.
+  claim if succeeds and viewer.shop_id != dealing.asking_shop_id {
+    result.need_id is none and result.cause is none
+  }
+
   request_rows.Request { ask, status, reply, updated_at, is_warned, cause } = dealing.request
   is_from_us = dealing.asking_shop_id == viewer.shop_id
   bar = bars.get(ask.bar_number) else panic("`bars_in` has each request's bar")
