@@ -142,6 +142,11 @@ pub fn board_of_grades(db: State, viewer: Member, grades: [Grade]) -> List<(Int,
 
   var bars = List<(Int, Bar)>()
   for done, grade in grades {
+    invariant bars.all_distinct(row => row.0)
+    invariant every row in bars {
+      db.bars.row(row.0) == row.1 and grades[..done].has(row.1.grade)
+    }
+
     if not grades[..done].has(grade) { bars.append(board_of_grade(db, viewer, grade)) }
   }
 
@@ -326,8 +331,7 @@ pub fn open_need(db: State, id: Str) -> OpenNeed? {
   OpenNeed { id, shop_id: stored.owner, saver_id: brief.saver_id, search: brief.search }
 }
 
-// Every shop's open needs that name one of those grades, each once.
-pub fn open_needs(db: State, grades: [Grade]) -> List<OpenNeed> {
-  ids = Set.of(grades.flat_map(grade => db.needs.all_with_key(it => it.open, grade.name).keys()))
-  ids.filter_map(id => open_need(db, id))
+// Every shop's open needs.
+pub fn open_needs(db: State) -> List<OpenNeed> {
+  db.needs.all_by(it => it.live).keys().filter_map(id => open_need(db, id))
 }

@@ -50,10 +50,32 @@ export mutation leave(user: User, edit db: State, edit tx: Tx, shop_id: Text) {
     check_has_storekeeper(db, tx, Post { user_id: user.id, shop_id, job: :storekeeper })
   } else {
     db.shops.remove(shop_id)
-    for id in db.needs.all_with_key(it => it.shop, shop_id).keys() {
-      db.needs.remove(id)
-      db.last_word.remove(id)
+    remove_needs(edit db, shop_id)
+  }
+}
+
+fn remove_needs(edit db: State, shop_id: Str) {
+  claim every id: Text {
+    if (old db).needs.row(id)?.owner == shop_id {
+      db.needs.row(id) is none
+    } else {
+      identical(db.needs.row(id), (old db).needs.row(id))
     }
+  }
+
+  ids = db.needs.all_with_key(it => it.shop, shop_id).keys()
+  prove every id: Text { ids.has(id) == (db.needs.row(id)?.owner == shop_id) }
+  for done, id in ids {
+    invariant every other: Text {
+      if ids[..done].has(other) {
+        db.needs.row(other) is none
+      } else {
+        identical(db.needs.row(other), (old db).needs.row(other))
+      }
+    }
+
+    db.needs.remove(id)
+    db.last_word.remove(id)
   }
 }
 

@@ -18,16 +18,13 @@ pub fn Status.request_id(self) -> Text? {
 
 pub data Need { brief: Brief, status: Status = :open }
 
-// `shop` and `live` are by shop id, and `open` is by the name of each grade that will do.
-pub data NeedIndexes { shop: store.Index<Text>, live: store.Index<Text>, open: store.Index<Text> }
+// Both are by shop id.
+pub data NeedIndexes { shop: store.Index<Text>, live: store.Index<Text> }
 
 pub NeedIndexes is store.Indexes<Text, Private<Need>> {
   fn add_keys(edit self, _id: Text, stored: Private<Need>) {
     need = stored.read_for_index(@live)
     @shop.add(stored.owner)
     if need.status.is_live() { @live.add(stored.owner) }
-    if need.status is :open {
-      for grade in need.brief.search.grades() { @open.add(grade.name) }
-    }
   }
 }

@@ -9,8 +9,11 @@ import ../share/sizes { Length }
 import ./access
 import ./account
 import ./need_rows { Brief, Need }
+import ./need_spec { is_open_to, may_ask_for, saved_need }
 import ./need_steps
+import ./request_limit
 import ./request_rows { Purpose }
+import ./request_spec { saved_request }
 import ./requests { Choice, Wanted }
 import ./search { Found, search_or_refuse }
 import ./state { State }
@@ -56,6 +59,17 @@ export mutation ask(
   seen: Seen<Choice>,
   length: Length,
 ) -> Text {
+  // The rules would all hold if every request were refused.
+  claim succeeds
+    == (may_ask_for(old db, user.id, id, seen.value, length)
+      and request_limit.allows(old db, user.id, seen.value.number, now))
+  claim if succeeds {
+    saved_request(db, result) is some(saved)
+      and saved.ask.need_id == id
+      and saved.ask.bar_number == seen.value.number
+      and saved.ask.length == length
+  }
+
   viewer = access.member(db, user)
   need = access.need(db, viewer, id)
   check_is_open(need)
@@ -77,8 +91,12 @@ export mutation ask(
 
 // What a need is for never changes, so its id is enough for a screen that's out of date.
 export mutation cancel(user: User, now: Now, edit db: State, id: Text) {
+  claim succeeds == is_open_to(old db, user.id, id)
+  claim if succeeds { saved_need(db, id)?.status == :cancelled }
+
   check_is_open(access.need(db, access.member(db, user), id))
-  need_steps.cancel(edit db, id, now)
+  need_steps.move_on(edit db, id, :open, :cancelled)
+  need_steps.withdraw_waiting(edit db, id, :need_cancelled, now)
 }
 
 fn check_is_open(need: Need) {

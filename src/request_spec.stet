@@ -87,6 +87,15 @@ pub spec fn is_untouched(before: State, after: State, id: Str) -> Bool {
   identical(after.requests.row(id), before.requests.row(id))
 }
 
+pub spec fn is_agreed(before: State, after: State, id: Str) -> Bool {
+  (some(was), some(request)) =
+    (saved_request(before, id), saved_request(after, id)) else return false
+  after.requests.row(id)?.owner == before.requests.row(id)?.owner
+    and request.status is :agreed
+    and identical(request.ask, was.ask)
+    and request.is_warned == was.is_warned
+}
+
 // What retiring its bar does to a request that relied on it.
 pub spec fn is_closed_with_warning(before: State, after: State, id: Str) -> Bool {
   (some(was), some(request)) =

@@ -9,12 +9,13 @@ import ../share/sizes { Diameter, Length, mm }
 import ./access { Dealing }
 import ./attendance { is_attended }
 import ./bar_rows { Bar, Cut }
+import ./need_spec { is_rival, is_withdrawn_for }
 import ./need_steps
 import ./news_mail { News }
 import ./outlook
 import ./request_limit
 import ./request_rows { Ask, Purpose, Request, Status }
-import ./request_spec { is_as_asked, may_agree, may_ask, saved_request }
+import ./request_spec { is_agreed, is_as_asked, is_untouched, may_agree, may_ask, saved_request }
 import ./state { State }
 
 // So the `where` on `Bar` is proved here, and doesn't wait to be caught at run time.
@@ -122,7 +123,18 @@ fn split_or_refuse(db: State, viewer: access.Member, asked: Ask, bar: Bar) -> Sp
 export mutation agree(user: User, now: Now, edit db: State, edit tx: Tx, id: Text, reply: Reply) {
   // The rules would all hold if nothing were ever agreed.
   claim succeeds == may_agree(old db, user.id, id)
-  claim if succeeds { saved_request(db, id)?.status == :agreed }
+  claim if succeeds { is_agreed(old db, db, id) }
+
+  // It withdraws the need's other waiting requests, and touches no other.
+  claim if succeeds {
+    every other: Text {
+      if other != id and is_rival(old db, other, id) {
+        is_withdrawn_for(old db, db, other, :need_met, now)
+      } else {
+        other == id or is_untouched(old db, db, other)
+      }
+    }
+  }
 
   dealing = access.request_to_answer(db, user, id)
   check_status(dealing, :waiting)
@@ -133,6 +145,11 @@ export mutation agree(user: User, now: Now, edit db: State, edit tx: Tx, id: Tex
   cut = Cut { request_id: id, piece, sawn_away, at: now }
   db.bars.put(number, Bar { ..bar, length: remainder, cuts: bar.cuts + [cut] })
   move_on(edit db, dealing, :agreed, reply, now)
+  if dealing.request.ask.need_id is some(need_id) {
+    need_steps.move_on(edit db, need_id, :open, :met(id))
+    need_steps.withdraw_waiting(edit db, need_id, :need_met, now)
+  }
+
   tell_asker(edit tx, dealing, :agreed)
 }
 
@@ -140,6 +157,9 @@ export mutation hand_over(user: User, now: Now, edit db: State, id: Text) {
   dealing = access.request_to_answer(db, user, id)
   check_status(dealing, :agreed)
   move_on(edit db, dealing, :collected, dealing.request.reply, now)
+  if dealing.request.ask.need_id is some(need_id) {
+    need_steps.move_on(edit db, need_id, :met(id), :finished(id))
+  }
 }
 
 // The piece may have been sawn off already, so it isn't added back to its bar.
@@ -147,6 +167,10 @@ export mutation call_off(user: User, now: Now, edit db: State, edit tx: Tx, id: 
   dealing = access.request_to_answer(db, user, id)
   check_status(dealing, :agreed)
   move_on(edit db, dealing, :called_off, "", now)
+  if dealing.request.ask.need_id is some(need_id) {
+    need_steps.move_on(edit db, need_id, :met(id), :open)
+  }
+
   tell_asker(edit tx, dealing, :called_off)
 }
 
@@ -166,7 +190,6 @@ export mutation decline(user: User, now: Now, edit db: State, edit tx: Tx, id: T
 fn move_on(edit db: State, dealing: Dealing, status: Status, reply: Reply, now: Moment) {
   request = Request { ..dealing.request, status, reply, updated_at: now }
   db.requests.put(dealing.id, Private(dealing.asking_shop_id, request))
-  need_steps.follow(edit db, dealing.id, request)
 }
 
 fn check_status(dealing: Dealing, expected: Status) {

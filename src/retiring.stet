@@ -4,10 +4,12 @@ import server/backend { Now, Tx, User }
 import server/private_rows { Private }
 import ./access { Dealing }
 import ./bar_rows { Bar }
+import ./need_spec { frees_its_need, only_reopens }
 import ./need_steps
 import ./news_mail { News }
 import ./request_rows { Request }
 import ./request_spec { is_closed_with_warning, is_untouched, may_answer, relies_on }
+import ./shop_rows { Worker }
 import ./state { State }
 
 // What the storekeeper confirms. `touched` is a count of requests.
@@ -20,11 +22,26 @@ export query preview(user: User, db: State, number: Int) -> Retirement? {
 }
 
 export mutation retire(user: User, now: Now, edit db: State, edit tx: Tx, seen: Seen<Retirement>) {
-  claim if succeeds { db.bars.row(seen.value.number)?.is_retired == true }
+  claim if succeeds {
+    (old db).bars.row(seen.value.number) is some(was)
+      and db.workers.row(user.id) == Worker { shop_id: was.shop_id, job: :storekeeper }
+      and not was.is_retired
+      and not was.cuts.is_empty()
+      and identical(db.bars.row(seen.value.number), some(Bar { ..was, is_retired: true }))
+      and db.bars.differs_only_at((old db).bars, seen.value.number)
+  }
+
+  claim if succeeds { only_reopens(old db, db) }
+  claim if succeeds {
+    db.requests.count_by(it => it.relying, seen.value.number) == 0
+  }
+
   claim if succeeds {
     every id: Text {
       if relies_on(old db, id, seen.value.number) {
         is_closed_with_warning(old db, db, id)
+          and may_answer(old db, user.id, id)
+          and frees_its_need(old db, db, id)
       } else {
         is_untouched(old db, db, id)
       }
@@ -49,11 +66,17 @@ export mutation retire(user: User, now: Now, edit db: State, edit tx: Tx, seen: 
       }
     }
 
+    invariant only_reopens(old db, db)
+    invariant every other in ids[..done] { frees_its_need(old db, db, other) }
+
     prove not ids[..done].has(id)
     Dealing { asking_shop_id, request, .. } = access.request_to_answer(db, user, id)
     (closed, news) = close(request, now)
     db.requests.put(id, Private(asking_shop_id, Request { ..closed, is_warned: true }))
-    if closed.status is :called_off { need_steps.follow(edit db, id, closed) }
+    if closed.status is :called_off and request.ask.need_id is some(need_id) {
+      need_steps.move_on(edit db, need_id, :met(id), :open)
+    }
+
     prove is_closed_with_warning(old db, db, id) and may_answer(old db, user.id, id)
     if news is :retired_once_collected {
       news_mail.warn_of_collected(db, edit tx, request.ask.asker_id, id, number)

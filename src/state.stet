@@ -8,6 +8,7 @@ import ./bar_rows { Bar, BarIndexes }
 import ./bar_rules
 import ./need_rows { Need, NeedIndexes }
 import ./need_rules
+import ./need_spec { needs_follow_requests }
 import ./request_rows { Request, RequestIndexes }
 import ./request_rules
 import ./request_spec { none_open_for_retired_bars }
@@ -272,6 +273,7 @@ pub State is saved_state.Stored {
     if not tx.skips_proof {
       proved require if all_have_shops(before) { all_have_shops(after) }
       proved require if none_open_for_retired_bars(before) { none_open_for_retired_bars(after) }
+      proved require if needs_follow_requests(before) { needs_follow_requests(after) }
     }
   }
 

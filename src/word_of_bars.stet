@@ -29,7 +29,7 @@ Words is jobs.Queue {
 // Call this when a bar is listed, corrected or put back. `was` is none if it's new.
 pub fn tell_of_bar(edit db: State, edit tx: Tx, number: Int, was: Bar?, bar: Bar) {
   if not is_attended(db, bar.shop_id) { return }
-  for need in access.open_needs(db, [bar.grade]) {
+  for need in access.open_needs(db) {
     did_fit = was is some(earlier) and is_offered_for(earlier, need.search)
     if is_offered_for(bar, need.search) and not did_fit { tell(edit db, edit tx, need, number) }
   }
@@ -49,7 +49,7 @@ pub fn tell_of_shop(edit db: State, edit tx: Tx, shop_id: Str, was_attended: Boo
     .to_list()
     .filter(((_, bar)) => bar.availability(true) is :on_board)
     .map(((number, bar)) => Candidate { number, stock: bar.stock(), saw_width })
-  for need in access.open_needs(db, Set.of(candidates.map(it => it.stock.grade)).into_list()) {
+  for need in access.open_needs(db) {
     if ranking.best(candidates, need.search) is some(fit) {
       tell(edit db, edit tx, need, fit.candidate.number)
     }
