@@ -1,6 +1,6 @@
 #!/usr/bin/env python3
-"""Runs the built server with no mail settings, a board of 3,000 bars, the largest sizes, and a
-bar that's retired with 2,000 requests."""
+"""Runs the built server with no mail settings, a board of 3,000 bars, the largest sizes, a
+bar that's retired with 2,000 requests, and as many needs, grades and requests as are allowed."""
 import http.client
 import json
 import os
@@ -72,6 +72,24 @@ def flood_and_retire():
     assert len(call("bars/rack")) == BARS - 1
 
 
+def keep_needs():
+    shaft = {"grade": "en9", "diameter": 470, "length": 11_000}
+    shaft |= {"turning_allowance": 500, "cutting_allowance": 500}
+    need = {"shaft": shaft, "other_grades": ["en8", "en19", "en24"] * 1000}
+    ids = [call("needs/save", **need, reason={"purpose": "Ø" * 100}) for _ in range(30)]
+    assert timed("needs/suggestions", id=ids[0])["more"] == BARS - 2 - 20
+
+    bars = [{"number": n, "grade": "en8", "diameter": (100_001 - n) / 100} for n in range(2, 7)]
+    asked = [[call("needs/ask", id=it, seen=bar, length=11_500) for bar in bars] for it in ids]
+    timed("requests/agree", id=asked[0][0], reply="")
+    timed("needs/cancel", id=ids[1])
+    endings = [request["status"] for request in timed("request_lists/for_need", id=ids[0])]
+    assert endings == ["agreed"] + ["withdrawn"] * 4
+    assert len(call("request_lists/open")) == 2 + 28 * 5  # with the roller shaft's piece
+    timed("bars/add", details={"grade": "en24", "diameter": 1000, "length": 12_000})
+    assert [it["id"] for it in timed("needs/list")] == [ids[0], *ids[2:], ids[1]]
+
+
 settings = {"ADMIN_EMAIL": ADMIN["email"], "ADMIN_PASSWORD": ADMIN["password"]}
 with open("server.log", "w") as log:
     server = subprocess.Popen([os.environ["PROGRAM"]], env=os.environ | settings, stderr=log)
@@ -79,6 +97,7 @@ with open("server.log", "w") as log:
         wait_for_server()
         fill_and_search()
         flood_and_retire()
+        keep_needs()
     finally:
         connection.close()
         server.terminate()
