@@ -146,6 +146,7 @@ pub fn retiring_hides_requests(
     and db.workers.row(user.id) == Worker { shop_id: bar.shop_id, job: :storekeeper }
   shown = outcome(() => retiring.preview(user, db, number))
   tried = outcome(() => retiring.retire(user, now, edit db, edit tx, seen))
+  prove is_keeper or (tried is :refused(_) and identical(db, old db))
   db.requests = copy other.requests
   shown_again = outcome(() => retiring.preview(user, db, number))
   tried_again = outcome(() => retiring.retire(user, now, edit db, edit tx, seen))

@@ -93,17 +93,19 @@ pub fn keeps_one_who_can_sign_in(before: State, after: State, tx: Tx) -> Bool {
   })
 }
 
-pub spec fn all_have_shops(db: State) -> Bool {
-  bars_do = every number: Int {
+pub spec fn bars_have_shops(db: State) -> Bool {
+  every number: Int {
     if db.bars.row(number) is some(bar) { db.shops.row(bar.shop_id) is not none }
   }
+}
 
-  workers_do = every id: Text {
+pub spec fn workers_have_shops(db: State) -> Bool {
+  every id: Text {
     if db.workers.row(id) is some(worker) { db.shops.row(worker.shop_id) is not none }
   }
-
-  bars_do and workers_do
 }
+
+pub spec fn all_have_shops(db: State) -> Bool { bars_have_shops(db) and workers_have_shops(db) }
 
 // `State.invariants` applies this one, which keeps `all_have_shops` true.
 pub fn leaves_no_orphans(before: State, after: State) -> Bool {

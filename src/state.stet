@@ -14,7 +14,7 @@ import ./request_rules
 import ./request_spec { none_open_for_retired_bars }
 import ./roles { Role }
 import ./shop_rows { Shop, ShopIndexes, Worker, WorkerIndexes }
-import ./shop_rules { all_have_shops }
+import ./shop_rules { all_have_shops, bars_have_shops, workers_have_shops }
 
 // A form shows the message that follows each `where`.
 pub type UserName = Text
@@ -284,6 +284,7 @@ pub State is saved_state.Stored {
       "every bar and worker has a shop",
       shop_rules.leaves_no_orphans(before, after),
     )
-    proved require if all_have_shops(before) and checks.have_passed() { all_have_shops(after) }
+    proved require if all_have_shops(before) and checks.have_passed() { bars_have_shops(after) }
+    proved require if all_have_shops(before) and checks.have_passed() { workers_have_shops(after) }
   }
 }
