@@ -1,7 +1,7 @@
 # Notes
 
 ## Open questions for the owner
-1. **Is a new bar worth a mail if 20 better ones would do already?** Today it is: a bar counts as offered if it's on the board and fits, wherever it ranks. The need's page shows only the best 20, so it may not show that bar. The alternative is to mail only about one that's among them.
+1. **Should a bar's mark count requests between two other shops?** Today it doesn't, since a request is seen only by the two shops that it's between, and the ticket doesn't lift that rule. A bar's own shop sees every request in its mark, and any other shop only its own. So if South Mill asks North Mill for 610 mm, East Mill sees no mark, and may still ask for a bar that won't make both shafts. Counting them all would show every shop that a mill has a breakdown and what length it wants, and could show a supplier who else was asked for a need.
 
 ## Rules that must always hold
 
@@ -23,6 +23,8 @@
 - An agreed cut is never undone. Once a bar has one, its grade and diameter are fixed, and it can only get shorter.
 - A retired bar never has a waiting request or an uncollected piece, and is never cut or changed again.
 - Nobody is granted a different grade or diameter from the one that they asked for, or a shorter piece.
+- A mark never changes which bars are suggested, their order, or what can be asked for or agreed.
+- A request stops counting in a mark at the moment that it stops waiting.
 
 ### People
 - Only a shop's storekeeper lists or changes its bars, changes its details, or answers a request for its steel.
@@ -53,6 +55,8 @@
 - A search shows the best 20 bars of all its grades together, and says how many more would do. Its address keeps the grades.
 - What a storekeeper is shown before agreeing is the cut as it would be then. If another cut comes first and leaves no room for the blade, the asker gets all that's left.
 - A waiting request holds no metal. If its bar gets too short, is corrected to another grade or diameter, or is taken off the board, both shops see why it can't be agreed.
+- A bar that has requests waiting is marked with their number and total length, as in "2 waiting, 997 mm", on a suggestion, the board, Our rack and its own page. A mark counts only the requests that the viewer's shop made or was sent. They count with or without a need, and even if they can't be agreed just now. It sends no mail.
+- A mark's total leaves out the saw. It adds "not enough for all" if the bar is shorter than that total plus one width of its shop's saw for each counted request after the first.
 - A request over the limit is refused, mails nobody, and says how long to wait. A request stops counting when it's exactly 24 hours old. Refused attempts and requests for a shop's own steel don't count.
 - A shop may ask for its own steel, and its storekeeper may agree to their own request. That's how a shop books out what it uses itself.
 - If an agreed piece won't be collected, the storekeeper calls it off. It doesn't grow back onto its bar, but can be listed as a new one. Their earlier reply is erased.
@@ -75,6 +79,6 @@
 - Any search can be saved as a need. A shop's list has its open and met needs first. Within those, and within the rest, stopped mills come first, and then the oldest.
 - Agreeing to one of a need's requests meets the need, and withdraws its other waiting requests with no mail. Cancelling it withdraws them too. The asking shop sees why, and a supplier sees an ordinary withdrawn request.
 - A need is open again if its piece is called off, by retiring the bar too. Withdrawn requests stay withdrawn. It's finished once the piece is collected, even if that bar is retired later.
-- Whoever saved an open need is mailed when a bar that didn't fit it, or wasn't on the board, comes to fit it on the board: by being listed, corrected or put back, or by its shop having a storekeeper again. The mail names only the bar, or the best of several, and links to the need. Nobody is mailed about what they did themselves, or about bars that came while the need was met.
+- Whoever saved an open need is mailed when a bar that didn't fit it, or wasn't on the board, comes to fit it on the board: by being listed, corrected or put back, or by its shop having a storekeeper again. That's wherever it ranks, even outside the best 20. The mail names only the bar, or the best of several, and links to the need. Nobody is mailed about what they did themselves, or about bars that came while the need was met.
 - A need gets at most one such mail an hour, and the rest are dropped. A bar that nobody is mailed about doesn't start the hour.
 - If that mail is held up, it isn't sent unless the need is open, and the hour starts again when it's sent. One that's still held up after an hour gives way to word of a newer bar.
