@@ -5,6 +5,7 @@ import ./account
 import ./account_mail
 import ./bars
 import ./crew
+import ./marks
 import ./needs
 import ./news_mail
 import ./people
@@ -31,6 +32,7 @@ pub fn add(edit router: backend.Router) {
   account.add_routes(edit router)
   bars.add_routes(edit router)
   crew.add_routes(edit router)
+  marks.add_routes(edit router)
   needs.add_routes(edit router)
   people.add_routes(edit router)
   request_lists.add_routes(edit router)
