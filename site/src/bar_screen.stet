@@ -4,6 +4,7 @@ import locale
 import widgets/dialog
 import ../../share/sizes { mm }
 import ../../src/bars { Listing, PastCut }
+import ../../src/marks
 import ../../src/retiring { Retirement }
 import ../../src/shops
 import ./ask_button { AskButton }
@@ -12,10 +13,12 @@ import ./bar_table { availability_name }
 import ./drawings { BarDrawing }
 import ./layout { Shell }
 import ./steel_text { kg, stock_name }
+import ./waiting_mark { WaitingMark }
 
 view BarScreen(number: Int) at "/bars/{number}" in Shell {
   live listing = await Server.bars.one(number)
   live cuts = await Server.bars.cuts(number)
+  live marks = await Server.marks.by_bar()
   live retirement = await Server.retiring.preview(number)
   live shop = await Server.shops.mine()
 
@@ -25,6 +28,7 @@ view BarScreen(number: Int) at "/bars/{number}" in Shell {
       <hgroup>
         <h1>{stock_name(@listing.stock)}</h1>
         <p>"Bar {number} at {@listing.shop.name}, {@listing.shop.town}"</p>
+        <WaitingMark mark={@marks.get(number)}/>
       </hgroup>
       <span class="badge" class.success={@listing.availability is :on_board}>
         {availability_name(@listing.availability)}

@@ -3,7 +3,9 @@ import fields
 import extra/data_table { Column, DataTable }
 import ../../share/sizes { Millimeters, mm }
 import ../../src/bars { Availability, Listing }
+import ../../src/marks { Mark }
 import ./steel_text { kg }
+import ./waiting_mark { WaitingMark }
 
 pub table availability_name(availability: Availability) -> Str {
   :on_board   => "On the board"
@@ -43,7 +45,13 @@ fn to_row(listing: Listing) -> BarRow {
   }
 }
 
-pub view BarTable(listings: [Listing], more_columns: [Column], label: Str, empty: Str) {
+pub view BarTable(
+  listings: [Listing],
+  marks: Map<Int, Mark>,
+  more_columns: [Column],
+  label: Str,
+  empty: Str,
+) {
   live columns = [
     data_table.column("name", "Bar"),
     data_table.column("grade", "Grade", filter: true),
@@ -61,7 +69,10 @@ pub view BarTable(listings: [Listing], more_columns: [Column], label: Str, empty
   <DataTable table={@table} label={label} empty={empty}>
     view cell(row, field) {
       match field {
-        "name" => <a class="row-link" href="/bars/{row.number}">{row.name}</a>
+        "name" => {
+          <a class="row-link" href="/bars/{row.number}">{row.name}</a>
+          <WaitingMark mark={marks.get(row.number)}/>
+        }
         "diameter" => "Ø{mm(row.diameter)}"
         "length" => "{mm(row.length)}"
         "weight" => "{kg(row.weight)}"

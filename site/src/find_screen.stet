@@ -7,6 +7,7 @@ import ../../share/cutting { Shaft }
 import ../../share/grades { Grade }
 import ../../share/searches { Search, search_for }
 import ../../share/sizes { Allowance, Diameter, Length, figure, mm }
+import ../../src/marks
 import ../../src/search { GradeOnOffer }
 import ./bar_forms { GradeOptions }
 import ./layout { Shell, SizeField }
@@ -49,6 +50,7 @@ view FindScreen(
   also: List<Grade> = [],
 ) at "/" in Shell {
   live found = await Server.search.suggest(shaft_of(grade, diameter, length, turn, cut), also)
+  live marks = await Server.marks.by_bar()
   live on_offer = await Server.search.grades_on_offer()
   live shown = shaft_of(grade, diameter, length, turn, cut).map(shaft => (shaft, also))
   var searches_made = 0
@@ -112,7 +114,9 @@ view FindScreen(
       </form>
       if shaft_of(grade, diameter, length, turn, cut) is some(shaft)
           and search_for(shaft, also) is some(search) {
-        <Results search={search} found={@found}><SaveNeedButton search={search}/></Results>
+        <Results search={search} found={@found} marks={@marks}>
+          <SaveNeedButton search={search}/>
+        </Results>
       } else {
         <OnOffer offers={@on_offer}/>
       }

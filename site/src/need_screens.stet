@@ -4,6 +4,7 @@ import locale
 import extra/data_table { DataTable }
 import widgets/dialog
 import ../../share/sizes { mm }
+import ../../src/marks
 import ../../src/needs { ShownNeed, Status }
 import ../../src/request_lists { ShownRequest }
 import ./layout { Shell }
@@ -77,6 +78,7 @@ view NeedScreen(id: Text) at "/needs/{id}" in Shell {
   live need = await Server.needs.one(id)
   live requests = await Server.request_lists.for_need(id)
   live found = await Server.needs.suggestions(id)
+  live marks = await Server.marks.by_bar()
   live asked = @requests.filter(it => it.status is :waiting).map(it => it.bar_number)
 
   fn cancel() {
@@ -110,7 +112,9 @@ view NeedScreen(id: Text) at "/needs/{id}" in Shell {
     </dl>
     <Requests requests={@requests}/>
     if @found is some(found) {
-      <section><Results search={@need.search} found={found} need={@need} asked={@asked}/></section>
+      <section>
+        <Results search={@need.search} found={found} marks={@marks} need={@need} asked={@asked}/>
+      </section>
     }
   </main>
 }

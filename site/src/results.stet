@@ -3,16 +3,19 @@ import locale
 import ../../share/cutting { bulk, kilograms }
 import ../../share/searches { Search }
 import ../../share/sizes { figure, mm }
+import ../../src/marks { Mark }
 import ../../src/needs { ShownNeed }
 import ../../src/search { Found, Suggestion }
 import ./ask_button { AskButton }
 import ./drawings { SplitDrawing }
 import ./steel_text { any_of, kg, stock_name }
+import ./waiting_mark { WaitingMark }
 
 // `asked` has the numbers of the bars that the need is waiting for. `children` goes by the heading.
 pub view Results(
   search: Search,
   found: Found,
+  marks: Map<Int, Mark>,
   need: ShownNeed? = none,
   asked: [Int] = [],
   children: view(),
@@ -45,6 +48,7 @@ pub view Results(
       <SuggestionCard
         search={search}
         suggestion={suggestion}
+        mark={marks.get(suggestion.listing.number)}
         is_best={i == 0}
         need={need}
         is_asked={asked.has(suggestion.listing.number)}
@@ -64,6 +68,7 @@ pub view Results(
 view SuggestionCard(
   search: Search,
   suggestion: Suggestion,
+  mark: Mark?,
   is_best: Bool,
   need: ShownNeed?,
   is_asked: Bool,
@@ -85,6 +90,7 @@ view SuggestionCard(
           if @listing.is_ours { <span class="badge">"Your own rack"</span> }
         </h3>
         <small>"Bar {@listing.number} at {@listing.shop.name}, {@listing.shop.town}"</small>
+        <WaitingMark mark={mark}/>
       </div>
       <div class="waste">
         <strong>{kg(@shaved)}</strong>

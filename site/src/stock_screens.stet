@@ -1,6 +1,7 @@
 // The board, which has every shop's bars, and the rack, which has the person's own shop's.
 import extra/data_table
 import ../../src/bars
+import ../../src/marks
 import ../../src/shops
 import ./bar_forms { NewBarForm }
 import ./bar_table { BarTable }
@@ -9,6 +10,7 @@ import ./steel_text { kg }
 
 view BoardScreen() at "/bars" in Shell {
   live listings = await Server.bars.board()
+  live marks = await Server.marks.by_bar()
 
   <title>"The board"</title>
   <main class="flow">
@@ -22,6 +24,7 @@ view BoardScreen() at "/bars" in Shell {
     </dl>
     <BarTable
       listings={@listings}
+      marks={@marks}
       more_columns={[
         data_table.column("shop", "Shop", filter: true),
         data_table.column("town", "Town", filter: true),
@@ -34,6 +37,7 @@ view BoardScreen() at "/bars" in Shell {
 
 view RackScreen() at "/rack" in Shell {
   live listings = await Server.bars.rack()
+  live marks = await Server.marks.by_bar()
   live shop = await Server.shops.mine()
   live offered = @listings.filter(it => it.availability is :on_board)
 
@@ -49,6 +53,7 @@ view RackScreen() at "/rack" in Shell {
     if @shop.may_edit { <NewBarForm/> }
     <BarTable
       listings={@listings.filter(it => it.availability is not :used_up)}
+      marks={@marks}
       more_columns={[
         data_table.column("place", "Kept at"),
         data_table.column("status", "Status", filter: true),
