@@ -1,6 +1,7 @@
 #!/usr/bin/env python3
 """Runs the built server with no mail settings, a board of 3,000 bars, the largest sizes, a
-bar that's retired with 2,000 requests, and as many needs, grades and requests as are allowed."""
+bar that's retired with 2,000 requests, as many needs, grades and requests as are allowed, and a
+mark on every bar."""
 import http.client
 import json
 import os
@@ -67,6 +68,8 @@ def flood_and_retire():
     for request_id in ids[:500]:
         call("requests/agree", id=request_id, reply="")
 
+    left = REQUESTS - 500
+    assert dict(timed("marks/by_bar")) == {1: {"count": left, "total": left, "is_short": True}}
     timed("retiring/retire", seen={"number": 1, "touched": REQUESTS})
     assert sum(request["is_warned"] for request in call("request_lists/closed")) == REQUESTS
     assert len(call("bars/rack")) == BARS - 1
@@ -90,6 +93,20 @@ def keep_needs():
     assert [it["id"] for it in timed("needs/list")] == [ids[0], *ids[2:], ids[1]]
 
 
+def mark_every_bar():
+    wanted = {"length": 12_000, "purpose": "Roller shaft"}
+    bars = [bar for bar in call("bars/rack") if bar["stock"]["length"] == 12_000]
+    for bar in bars:
+        seen = {"number": bar["number"]} | {it: bar["stock"][it] for it in ("grade", "diameter")}
+        for _ in range(2):
+            call("requests/ask", seen=seen, shaft=None, wanted=wanted)
+
+    marks = dict(timed("marks/by_bar"))
+    assert len(marks) == BARS - 1  # One was added, and bars 1 and 2001 have none.
+    assert marks[3] == {"count": 28 + 2, "total": 28 * 11_500 + 24_000, "is_short": True}
+    assert marks[BARS] == {"count": 2, "total": 24_000, "is_short": True}
+
+
 settings = {"ADMIN_EMAIL": ADMIN["email"], "ADMIN_PASSWORD": ADMIN["password"]}
 with open("server.log", "w") as log:
     server = subprocess.Popen([os.environ["PROGRAM"]], env=os.environ | settings, stderr=log)
@@ -98,6 +115,7 @@ with open("server.log", "w") as log:
         fill_and_search()
         flood_and_retire()
         keep_needs()
+        mark_every_bar()
     finally:
         connection.close()
         server.terminate()
