@@ -9,7 +9,7 @@ import ./attendance { has_working_storekeeper, is_attended }
 import ./bar_rows { Bar }
 import ./need_rows { Need }
 import ./request_rows { Request, Status }
-import ./request_spec { is_open, is_party_to }
+import ./request_spec { is_open, is_party_to, open_dealings, open_rows }
 import ./roles { Role }
 import ./shop_rows { Job, Shop, Worker }
 import ./state { State }
@@ -212,6 +212,8 @@ pub fn open_requests(db: State, viewer: Member) -> List<Dealing> {
     }
   }
 
+  claim identical(result, open_dealings(db, viewer.shop_id))
+
   rows = db.requests.all_with_key(it => it.open, viewer.shop_id).to_list()
   prove every id: Text {
     if is_party_to(db, viewer.shop_id, id) and is_open(db, id) {
@@ -219,6 +221,24 @@ pub fn open_requests(db: State, viewer: Member) -> List<Dealing> {
     }
   }
 
+  spec saved = open_rows(db, viewer.shop_id)
+  prove every row in rows {
+    is_party_to(db, viewer.shop_id, row.0) and is_open(db, row.0)
+  }
+
+  prove every row in rows {
+    any entry in db.requests.entries() { identical(entry, row) }
+  }
+
+  prove every row in rows {
+    any entry in saved { identical(entry, row) }
+  }
+
+  prove every entry in saved {
+    any row in rows { identical(entry, row) }
+  }
+
+  proof same_members_sorted(rows, saved, (a, b) => a.0 < b.0)
   rows.filter_map(((id, stored)) => read_request(viewer, id, stored))
 }
 

@@ -8,9 +8,10 @@ import ../share/grades { Grade }
 import ../share/sizes { Length }
 import ./access
 import ./bars
+import ./marks
 import ./needs
 import ./request_lists
-import ./request_spec { may_see }
+import ./request_spec { may_see, same_open_rows }
 import ./requests { Choice, Reply }
 import ./retiring { Retirement }
 import ./search
@@ -97,6 +98,25 @@ pub fn board_is_for_members(
     or grades is :replied(_)
     or own_shop is :replied(_)
   proof_only(access.shop_of(db, user.id) is not none or not gets_any)
+}
+
+// The marks would be the same without a request that the user may not see, and with any needs.
+pub fn marks_hide_requests(user: User, edit db: State, other: State, id: Text) -> ProofOnly<Bool>
+    fails nothing {
+  claim result
+
+  spec is_insider = may_see(db, user.id, id)
+  with_it = outcome(() => marks.by_bar(user, db))
+  db.requests.remove(id)
+  db.needs = copy other.needs
+  proof {
+    if not is_insider and access.shop_of(db, user.id) is some(shop_id) {
+      same_open_rows(old db, db, shop_id)
+    }
+  }
+
+  without_it = outcome(() => marks.by_bar(user, db))
+  proof_only(is_insider or identical(with_it, without_it))
 }
 
 // The mutations that take a request's id. Add a case for each new one.

@@ -1,8 +1,8 @@
 // The words that claims about requests are made in. None of this is built, and it uses none of the
 // code that it judges.
-import server/private_rows
+import server/private_rows { Private }
 import ../share/cutting { Shaft, Stock }
-import ./access
+import ./access { Dealing }
 import ./attendance { has_working_storekeeper }
 import ./ranking
 import ./request_rows { Request }
@@ -25,6 +25,50 @@ pub spec fn is_party_to(db: State, shop_id: Str, id: Str) -> Bool {
 
 pub spec fn may_see(db: State, user_id: Str, id: Str) -> Bool {
   access.shop_of(db, user_id) is some(shop_id) and is_party_to(db, shop_id, id)
+}
+
+pub spec fn open_rows(db: State, shop_id: Str) -> [(Text, Private<Request>)] {
+  claim result.strictly_sorted((a, b) => a.0 < b.0)
+
+  db.requests.entries().filter(row => is_party_to(db, shop_id, row.0) and is_open(db, row.0))
+}
+
+pub proof fn same_open_rows(one: State, other: State, shop_id: Str) {
+  require every id: Text {
+    is_untouched(one, other, id)
+      or not (is_party_to(one, shop_id, id) or is_party_to(other, shop_id, id))
+  }
+
+  claim identical(open_rows(one, shop_id), open_rows(other, shop_id))
+
+  (was, rows) = (open_rows(one, shop_id), open_rows(other, shop_id))
+  prove every row in was {
+    any entry in other.requests.entries() { identical(entry, row) }
+  }
+
+  prove every row in was {
+    any entry in rows { identical(entry, row) }
+  }
+
+  prove every row in rows {
+    any entry in one.requests.entries() { identical(entry, row) }
+  }
+
+  prove every row in rows {
+    any entry in was { identical(entry, row) }
+  }
+
+  same_members_sorted(was, rows, (a, b) => a.0 < b.0)
+}
+
+// The requests that a shop made or was sent, and that are waiting or agreed.
+pub spec fn open_dealings(db: State, shop_id: Str) -> [Dealing] {
+  open_rows(db, shop_id).filter_map(row => dealing_in(row.0, row.1))
+}
+
+spec fn dealing_in(id: Text, stored: Private<Request>) -> Dealing? {
+  request = try stored.read(private_rows.read_as(stored.owner))
+  Dealing { id, asking_shop_id: stored.owner, request }
 }
 
 // Whether that bar is on the board, and has such a piece in it.
