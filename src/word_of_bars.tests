@@ -88,6 +88,16 @@ test "each need has its own hour, which outlasts a restart, and hears only of it
   })
 }
 
+test "word comes of a bar that fits, even if twenty better ones would do" {
+  play(() => {
+    Neighbors { kay, mia, .. } = neighbors()
+    for _ in 0..20 { _ = list_bar(kay, 105, 1000, grade: :en24) }
+    (_, since) = (save_roller(mia), checkpoint())
+    worst = list_bar(kay, 200, 1000, grade: :en24)
+    expect heard("mia", since) == [worst]
+  })
+}
+
 test "there's no word of a bar that's off the board, or was on it already, or while a need is met" {
   play(() => {
     Neighbors { kay, eve, mia, .. } = neighbors()
