@@ -55,7 +55,7 @@
 - A search shows the best 20 bars of all its grades together, and says how many more would do. Its address keeps the grades.
 - What a storekeeper is shown before agreeing is the cut as it would be then. If another cut comes first and leaves no room for the blade, the asker gets all that's left.
 - A waiting request holds no metal. If its bar gets too short, is corrected to another grade or diameter, or is taken off the board, both shops see why it can't be agreed.
-- A bar that has requests waiting is marked with their number and total length, as in "2 waiting, 997 mm", on a suggestion, the board, Our rack and its own page. A mark counts only the requests that the viewer's shop made or was sent. They count with or without a need, and even if they can't be agreed just now. It sends no mail.
+- A bar that has requests waiting is marked with their number and total length, as in "2 waiting, 997 mm", on a suggestion, the board, Our rack and its own page. A mark counts only the requests that the viewer's shop made or was sent. They count with or without a need, and even if they can't be agreed just now. A used-up bar isn't listed, so its mark is only on its own page. A mark sends no mail.
 - A mark's total leaves out the saw. It adds "not enough for all" if the bar is shorter than that total plus one width of its shop's saw for each counted request after the first.
 - A request over the limit is refused, mails nobody, and says how long to wait. A request stops counting when it's exactly 24 hours old. Refused attempts and requests for a shop's own steel don't count.
 - A shop may ask for its own steel, and its storekeeper may agree to their own request. That's how a shop books out what it uses itself.
