@@ -30,7 +30,7 @@ test "a shop's bars leave the board while its only storekeeper is disabled" with
     wait(15s)
     expect finder.is_visible("No bar will do") and sam.send(Server.bars.board()).is_empty()
     expect form.has_text(css("body"), "East Mill has no storekeeper who can sign in")
-    expect form.texts(css("main header .badge")) == ["No storekeeper"]
+    expect form.texts(css("main header .badge")) == ["1 waiting, 100 mm", "No storekeeper"]
 
     tab = sam.open_tab("/requests?show=outgoing")
     expect tab.texts(css(".alert"))
