@@ -1,7 +1,7 @@
 # Notes
 
 ## Open questions for the owner
-1. **Should a bar's mark count requests between two other shops?** Today it doesn't, since a request is seen only by the two shops that it's between, and the ticket doesn't lift that rule. A bar's own shop sees every request in its mark, and any other shop only its own. So if South Mill asks North Mill for 610 mm, East Mill sees no mark, and may still ask for a bar that won't make both shafts. Counting them all would show every shop that a mill has a breakdown and what length it wants, and could show a supplier who else was asked for a need.
+There are none.
 
 ## Rules that must always hold
 
@@ -24,6 +24,7 @@
 - A retired bar never has a waiting request or an uncollected piece, and is never cut or changed again.
 - Nobody is granted a different grade or diameter from the one that they asked for, or a shorter piece.
 - A mark never changes which bars are suggested, their order, or what can be asked for or agreed.
+- A mark never counts a request between two other shops.
 - A request stops counting in a mark at the moment that it stops waiting.
 
 ### People
