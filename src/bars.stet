@@ -7,11 +7,12 @@ import ../share/sizes { Diameter, Length, Stretch, mm }
 import ./access { Member }
 import ./attendance { is_attended }
 import ./bar_rows { Bar, Note, Place }
+import ./bar_steps
 import ./shops
 import ./state { State }
 import ./word_of_bars { tell_of_bar }
 
-// So the `where` on `Bar` is proved here, and doesn't wait to be caught at run time.
+// So code that could break the `where` on `Bar` has to go in bar_steps.stet, where it's proved.
 must only panic explicitly
 
 pub type Availability = bar_rows.Availability
@@ -87,10 +88,8 @@ export query cuts(user: User, db: State, number: Int) -> List<PastCut> {
 // Returns the bar's number, which is short enough to chalk on its end.
 export mutation add(user: User, now: Now, edit db: State, edit tx: Tx, details: BarDetails) -> Int {
   shop_id = copy access.storekeeper(db, user).shop_id
-  BarDetails { grade, diameter, length, place, note } = details
   number = db.bars.size() + 1
-  bar = Bar { shop_id, grade, diameter, length, uncut_length: length, place, note, listed_at: now }
-
+  bar = bar_steps.listed(shop_id, details, now)
   db.bars.insert(number, bar)
   tell_of_bar(edit db, edit tx, number, none, bar)
   number
@@ -106,10 +105,8 @@ export mutation correct(
   saved = access.bar_to_change(db, user, number)
   if saved.length == 0 { fail calls.invalid("This bar has been used up.") }
   details = change.over(details_of(saved))
-  BarDetails { grade, diameter, length, place, note } = details
   if not saved.cuts.is_empty() { check_keeps_promises(saved, details) }
-  uncut_length = if saved.cuts.is_empty() { length } else { saved.uncut_length }
-  bar = Bar { ..saved, grade, diameter, length, uncut_length, place, note }
+  bar = bar_steps.corrected(saved, details)
   db.bars.put(number, bar)
   tell_of_bar(edit db, edit tx, number, saved, bar)
   details
@@ -133,7 +130,7 @@ fn check_keeps_promises(bar: Bar, details: BarDetails) {
 }
 
 fn details_of(bar: Bar) -> BarDetails {
-  proved require bar.length > 0
+  require bar.length > 0
 
   Bar { grade, diameter, length, place, note, .. } = bar
   BarDetails { grade, diameter, length, place, note }

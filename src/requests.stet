@@ -9,6 +9,7 @@ import ../share/sizes { Diameter, Length, mm }
 import ./access { Dealing }
 import ./attendance { is_attended }
 import ./bar_rows { Bar, Cut }
+import ./bar_steps
 import ./need_spec { is_rival, is_withdrawn_for }
 import ./need_steps
 import ./news_mail { News }
@@ -18,7 +19,7 @@ import ./request_rows { Ask, Purpose, Request, Status }
 import ./request_spec { is_agreed, is_as_asked, is_untouched, may_agree, may_ask, saved_request }
 import ./state { State }
 
-// So the `where` on `Bar` is proved here, and doesn't wait to be caught at run time.
+// So code that could break the `where` on `Bar` has to go in bar_steps.stet, where it's proved.
 must only panic explicitly
 
 pub type Reply = bar_rows.Note
@@ -143,7 +144,7 @@ export mutation agree(user: User, now: Now, edit db: State, edit tx: Tx, id: Tex
   Split { piece, sawn_away, remainder } =
     split_or_refuse(db, access.member(db, user), dealing.request.ask, bar)
   cut = Cut { request_id: id, piece, sawn_away, at: now }
-  db.bars.put(number, Bar { ..bar, length: remainder, cuts: bar.cuts + [cut] })
+  db.bars.put(number, bar_steps.with_cut(bar, cut, remainder))
   move_on(edit db, dealing, :agreed, reply, now)
   if dealing.request.ask.need_id is some(need_id) {
     need_steps.move_on(edit db, need_id, :open, :met(id))
