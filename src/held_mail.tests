@@ -1,11 +1,14 @@
 // Mail that can't be sent for a while, because the relay is down or a setting is wrong.
-import server/scenarios { checkpoint, day, set_peer, start, wait }
-import ./crew { post_of }
+import server/scenarios { checkpoint, day, kill, mail_relay_address, set_peer, start, wait }
+import ./account { signed_in }
+import ./crew { hired, post_of }
 import ./main { play }
-import ./mills { Neighbors, ask_for, asking, deal, neighbors }
+import ./mills { Neighbors, ask_for, asking, deal, list_bar, neighbors }
+import ./needs { saving }
 import ./news_mail { first_lines_to }
 import ./retiring { retiring_of }
-import ./stand_ins { mailed }
+import ./stand_ins { mailed, set_disabled }
+import ./requests
 
 with scenarios
 
@@ -55,5 +58,94 @@ test "a warning outlasts a month's outage and a wrong setting, and finds the sho
     set_peer("smtp", :ok)
     wait(1h)
     expect mailed(since) == ["sam"] and first_lines_to("sam", since) == [warning]
+  })
+}
+
+// ## Every kind of mail, and of trouble
+
+table Trouble | setting: Str {
+  outage      | ""
+  no_sender   | "MAIL_FROM="
+  bad_sender  | "MAIL_FROM=the exchange"
+  no_relay    | "SMTP="
+  bad_relay   | "SMTP=no port"
+  no_links    | "SITE_URL="
+  bad_links   | "SITE_URL=no address"
+  bad_login   | "SMTP_LOGIN=no password"
+}
+
+fn begin(trouble: Trouble) {
+  if trouble is :outage { set_peer("smtp", :down) } else { start([trouble.setting]) }
+}
+
+fn put_right() {
+  set_peer("smtp", :ok)
+  start([
+    "SMTP={mail_relay_address("smtp")}",
+    "SMTP_LOGIN=",
+    "MAIL_FROM=app@example.com",
+    "SITE_URL=https://app.example",
+  ])
+}
+
+// Warnings and staff notices have to arrive. The rest is given up after three days.
+test "whatever holds mail up, each kind is sent once afterward, unless it's been given up" {
+  set_time_limit(5m)
+  trouble = Trouble.all[each(0..Trouble.all.size)]
+  (was_held_already, hours) = each((false, 70), (true, 70), (false, 80), (true, 80))
+  play(() => {
+    Neighbors { kay, eve, sam, mia } = with_collected_piece()
+    (_, _, admin) = (hired(eve, "ned"), sam.send(saving()), signed_in("admin"))
+    (agreed, declined) = (ask_for(mia, 1, 100), ask_for(mia, 3, 100))
+    kay.send(Server.requests.agree(agreed, ""))
+    wait(1m)
+
+    since = checkpoint()
+    begin(if was_held_already { :outage } else { trouble })
+    kay.send(retiring_of(kay, 1))
+    kay.send(Server.requests.decline(declined, ""))
+    _ = [ask_for(mia, 3, 200)]
+    _ = list_bar(kay, 80, 610)
+    admin.send(Server.crew.set_job(post_of(eve, "ned"), :storekeeper))
+    wait(1m)
+    kill()
+    start([])
+    begin(trouble)
+    wait(1h * hours)
+    expect trouble is :outage or since.was_logged("mail is waiting")
+    put_right()
+    wait(1h)
+
+    lasting: List<Text> = ["eve", "mia", "ned"]
+    all: List<Text> = ["eve", "kay", "mia", "mia", "mia", "ned", "sam"]
+    expect mailed(since) == if hours < 72 { all } else { lasting }
+    expect first_lines_to("mia", since).has(warning)
+  })
+}
+
+type Person = mia | sam | sue
+
+// Mia collected the piece, and Sam and Sue keep her shop's store. Each step disables one of them,
+// or enables them again.
+test "a held-up warning goes to whoever is there once mail works, whoever came and went before" (
+  steps: [Person; 5],
+) {
+  set_time_limit(5m)
+  play(() => {
+    Neighbors { kay, sam, .. } = with_collected_piece()
+    (_, since) = (hired(sam, "sue", :storekeeper), checkpoint())
+    set_peer("smtp", :down)
+    kay.send(retiring_of(kay, 1))
+    var away = Set<Person>()
+    for person in steps {
+      set_disabled(person.name, not away.has(person))
+      if away.has(person) { away.swap_remove(person) } else { away.add(person) }
+      wait(20m)
+    }
+
+    set_peer("smtp", :ok)
+    wait(1h)
+    there = Person.all.filter(it => not away.has(it)).map(it => Text(it.name))
+    expect mailed(since) == if away.has(:mia) { there } else { ["mia"] }
   })
 }
