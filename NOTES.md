@@ -1,7 +1,7 @@
 # Notes
 
 ## Open questions for the owner
-There are none.
+1. **Should a held-up warning wait if its shop has nobody left to get it?** Today it does. The server can't tell that mail works until the relay takes some, so giving up would lose the warning whenever a storekeeper was disabled for part of an outage. It may therefore reach a storekeeper who comes long afterward. If there's nobody to get it when the bar is retired, nobody is mailed, then or later.
 
 ## Rules that must always hold
 
@@ -23,6 +23,7 @@ There are none.
 - An agreed cut is never undone. Once a bar has one, its grade and diameter are fixed, and it can only get shorter.
 - A retired bar never has a waiting request or an uncollected piece, and is never cut or changed again.
 - Nobody is granted a different grade or diameter from the one that they asked for, or a shorter piece.
+- A shop that collected wrongly described steel gets its warning once mail works, if it has anyone to get it.
 - A mark never changes which bars are suggested, their order, or what can be asked for or agreed.
 - A mark never counts a request between two other shops.
 - A request stops counting in a mark at the moment that it stops waiting.
@@ -73,6 +74,7 @@ There are none.
 - A disabled account keeps its job. While a shop has no storekeeper who can sign in, its bars aren't on the board, suggested, counted in a search or open to new requests, even its own. Its waiting requests stay, and say that nobody can answer. Its bars come back as they were once it has one.
 - A shop's storekeepers are mailed about each new request, and the asker when it's agreed, declined, called off or warned, unless they've left that shop, are disabled or did it themselves. The mail names only the bar.
 - If whoever should get the warning about a collected piece, or word of a bar, has left the shop or is disabled, its storekeepers who can sign in are mailed instead, apart from one who did it. That includes mail that was held up. If it has none, nobody is mailed.
+- The warning about a collected piece is tried until the relay takes it, and goes to whoever should get it by then. That includes one that an earlier release gave up in its last 30 days.
 - Disabling someone mails nobody.
 - Mail about a request that was held up isn't sent to someone who has since left the shop or stopped being the storekeeper that was asked, and doesn't say that a piece is agreed once it has been called off.
 - When staff or admins let in, turn away, remove or change the job of somebody at a shop whose store they don't keep, each machinist and storekeeper that it had just before is mailed who did what to whom, with both addresses. That includes anyone who is disabled or has since gone. This mail is tried until the relay takes it.

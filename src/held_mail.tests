@@ -149,3 +149,19 @@ test "a held-up warning goes to whoever is there once mail works, whoever came a
     expect mailed(since) == if away.has(:mia) { there } else { ["mia"] }
   })
 }
+
+// A full mailbox or a sending limit can be worded as a refusal.
+test "a warning that the relay refuses is tried again, and each storekeeper gets one" {
+  play(() => {
+    Neighbors { kay, sam, .. } = with_collected_piece()
+    (_, since) = (hired(sam, "sue", :storekeeper), checkpoint())
+    set_disabled("mia", true)
+    set_peer("smtp", :status(550))
+    kay.send(retiring_of(kay, 1))
+    wait(30m)
+    expect mailed(since).is_empty()
+    set_peer("smtp", :ok)
+    wait(1h)
+    expect mailed(since) == ["sam", "sue"]
+  })
+}

@@ -2,14 +2,17 @@
 // bar it's about, and leaves the rest to the page, which knows who may still see that.
 import error
 import json { Json }
+import logging
 import smtp
 import server/backend { Tx }
 import server/jobs
 import server/mail
+import server/rules
 import ./access { Side }
-import ./mail_settings { Mailer }
+import ./mail_settings
 import ./stand_ins { Addressee }
 import ./state { database, State }
+import ./warning_mail { Warning }
 
 pub type News =
   | asked
@@ -21,8 +24,8 @@ pub type News =
   | retired_once_agreed
   | retired_once_collected
 
-// A letter that an earlier release queued has no request id. The last two fields are an
-// Addressee's.
+// A letter that an earlier release queued may have no request id, or may be the warning about a
+// collected piece. The last two fields are that warning's.
 data Letter {
   user_id: Text,
   news: News,
@@ -34,8 +37,10 @@ data Letter {
 
 Letter is Json { is_saved = true }
 
-fn Letter.addressee(self) -> Addressee {
-  Addressee { user_id: @user_id, is_stand_in: @is_stand_in, passed_over: @passed_over }
+fn Letter.as_warning(self) -> Warning? {
+  if @news is not :retired_once_collected { return none }
+  to = Addressee { user_id: @user_id, is_stand_in: @is_stand_in, passed_over: @passed_over }
+  Warning { request_id: try @request_id, bar_number: @bar_number, to }
 }
 
 data Letters {}
@@ -52,48 +57,33 @@ pub fn tell(edit tx: Tx, user_id: Str, news: News, request_id: Str, bar_number: 
   }
 }
 
-// A collected piece may be in a mill by now, so its shop is warned even if its asker has gone.
-pub fn warn_of_collected(db: State, edit tx: Tx, asker_id: Str, request_id: Str, bar_number: Int) {
-  for to in stand_ins.addressees(db, tx, asking_shop_id(db, request_id), asker_id) {
-    add_warning(edit tx, to, request_id, bar_number)
-  }
-}
-
-fn add_warning(edit tx: Tx, to: Addressee, request_id: Str, bar_number: Int) {
-  Addressee { user_id, is_stand_in, passed_over } = to
-  letter = Letter {
-    user_id,
-    news: :retired_once_collected,
-    bar_number,
-    request_id,
-    is_stand_in,
-    passed_over,
-  }
-
-  Letters {}.add(edit tx, user_id, letter)
-}
-
-fn asking_shop_id(db: State, request_id: Str) -> Text {
-  db.requests.get(request_id)?.owner else panic("a request is never removed")
-}
-
-type Outcome = done | pass_on(request_id: Text)
-
 // Sends the mail until the server stops.
 pub fn send_all() {
   Letters {}.run(database, :one_peer, job => send(job.value, job.idempotency_key), save)
 }
 
-fn save(edit db: State, edit tx: Tx, letter: Letter, outcome: Outcome) {
-  :pass_on(id) = outcome else return
-  for to in letter.addressee().or_stand_ins(db, asking_shop_id(db, id)) {
-    add_warning(edit tx, to, id, letter.bar_number)
+fn save(edit _db: State, edit tx: Tx, letter: Letter, _sent: ()) {
+  if letter.as_warning() is some(warning) { warning_mail.add(edit tx, warning) }
+}
+
+// `save` moves an earlier release's warnings to their own queue, but isn't called for those that it
+// gave up.
+pub fn revive_warnings_at_start() {
+  queued = database.jobs()
+  most = queued.count(Letters {}) + queued.count_given_up(Letters {})
+  database.change(rules.no_caller(), (_, tx) => {
+    for job in queued.stuck(Letters {}, most: most) {
+      warning = job.value.as_warning() else continue
+      if Letters {}.cancel(edit tx, job) { warning_mail.add(edit tx, warning) }
+    }
+  }) catch e {
+    logging.warn("couldn't look for warnings that an earlier release gave up: {e}")
   }
 }
 
-fn subject_of(letter: Letter) -> Text {
-  bar: Text = "bar {letter.bar_number}"
-  match letter.news {
+fn subject_of(news: News, bar_number: Int) -> Text {
+  bar: Text = "bar {bar_number}"
+  match news {
     :asked => "You've been asked for a length of {bar}"
     :asked_urgently => "A stopped mill needs a length of {bar}"
     :agreed => "Your piece of {bar} has been agreed"
@@ -122,24 +112,27 @@ fn still_holds(db: State, letter: Letter) -> Bool {
   not (letter.news is :agreed and status is :called_off)
 }
 
-fn send(letter: Letter, key: Str) -> Outcome {
-  // The server has already logged what's wrong with these settings, when it started.
-  (mailer, site_url) = (mail_settings.mailer(), mail_settings.site_url()) catch _ { return :done }
-  member = database.members().get(letter.user_id) else return :done
-  db = database.state()
-  if letter.news is :retired_once_collected and letter.request_id is some(id) {
-    if not letter.addressee().is_there(db, asking_shop_id(db, id)) { return :pass_on(id) }
-  } else if member.disabled or not still_holds(db, letter) {
-    return :done
-  }
-
-  link: Href = "{site_url}/requests?show={tray_for(letter.news)}"
-  deliver(mailer, member.name, subject_of(letter), "{subject_of(letter)}.\n\n{link}\n", key)
-  :done
+fn send(letter: Letter, key: Str) {
+  if letter.as_warning() is not none { return }
+  member = database.members().get(letter.user_id) else return
+  if member.disabled or not still_holds(database.state(), letter) { return }
+  deliver_news(member.name, letter.news, letter.bar_number, key)
 }
 
-// Call this in a job's handler.
-pub fn deliver(mailer: Mailer, to: Str, subject: Str, text: Str, key: Str) {
+// Call these in a job's handler. They fail while a setting for mail is wrong, as they do in an
+// outage, so the job is tried again.
+pub fn deliver_news(to: Str, news: News, bar_number: Int, key: Str) {
+  subject = subject_of(news, bar_number)
+  link: Href = "{site_url()}/requests?show={tray_for(news)}"
+  deliver(to, subject, "{subject}.\n\n{link}\n", key)
+}
+
+pub fn site_url() -> Href {
+  mail_settings.site_url() catch e { fail held_up_by(e) }
+}
+
+pub fn deliver(to: Str, subject: Str, text: Str, key: Str) {
+  mailer = mail_settings.mailer() catch e { fail held_up_by(e) }
   address = smtp.Address.parse_international(to) else fail jobs.give_up(error.other("bad address"))
   message = smtp.Mail {
     sender: smtp.Mailbox { name: "Steel Offcut Exchange", address: mailer.sender },
@@ -149,4 +142,8 @@ pub fn deliver(mailer: Mailer, to: Str, subject: Str, text: Str, key: Str) {
   }
 
   jobs.require_sent(mail.try_send_smtp(mailer.relay, key, message))
+}
+
+fn held_up_by(wrong_setting: error.Error) -> error.Error {
+  error.other("mail is waiting until a setting is put right: {wrong_setting}")
 }

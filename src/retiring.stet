@@ -11,6 +11,7 @@ import ./request_rows { Request }
 import ./request_spec { is_closed_with_warning, is_untouched, may_answer, relies_on }
 import ./shop_rows { Worker }
 import ./state { State }
+import ./warning_mail
 
 // What the storekeeper confirms. `touched` is a count of requests.
 pub data Retirement { number: Int, touched: Int }
@@ -79,7 +80,7 @@ export mutation retire(user: User, now: Now, edit db: State, edit tx: Tx, seen: 
 
     prove is_closed_with_warning(old db, db, id) and may_answer(old db, user.id, id)
     if news is :retired_once_collected {
-      news_mail.warn_of_collected(db, edit tx, request.ask.asker_id, id, number)
+      warning_mail.tell(db, edit tx, request.ask.asker_id, id, number)
     } else {
       news_mail.tell(edit tx, request.ask.asker_id, news, id, number)
     }

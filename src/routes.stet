@@ -18,6 +18,7 @@ import ./shops
 import ./staff_mail
 import ./state { database }
 import ./to_do
+import ./warning_mail
 import ./word_of_bars
 
 // To keep one user from filling the server, add `calls_per_tenant` (`stet doc OVERLOAD`).
@@ -47,6 +48,7 @@ pub fn add(edit router: backend.Router) {
   router.background(() => account_mail.send_links(database))
   router.background(() => news_mail.send_all())
   router.background(() => staff_mail.send_all())
+  router.background(() => warning_mail.send_all())
   router.background(() => word_of_bars.send_all())
 }
 

@@ -5,7 +5,6 @@ import server/backend { Tx }
 import server/jobs
 import ./account
 import ./crew { Job, Post }
-import ./mail_settings { Mailer }
 import ./news_mail
 import ./state { database, State }
 
@@ -65,22 +64,20 @@ fn plain_line(text: Str) -> Text {
   line
 }
 
-// Sends the mail until the server stops. It's never given up, and waits while the settings for mail
-// are wrong, which the server logs when it starts.
+// Sends the mail until the server stops. It's never given up.
 pub fn send_all() {
-  mailer = mail_settings.mailer() catch _ { return }
   Notices {}.run_calls(
     database,
     :one_peer,
-    job => send(mailer, job.value, job.idempotency_key),
+    job => send(job.value, job.idempotency_key),
     options: jobs.Options { give_up: :not_ever },
   )
 }
 
 // This doesn't ask whether they're disabled or have left the shop, since staff can bring that
 // about.
-fn send(mailer: Mailer, notice: Notice, key: Str) {
+fn send(notice: Notice, key: Str) {
   member = database.members().get(notice.user_id) else return
   text: Text = "{notice.text}\n\nYou're being told because you worked there at the time.\n"
-  news_mail.deliver(mailer, member.name, "Staff have changed your shop's people", text, key)
+  news_mail.deliver(member.name, "Staff have changed your shop's people", text, key)
 }

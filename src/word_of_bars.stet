@@ -7,7 +7,6 @@ import ../share/searches { Search }
 import ./access { OpenNeed }
 import ./attendance { is_attended }
 import ./bar_rows { Bar }
-import ./mail_settings
 import ./news_mail
 import ./ranking { Candidate }
 import ./stand_ins { Addressee }
@@ -78,18 +77,13 @@ pub fn send_all() {
 }
 
 fn send(word: Word, key: Str) -> Outcome {
-  // The server has already logged what's wrong with these settings, when it started.
-  (mailer, site_url) = (mail_settings.mailer(), mail_settings.site_url()) catch _ {
-    return :dropped
-  }
-
   member = database.members().get(word.to.user_id) else return :dropped
   db = database.state()
   need = access.open_need(db, word.need_id) else return :dropped
   if not word.to.is_there(db, need.shop_id) { return :pass_on }
   subject: Text = "Bar {word.bar_number} would do for a shaft that your shop needs"
-  link: Href = "{site_url}/needs/{word.need_id}"
-  news_mail.deliver(mailer, member.name, subject, "{subject}.\n\n{link}\n", key)
+  link: Href = "{news_mail.site_url()}/needs/{word.need_id}"
+  news_mail.deliver(member.name, subject, "{subject}.\n\n{link}\n", key)
   :sent
 }
 
