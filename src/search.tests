@@ -142,7 +142,7 @@ test "several grades share one list of twenty, and the counts cover them all" {
   })
 }
 
-fn name_grade(tab: BrowserTab, label: Str) {
+pub fn name_grade(tab: BrowserTab, label: Str) {
   tab.type("Other grades", label)
   tab.click(css("[role=option]", text: label))
 }
