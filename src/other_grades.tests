@@ -1,8 +1,9 @@
 // Text that's left in the Other grades field when Find bars is pressed.
 import test_tabs { BrowserTab, css }
 import server/scenarios
+import ../share/grades { Grade }
 import ./main { play }
-import ./mills { neighbors }
+import ./mills { neighbors, two_mills }
 import ./search { name_grade }
 import ./needs
 
@@ -77,5 +78,42 @@ test "a typed grade is refused if it's a fourth, and doesn't count if it's a rep
     expect tab.address() == en24_search
     find_with(tab, "en9")
     expect tab.texts(css(".suggestion a")) == ["EN19 Ø80 × 650 mm"]
+  })
+}
+
+type Picks = Int where 0 <= it <= 3
+type Spelling = exact | lower_case | spaced | cut_short | extended | blank
+
+test "a search uses just the grades that its form shows, or says why it didn't run" (
+  grade: Grade,
+  spelling: Spelling,
+  picks: Picks,
+) {
+  set_time_limit(5m)
+  picked = [Grade.en9, :en31, :ss_304][..picks]
+  typed: Text = match spelling {
+    :exact => grade.label
+    :lower_case => grade.label.lower_ascii()
+    :spaced => "  {grade.label}\u{a0}"
+    :cut_short => grade.label[1..]
+    :extended => "{grade.label} EN8"
+    :blank => "  "
+  }
+
+  play(() => {
+    address = Text(en24_search) + picked.map(it => "&also={it.name}").join("")
+    tab = two_mills().mia.open_tab(address)
+    find_with(tab, typed)
+    shown = Grade.all.filter(it => picked.has(it) or (it == grade and spelling is not :blank))
+    others = shown.filter(it => it != :en24)
+    if spelling is :cut_short | :extended or others.size > 3 {
+      why = if spelling is :cut_short | :extended { pick_from_list } else { "Name up to three" }
+      expect tab.has_text(css("form"), why)
+      expect tab.address() == address and tab.value("Other grades") == typed
+    } else {
+      expect tab.address() == Text(en24_search) + others.map(it => "&also={it.name}").join("")
+      expect Grade.all.filter(it => is_picked(tab, it.label)) == others
+      expect tab.value("Other grades") == ""
+    }
   })
 }
