@@ -16,6 +16,7 @@
 
 ### Steel
 - A bar is suggested or granted for a shaft only in a grade that the asker named, and only if its diameter and length both cover the shaft plus its allowance.
+- A search uses every grade that its form shows and no other, or says why it didn't run.
 - The bar from which the least metal would be shaved away comes first.
 - Every piece that's sawn off takes the length that was asked for and the width of the owning shop's saw. The remainder stays listed at its new size.
 - Two requests are never granted from the same length of metal. Each has a cut of its own, and a bar's cuts never add up to more than the bar.
@@ -49,6 +50,7 @@
 - Sizes are in millimeters, to a hundredth. Diameters go up to 1,000 mm, lengths to 12,000 mm, allowances to 500 mm, and a saw's width from 0.1 to 20 mm.
 - If a bar covers the length that's asked for, but has no room for the blade as well, nothing is sawn and the asker gets the whole bar.
 - A grade is picked from a fixed list, and matches only itself. A search may name up to three other grades, and the app never adds one. A repeat, or the shaft's own grade, doesn't count, and a fourth is refused.
+- When Find bars is pressed, text that's left in Other grades counts as picked if it's a grade's whole name, whatever its case or the spaces around it. Spaces alone count as nothing. Any other text stops the search, and stays there with a message. Enter in that field picks the grade that its list highlights.
 - A bar of another grade is marked so. Its request shows the shaft in that bar's grade, so the supplier doesn't learn the first choice.
 - There are no prices. Shops settle that by phone.
 - An allowance is the total that's added to the diameter or the length, and isn't per side or per end.

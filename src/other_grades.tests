@@ -81,17 +81,10 @@ test "a typed grade is refused if it's a fourth, and doesn't count if it's a rep
   })
 }
 
-type Picks = Int where 0 <= it <= 3
 type Spelling = exact | lower_case | spaced | cut_short | extended | blank
 
-test "a search uses just the grades that its form shows, or says why it didn't run" (
-  grade: Grade,
-  spelling: Spelling,
-  picks: Picks,
-) {
-  set_time_limit(5m)
-  picked = [Grade.en9, :en31, :ss_304][..picks]
-  typed: Text = match spelling {
+fn spelled(grade: Grade, spelling: Spelling) -> Text {
+  match spelling {
     :exact => grade.label
     :lower_case => grade.label.lower_ascii()
     :spaced => "  {grade.label}\u{a0}"
@@ -99,21 +92,36 @@ test "a search uses just the grades that its form shows, or says why it didn't r
     :extended => "{grade.label} EN8"
     :blank => "  "
   }
+}
 
+fn address_with(others: [Grade]) -> Text {
+  Text(en24_search) + others.map(it => "&also={it.name}").join("")
+}
+
+// Each grade is typed in each way, after none, one, two or three have been picked.
+test "a search uses just the grades that its form shows, or says why it didn't run" {
+  set_time_limit(5m)
+  spelling = Spelling.all[each(0..Spelling.all.size)]
   play(() => {
-    address = Text(en24_search) + picked.map(it => "&also={it.name}").join("")
-    tab = two_mills().mia.open_tab(address)
-    find_with(tab, typed)
-    shown = Grade.all.filter(it => picked.has(it) or (it == grade and spelling is not :blank))
-    others = shown.filter(it => it != :en24)
-    if spelling is :cut_short | :extended or others.size > 3 {
-      why = if spelling is :cut_short | :extended { pick_from_list } else { "Name up to three" }
-      expect tab.has_text(css("form"), why)
-      expect tab.address() == address and tab.value("Other grades") == typed
-    } else {
-      expect tab.address() == Text(en24_search) + others.map(it => "&also={it.name}").join("")
-      expect Grade.all.filter(it => is_picked(tab, it.label)) == others
-      expect tab.value("Other grades") == ""
+    tab = two_mills().mia.open_tab("/")
+    for grade in Grade.all {
+      picked = [Grade.en9, :en31, :ss_304][..(Int(grade) + Int(spelling)) % 4]
+      tab.visit("{address_with(picked)}")
+      find_with(tab, spelled(grade, spelling))
+      shown = Grade.all.filter(it => picked.has(it) or (it == grade and spelling is not :blank))
+      others = shown.filter(it => it != :en24)
+      is_unclear = spelling is :cut_short | :extended
+      if is_unclear or others.size > 3 {
+        expect tab.has_text(
+          css("form"),
+          if is_unclear { pick_from_list } else { "Name up to three" },
+        )
+        expect tab.address() == address_with(picked)
+        expect tab.value("Other grades") == spelled(grade, spelling)
+      } else {
+        expect tab.address() == address_with(others) and tab.value("Other grades") == ""
+        expect Grade.all.filter(it => is_picked(tab, it.label)) == others
+      }
     }
   })
 }
