@@ -1,9 +1,13 @@
 // The search box above the board, a rack and past requests.
 import test_tabs { BrowserTab, css }
 import server/scenarios
+import ../share/sizes { Diameter, Length, Millimeters }
+import ./bars { BarDetails }
 import ./main { play }
-import ./mills { Neighbors, asking, deal, list_bar, neighbors }
+import ./mills { Mills, Neighbors, asking, deal, list_bar, neighbors, two_mills }
+import ./needs { asking_for, saving }
 import ./retiring { retiring_of }
+import ./requests
 
 with scenarios, test_tabs
 
@@ -37,5 +41,103 @@ test "History finds just the pieces of the bar that a mail names" {
     expect tab.has_text(css("tbody"), "EN8 Ø90 × 400 mm from bar 1")
     expect found(tab, "bar 4") == [4] and tab.is_visible("The bar was wrongly described.")
     expect found(tab, "bar 2").is_empty() and tab.has_text(css("main"), "No results")
+  })
+}
+
+// ## Every row of every table
+
+type Screen = board | rack | history | need
+
+// Kay has twelve bars, whose sizes and places have each other's numbers in them. Mia has asked for
+// 610 mm of each, for one need. Kay has declined the even ones, and Mia has withdrawn the rest.
+fn open_twelve(screen: Screen) -> BrowserTab {
+  Mills { kay, mia, .. } = two_mills()
+  need = mia.send(saving("Tie bar 2"))
+  for number in 1..=12 {
+    _ = kay.send(Server.bars.add(BarDetails {
+      grade: if number % 2 == 0 { :en8 } else { :aisi_1045 },
+      diameter: diameter_of(number),
+      length: length_of(number),
+      place: if number == 5 { "Shelf M" } else { "Shelf 1" },
+    }))
+
+    id = mia.send(asking_for(mia, need, number))
+    if number % 2 == 0 {
+      kay.send(Server.requests.decline(id, "Try bar {13 - number}"))
+    } else {
+      mia.send(Server.requests.withdraw(id))
+    }
+  }
+
+  match screen {
+    :board => mia.open_tab("/bars")
+    :rack => kay.open_tab("/rack")
+    :history => kay.open_tab("/requests?show=history")
+    :need => mia.open_tab("/needs/{need}")
+  }
+}
+
+fn diameter_of(number: Int) -> Diameter { Millimeters(93 - number) + 0.5 }
+fn length_of(number: Int) -> Length { Millimeters(1013 - number) }
+
+test "each table finds every row by its sizes, and just that row by its bar" {
+  set_time_limit(2m)
+  screen = Screen.all[each(0..Screen.all.size)]
+  play(() => {
+    tab = open_twelve(screen)
+    for number in 1..=12 {
+      for search in ["bar {number}", " BAR  {number} ", "Bar{number}", "bar 0{number}"] {
+        expect found(tab, search) == [number]
+      }
+
+      (diameter, length) = ("Ø{93 - number}.5", "{1013 - number} mm")
+      for search in if screen is :board | :rack {
+        [copy diameter, "{diameter} mm", length]
+      } else {
+        [copy diameter, "{diameter} mm", "{diameter} × 610 mm"]
+      } {
+        expect found(tab, search) == [number]
+      }
+    }
+
+    for search in ["bar 0", "bar 13", "bar 99999999999999999999"] {
+      expect found(tab, search).is_empty() and tab.has_text(css("main"), "No results")
+    }
+
+    expect found(tab, "").size == 12
+  })
+}
+
+test "a search for a bar keeps to the filters" {
+  screen = Screen.all[each(0..Screen.all.size)]
+  (column, value) = if screen is :board | :rack {
+    ("Grade", "EN8")
+  } else {
+    ("Outcome", "Declined")
+  }
+
+  play(() => {
+    tab = open_twelve(screen)
+    tab.click("Filter by {column}")
+    tab.click(css("label", showing: value))
+    tab.press("escape")
+    expect found(tab, "bar 1").is_empty() and found(tab, "bar 2") == [2]
+    expect found(tab, "") == [2, 4, 6, 8, 10, 12]
+    _ = found(tab, "bar 1")
+    tab.click("Reset")
+    expect tab.count(css("tbody a")) == 12
+  })
+}
+
+test "any other search finds neither more nor less for a row's units and number" {
+  screen = each(Screen.rack, :history)
+  play(() => {
+    tab = open_twelve(screen)
+    if screen is :rack {
+      expect found(tab, "shelf m") == [5] and found(tab, "bar 12 en8") == [12]
+    } else {
+      expect found(tab, "try bar 11") == [2] and found(tab, "tie bar 2").size == 12
+      expect found(tab, "12").is_empty()
+    }
   })
 }
