@@ -80,6 +80,7 @@
 - Disabling someone mails nobody.
 - Mail about a request that was held up isn't sent to someone who has since left the shop or stopped being the storekeeper that was asked, and doesn't say that a piece is agreed once it has been called off.
 - When staff or admins let in, turn away, remove or change the job of somebody at a shop whose store they don't keep, each machinist and storekeeper that it had just before is mailed who did what to whom, with both addresses. That includes anyone who is disabled or has since gone. This mail is tried until the relay takes it.
+- On the board, on Our rack and in a table of past requests, "bar" and a number, in any case and with nothing else, lists just that bar's rows, within any filters. Any other search lists the rows that have each of its words, even as part of a longer one. It finds a size as the row writes it, such as "Ø80 mm", but not a weight or a mark.
 - Open requests are listed with stopped mills first, and then the oldest. A storekeeper may agree to them in any order.
 - Any search can be saved as a need. A shop's list has its open and met needs first. Within those, and within the rest, stopped mills come first, and then the oldest.
 - Agreeing to one of a need's requests meets the need, and withdraws its other waiting requests with no mail. Cancelling it withdraws them too. The asking shop sees why, and a supplier sees an ordinary withdrawn request.

@@ -1,9 +1,10 @@
 // The requests that are over.
 import fields
 import locale
-import extra/data_table { DataTable }
+import extra/data_table { DataTable, Query }
 import ../../src/request_lists { Cause, ShownRequest, Status }
 import ./steel_text { kg, stock_name }
+import ./table_search { BarSearch }
 
 pub data PastRequest {
   id: Text,
@@ -17,6 +18,7 @@ pub data PastRequest {
   cause: Text,
   reply: Text,
   ended: Moment,
+  found_by: Text,
 }
 
 pub PastRequest is fields.Fields
@@ -35,7 +37,7 @@ table cause_text(cause: Cause) -> Str {
   :need_cancelled => "The need was cancelled."
 }
 
-fn to_row(request: ShownRequest) -> PastRequest {
+fn to_row(request: ShownRequest, for_bar: BarSearch?) -> PastRequest {
   PastRequest {
     id: request.id,
     steel: stock_name(request.piece),
@@ -48,6 +50,7 @@ fn to_row(request: ShownRequest) -> PastRequest {
     cause: request.cause.map(it => cause_text(it)) else "",
     reply: request.reply,
     ended: request.updated_at,
+    found_by: for_bar?.text else "",
   }
 }
 
@@ -75,8 +78,11 @@ pub view History() {
 
 // `requests` is none while they're loading.
 pub view PastRequests(requests: List<ShownRequest>?) {
+  var query = Query {}
+  live for_bar = table_search.for_bar(@query.search)
+  live kept = requests.map(all => all.filter(it => table_search.keeps(@for_bar, it.bar_number)))
   live columns = [
-    data_table.column("steel", "Steel", cell_class: "wrap", also_shows: ["purpose"]),
+    data_table.column("steel", "Steel", cell_class: "wrap", also_shows: ["purpose", "found_by"]),
     data_table.column("supplier", "From", cell_class: "wrap"),
     data_table.column("asker", "For", cell_class: "wrap"),
     data_table.column("outcome", "Outcome", filter: true, cell_class: "wrap", also_shows: [
@@ -87,10 +93,12 @@ pub view PastRequests(requests: List<ShownRequest>?) {
     data_table.column("ended", "Date"),
   ]
   live table = data_table.table(
-    requests.map(all => all.map(to_row)),
+    @kept.map(all => all.map(it => to_row(it, @for_bar))),
     row => row.id,
     @columns,
+    @query,
     default_sort: "-ended",
+    on.query: @query = value,
   )
 
   <DataTable table={@table} label="Past requests" empty="No request has ended yet.">
