@@ -3,6 +3,7 @@ import contextlib
 import http.client
 import json
 import os
+import re
 import socket
 import subprocess
 import time
@@ -37,6 +38,21 @@ class Person:
 
     def sign_in(self):
         self.call("account/sign_in", email=self.email, password=PASSWORD)
+        return self
+
+    def join(self, name, log_path):
+        """The server has to be printing its mail, as it does with SMTP=log."""
+        details = {"name": name, "email": self.email, "password": PASSWORD}
+        with open(log_path) as log:
+            log.read()
+            self.call("account/join", **details, code=None)
+            printed, deadline = "", time.monotonic() + 30
+            while not (code := re.search(r"Your code to join.*\n.* (\S+)\n", printed)):
+                assert time.monotonic() < deadline, printed
+                time.sleep(0.02)
+                printed += log.read()
+
+        self.call("account/join", **details, code=code[1])
         return self
 
     def call(self, export, **arguments):
