@@ -2,6 +2,7 @@
 import contextlib
 import json
 import os
+import select
 import shutil
 import subprocess
 import sys
@@ -35,8 +36,7 @@ def opened_tab():
 class Tab:
     def __init__(self, browser):
         self.browser, self.sent, self.unread, self.session = browser, 0, b"", {}
-        target = self.send("Target.createTarget", url="about:blank")
-        self.session = self.send("Target.attachToTarget", **target, flatten=True)
+        self.target = None
 
     def send(self, method, **params):
         self.sent += 1
@@ -45,7 +45,8 @@ class Tab:
         self.browser.stdin.flush()
         while True:
             while b"\0" not in self.unread:
-                more = self.browser.stdout.read1()
+                assert select.select([self.browser.stdout], [], [], 30)[0], f"No answer: {method}"
+                more = os.read(self.browser.stdout.fileno(), 1 << 20)
                 assert more, "Chromium has stopped"
                 self.unread += more
 
@@ -70,15 +71,21 @@ class Tab:
         self.wait_until("text => document.body?.innerText.includes(text)", text)
 
     def visit(self, person, path):
+        """Closes the last page first, so that nothing is read from that by mistake."""
+        self.session = {}
+        if self.target:
+            self.send("Target.closeTarget", **self.target)
+        self.target = self.send("Target.createTarget", url="about:blank")
+        self.session = self.send("Target.attachToTarget", **self.target, flatten=True)
         site = f"http://127.0.0.1:{person.port}"
-        self.send("Page.navigate", url="about:blank")
         for cookie in person.cookies:
             name, value = cookie.split("=", 1)
             self.send("Network.setCookie", url=site, name=name, value=value)
         self.send("Page.navigate", url=site + path)
 
     def click(self, label):
-        """Presses the first button or tab whose text or label begins with that."""
+        """Presses the first button whose text or label begins with that."""
+        time.sleep(0.5)  # The page ignores a press on what has only just been drawn.
         self.wait_until("""label => {
             const named = it => [it.innerText, it.ariaLabel].some(name => name?.startsWith(label))
             const button = [...document.querySelectorAll("button")].find(named)

@@ -32,6 +32,12 @@ def is_listening(port):
         return probe.connect_ex(("127.0.0.1", port)) == 0
 
 
+class Refused(Exception):
+    def __init__(self, export, status, body):
+        super().__init__(export, status, body)
+        self.message = json.loads(body)["message"]
+
+
 class Person:
     def __init__(self, port, name):
         self.port, self.email, self.cookies = port, f"{name}@example.com", []
@@ -68,7 +74,8 @@ class Person:
             reply = connection.getresponse()
             body = reply.read()
 
-        assert reply.status == 200, (export, reply.status, body)
+        if reply.status != 200:
+            raise Refused(export, reply.status, body.decode())
         if cookies := reply.headers.get_all("set-cookie"):
             self.cookies = [cookie.split(";")[0] for cookie in cookies]
         return json.loads(body)
