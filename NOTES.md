@@ -25,6 +25,7 @@
 - A retired bar never has a waiting request or an uncollected piece, and is never cut or changed again.
 - Nobody is granted a different grade or diameter from the one that they asked for, or a shorter piece.
 - A shop that collected wrongly described steel gets its warning once mail works, if it has anyone to get it.
+- A phone number or a size reads as it was entered, whatever is written beside it.
 - A mark never changes which bars are suggested, their order, or what can be asked for or agreed.
 - A mark never counts a request between two other shops.
 - A request stops counting in a mark at the moment that it stops waiting.
@@ -81,6 +82,7 @@
 - Mail about a request that was held up isn't sent to someone who has since left the shop or stopped being the storekeeper that was asked, and doesn't say that a piece is agreed once it has been called off.
 - When staff or admins let in, turn away, remove or change the job of somebody at a shop whose store they don't keep, each machinist and storekeeper that it had just before is mailed who did what to whom, with both addresses. That includes anyone who is disabled or has since gone. This mail is tried until the relay takes it.
 - On the board, on Our rack and in a table of past requests, "bar" and a number, in any case and with nothing else, lists just that bar's rows, within any filters. Any other search lists the rows that have each of its words, even as part of a longer one. It finds a size as the row writes it, such as "Ø80 mm", but not a weight or a mark.
+- On every screen and in every question, what someone wrote right to left leaves the numbers and words around it in their order. A number inside it, in Arabic's digits too, has its groups from left to right. Any hidden characters in it that set a direction are ignored.
 - Open requests are listed with stopped mills first, and then the oldest. A storekeeper may agree to them in any order.
 - Any search can be saved as a need. A shop's list has its open and met needs first. Within those, and within the rest, stopped mills come first, and then the oldest.
 - Agreeing to one of a need's requests meets the need, and withdraws its other waiting requests with no mail. Cancelling it withdraws them too. The asking shop sees why, and a supplier sees an ordinary withdrawn request.

@@ -1,5 +1,6 @@
 // A shop may make only so many requests of another in 24 hours.
 import calls
+import ../share/direction { isolated }
 import ./access { Member }
 import ./state { State }
 
@@ -29,7 +30,7 @@ pub fn check_may_ask(db: State, asker: Member, supplier_id: Str, now: Moment) {
   wait = (times.last() else panic("they were just counted")) + period - now
   supplier = access.shop(db, asker, supplier_id).name
   fail calls.invalid(
-    "A shop can make {most_requests} requests of another in 24 hours. You can ask {supplier} again in {in_words(wait)}."
+    "A shop can make {most_requests} requests of another in 24 hours. You can ask {isolated(supplier)} again in {in_words(wait)}."
   )
 }
 

@@ -4,6 +4,7 @@ import calls { Seen }
 import server/backend { Now, Tx, User }
 import server/private_rows { Private }
 import ../share/cutting { Shaft, Split, Stock }
+import ../share/direction { isolated }
 import ../share/grades { Grade }
 import ../share/sizes { Diameter, Length, mm }
 import ./access { Dealing }
@@ -82,7 +83,9 @@ pub fn place(
   _ = split_or_refuse(db, viewer, new_ask, bar)
   if not is_attended(db, bar.shop_id) {
     supplier = access.shop(db, viewer, bar.shop_id).name
-    fail calls.invalid("{supplier} has no storekeeper who can sign in, so nobody could answer.")
+    fail calls.invalid(
+      "{isolated(supplier)} has no storekeeper who can sign in, so nobody could answer."
+    )
   }
 
   request_limit.check_may_ask(db, viewer, bar.shop_id, now)

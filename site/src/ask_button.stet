@@ -4,6 +4,7 @@ import editing { Draft }
 import router
 import widgets/dialog
 import ../../share/cutting { Shaft, Split }
+import ../../share/direction { isolated }
 import ../../share/sizes { Length, figure, mm }
 import ../../src/bars { Listing }
 import ../../src/needs { ShownNeed }
@@ -73,7 +74,7 @@ view AskForm(listing: Listing, shaft: Shaft?, need: ShownNeed?, on.ask: Wanted, 
 
   <form edits={edit @draft} key={listing.number} on.submit={await on.ask(form)}>
     <hgroup>
-      <h2>"Ask {listing.shop.name}"</h2>
+      <h2>"Ask {isolated(listing.shop.name)}"</h2>
       <p>"Bar {listing.number} is {stock_name(listing.stock)}."</p>
     </hgroup>
     <SizeField
@@ -85,7 +86,7 @@ view AskForm(listing: Listing, shaft: Shaft?, need: ShownNeed?, on.ask: Wanted, 
       <SplitDrawing stock={listing.stock} split={split}/>
     }
     if need is some(own) {
-      <p>"It's for: {own.purpose}"</p>
+      <p>"It's for: {isolated(own.purpose)}"</p>
     } else {
       <Field
         label="What it's for"

@@ -2,6 +2,7 @@
 import calls
 import locale
 import widgets/dialog
+import ../../share/direction { isolated }
 import ../../share/sizes { mm }
 import ../../src/bars { Listing, PastCut }
 import ../../src/marks
@@ -27,7 +28,7 @@ view BarScreen(number: Int) at "/bars/{number}" in Shell {
     <header>
       <hgroup>
         <h1>{stock_name(@listing.stock)}</h1>
-        <p>"Bar {number} at {@listing.shop.name}, {@listing.shop.town}"</p>
+        <p>"Bar {number} at {isolated(@listing.shop.name)}, {isolated(@listing.shop.town)}"</p>
         <WaitingMark mark={@marks.get(number)}/>
       </hgroup>
       <span class="badge" class.success={@listing.availability is :on_board}>
@@ -97,11 +98,13 @@ view Facts(listing: Listing) {
   <dl class="facts">
     <div><dt>"Weight"</dt><dd>{kg(listing.stock.kilograms())}</dd></div>
     <div><dt>"Saw width"</dt><dd>{mm(listing.shop.saw_width)}</dd></div>
-    <div><dt>"Store phone"</dt><dd>{listing.shop.phone}</dd></div>
+    <div><dt>"Store phone"</dt><dd>{isolated(listing.shop.phone)}</dd></div>
     <div><dt>"Listed"</dt><dd>{locale.moment_date(listing.listed_at)}</dd></div>
-    if not listing.place.is_blank() { <div><dt>"Kept at"</dt><dd>{listing.place}</dd></div> }
+    if not listing.place.is_blank() {
+      <div><dt>"Kept at"</dt><dd>{isolated(listing.place)}</dd></div>
+    }
     if not listing.note.is_blank() {
-      <div class="whole-row"><dt>"Note"</dt><dd>{listing.note}</dd></div>
+      <div class="whole-row"><dt>"Note"</dt><dd>{isolated(listing.note)}</dd></div>
     }
   </dl>
 }

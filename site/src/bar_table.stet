@@ -2,6 +2,7 @@
 import fields
 import extra/data_table { Column, DataTable, Query }
 import ../../share/cutting { Stock }
+import ../../share/direction { isolated }
 import ../../share/sizes { Millimeters, mm }
 import ../../src/bars { Availability, Listing }
 import ../../src/marks { Mark }
@@ -48,7 +49,11 @@ fn to_row(listing: Listing, for_bar: BarSearch?, has_units: Bool) -> BarRow {
     town: listing.shop.town,
     place: listing.place,
     status: availability_name(listing.availability),
-    found_by: if has_units { "{diameter_text(diameter)} {mm(length)}" } else { for_bar?.text else "" },
+    found_by: if has_units {
+      "{diameter_text(diameter)} {mm(length)}"
+    } else {
+      for_bar?.text else ""
+    },
   }
 }
 
@@ -89,7 +94,7 @@ pub view BarTable(
         "diameter" => "{diameter_text(row.diameter)}"
         "length" => "{mm(row.length)}"
         "weight" => "{kg(row.weight)}"
-        else => "{@table.cell_text(row, field)}"
+        else => "{isolated(@table.cell_text(row, field))}"
       }
     }
   </DataTable>

@@ -2,6 +2,7 @@
 import avatar { Avatar }
 import calls
 import widgets/dialog
+import ../../share/direction { isolated }
 import ../../src/crew { Colleague, Job }
 
 table job_title(job: Job) -> Str {
@@ -30,7 +31,7 @@ view CrewRow(colleague: Colleague) {
   fn remove() {
     if @is_waiting
         or await dialog.confirm(
-          "Remove {colleague.name} from the shop?",
+          "Remove {isolated(colleague.name)} from the shop?",
           accept: "Remove",
           is_destructive: true,
         ) {
@@ -41,10 +42,10 @@ view CrewRow(colleague: Colleague) {
   <li>
     <Avatar name={colleague.name}/>
     <div>
-      <strong>{colleague.name}</strong>
+      <strong>{isolated(colleague.name)}</strong>
       " "
       <span class="badge" class.warning={@is_waiting}>{job_title(colleague.post.job)}</span>
-      if colleague.email is some(email) { <small>{email}</small> }
+      if colleague.email is some(email) { <small>{isolated(email)}</small> }
     </div>
     if colleague.may_change {
       <span class="row">

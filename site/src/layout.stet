@@ -4,6 +4,7 @@ import icons { Icon }
 import router
 import widgets/dialog
 import widgets/toasts
+import ../../share/direction { isolated }
 import ../../src/account
 import ../../src/to_do
 import ./sign_in { SignInAgain }
@@ -49,7 +50,7 @@ pub view Shell(children: view()) in Layout {
       <div class="row account">
         <a href="/account" aria-label="Your account">
           <Avatar name={@name}/>
-          <span class="wide-only">{@name}</span>
+          <span class="wide-only">{isolated(@name)}</span>
         </a>
         <button
           class="ghost icon"

@@ -3,6 +3,7 @@ import fields
 import locale
 import extra/data_table { DataTable }
 import widgets/dialog
+import ../../share/direction { isolated }
 import ../../share/sizes { mm }
 import ../../src/marks
 import ../../src/needs { ShownNeed, Status }
@@ -63,7 +64,7 @@ view NeedsScreen() at "/needs" in Shell {
       view cell(row, field) {
         match field {
           "purpose" => {
-            <a class="row-link" href="/needs/{row.id}">{row.purpose}</a>
+            <a class="row-link" href="/needs/{row.id}">{isolated(row.purpose)}</a>
             if row.is_urgent { " " <span class="badge danger">"Mill stopped"</span> }
           }
           "saved" => "{locale.moment_date(row.saved)}"
@@ -96,7 +97,7 @@ view NeedScreen(id: Text) at "/needs/{id}" in Shell {
   <title>{@need.purpose}</title>
   <main class="flow need">
     <header>
-      <hgroup><h1>{@need.purpose}</h1><p>{shaft_name(@need.search)}</p></hgroup>
+      <hgroup><h1>{isolated(@need.purpose)}</h1><p>{shaft_name(@need.search)}</p></hgroup>
       if @need.is_urgent { <span class="badge danger">"Mill stopped"</span> }
       <span class="badge" class.success={@need.status is :met(_) | :finished(_)}>
         {status_name(@need.status)}
@@ -108,7 +109,9 @@ view NeedScreen(id: Text) at "/needs/{id}" in Shell {
     <dl class="facts">
       <div><dt>"For turning"</dt><dd>{mm(@need.search.shaft.turning_allowance)}</dd></div>
       <div><dt>"For cutting"</dt><dd>{mm(@need.search.shaft.cutting_allowance)}</dd></div>
-      <div><dt>"Saved by"</dt><dd>"{@need.saver}, {locale.moment_date(@need.saved_at)}"</dd></div>
+      <div>
+        <dt>"Saved by"</dt><dd>"{isolated(@need.saver)}, {locale.moment_date(@need.saved_at)}"</dd>
+      </div>
     </dl>
     <Requests requests={@requests}/>
     if @found is some(found) {

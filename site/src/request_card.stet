@@ -2,6 +2,7 @@
 import widgets/dialog
 import widgets/relative_time { RelativeTime }
 import ../../share/cutting { Split }
+import ../../share/direction { isolated }
 import ../../share/searches { Search }
 import ../../share/sizes { figure, mm }
 import ../../src/request_lists { ShownRequest }
@@ -23,7 +24,7 @@ pub view RequestCard(
     <Purpose request={request}/>
     if request.is_unattended {
       <p class="alert warning">
-        "Nobody can answer this, since {request.supplier.name} has no storekeeper who can sign in."
+        "Nobody can answer this, since {isolated(request.supplier.name)} has no storekeeper who can sign in."
       </p>
     }
     match request.outlook {
@@ -69,7 +70,7 @@ view Heading(request: ShownRequest, is_incoming: Bool) {
         if request.is_urgent { <span class="badge danger">"Mill stopped"</span> }
       </h3>
       <small>
-        "{if is_incoming { "For" } else { "From" }} {@partner.name}, {@partner.town} · {@partner.phone}"
+        "{if is_incoming { "For" } else { "From" }} {isolated(@partner.name)}, {isolated(@partner.town)} · {isolated(@partner.phone)}"
       </small>
     </div>
     if request.status is :agreed {
@@ -83,13 +84,13 @@ view Heading(request: ShownRequest, is_incoming: Bool) {
 view Purpose(request: ShownRequest) {
   <p>
     <span class="purpose">
-      {request.purpose}
+      {isolated(request.purpose)}
       if request.shaft is some(shaft) {
         ", to finish at Ø{figure(shaft.diameter)} × {mm(shaft.length)}"
       }
     </span>
     <span class="muted">
-      " · {request.asker} asked " <RelativeTime at={request.asked_at} is_past={true}/>
+      " · {isolated(request.asker)} asked " <RelativeTime at={request.asked_at} is_past={true}/>
     </span>
   </p>
 }
@@ -101,7 +102,7 @@ view Agreement(request: ShownRequest, is_incoming: Bool) {
     } else {
       "This piece is yours to collect."
     }
-    if not request.reply.is_blank() { " The storekeeper wrote: “{request.reply}”" }
+    if not request.reply.is_blank() { " The storekeeper wrote: “{isolated(request.reply)}”" }
   </p>
 }
 
@@ -112,7 +113,8 @@ view AnswerForm(request: ShownRequest) {
     length = if request.outlook is some(:fits(split)) { split.piece } else { request.piece.length }
 
     // A new request can slide under the pointer, so this names the one that was pressed.
-    question: Text = "Give {request.asking_shop.name} {mm(length)} of bar {request.bar_number}?"
+    question: Text =
+      "Give {isolated(request.asking_shop.name)} {mm(length)} of bar {request.bar_number}?"
     if await dialog.confirm(
       question,
       detail: "An agreed cut can't be undone.",

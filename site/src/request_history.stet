@@ -2,6 +2,7 @@
 import fields
 import locale
 import extra/data_table { DataTable, Query }
+import ../../share/direction { isolated }
 import ../../src/request_lists { Cause, ShownRequest, Status }
 import ./steel_text { kg, stock_name }
 import ./table_search { BarSearch }
@@ -107,16 +108,16 @@ pub view PastRequests(requests: List<ShownRequest>?) {
         "steel" => <div class="two-lines">
           // A bar that's used up isn't in its rack, so this is the way to its page.
           "{row.steel} from " <a href="/bars/{row.bar_number}">"bar {row.bar_number}"</a>
-          <small>{row.purpose}</small>
+          <small>{isolated(row.purpose)}</small>
         </div>
         "outcome" => <div class="two-lines">
           <span class="outcome">{row.outcome}</span>
           if not row.warning.is_empty() { <strong class="danger">{row.warning}</strong> }
           if not row.cause.is_empty() { <small>{row.cause}</small> }
-          <small>{row.reply}</small>
+          <small>{isolated(row.reply)}</small>
         </div>
         "ended" => "{locale.moment_date(row.ended)}"
-        else => "{@table.cell_text(row, field)}"
+        else => "{isolated(@table.cell_text(row, field))}"
       }
     }
   </DataTable>

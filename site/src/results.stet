@@ -1,6 +1,7 @@
 // The bars that a shaft could come from, as a search or a need shows them.
 import locale
 import ../../share/cutting { bulk, kilograms }
+import ../../share/direction { isolated }
 import ../../share/searches { Search }
 import ../../share/sizes { figure, mm }
 import ../../src/marks { Mark }
@@ -89,7 +90,9 @@ view SuggestionCard(
           }
           if @listing.is_ours { <span class="badge">"Your own rack"</span> }
         </h3>
-        <small>"Bar {@listing.number} at {@listing.shop.name}, {@listing.shop.town}"</small>
+        <small>
+          "Bar {@listing.number} at {isolated(@listing.shop.name)}, {isolated(@listing.shop.town)}"
+        </small>
         <WaitingMark mark={mark}/>
       </div>
       <div class="waste">

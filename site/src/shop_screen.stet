@@ -2,6 +2,7 @@
 import editing { Draft }
 import widgets/dialog
 import widgets/toasts
+import ../../share/direction { isolated }
 import ../../share/sizes { mm }
 import ../../src/crew
 import ../../src/shops { OwnShop, Details }
@@ -17,7 +18,7 @@ view ShopScreen() at "/shop" in Shell {
     id = copy @shop.id
     detail = "You'll need a storekeeper to let you back in."
     if await dialog.confirm(
-      "Leave {@details.name}?",
+      "Leave {isolated(@details.name)}?",
       detail: detail,
       accept: "Leave",
       is_destructive: true,
@@ -30,8 +31,10 @@ view ShopScreen() at "/shop" in Shell {
   <main class="flow">
     <header>
       <hgroup>
-        <h1>{@details.name}</h1>
-        <p>"{@details.town} · {@details.phone} · {mm(@details.saw_width)} saw"</p>
+        <h1>{isolated(@details.name)}</h1>
+        <p>
+          "{isolated(@details.town)} · {isolated(@details.phone)} · {mm(@details.saw_width)} saw"
+        </p>
       </hgroup>
     </header>
     <div class="columns">

@@ -1,4 +1,5 @@
 // Where the exchange's staff look after any shop's people.
+import ../../share/direction { isolated }
 import ../../src/crew
 import ../../src/shops
 import ./crew_list { CrewList }
@@ -17,7 +18,10 @@ view AllShops() at "/people/shops" in Shell {
     <ul class="list">
       for shop in @directory {
         <li>
-          <div><a href="/people/shops/{shop.id}">{shop.name}</a><small>{shop.town}</small></div>
+          <div>
+            <a href="/people/shops/{shop.id}">{isolated(shop.name)}</a>
+            <small>{isolated(shop.town)}</small>
+          </div>
         </li>
       }
     </ul>
@@ -31,7 +35,7 @@ view ShopCrew(id: Text) at "/people/shops/{id}" in Shell {
 
   <title>{@name}</title>
   <main class="flow">
-    <h1>{@name}</h1>
+    <h1>{isolated(@name)}</h1>
     <CrewList colleagues={@colleagues}/>
   </main>
 }

@@ -1,5 +1,6 @@
 // What someone sees in place of any screen until they've been let into a shop.
 import editing { Draft }
+import ../../share/direction { isolated }
 import ../../src/crew
 import ../../src/shops { Details, ShopEntry }
 import ./shop_screen { ShopFields }
@@ -25,7 +26,7 @@ pub view StartScreen() {
 
 view Waiting(shop: ShopEntry) {
   <section class="card stack">
-    <h2>"Waiting for {shop.name}"</h2>
+    <h2>"Waiting for {isolated(shop.name)}"</h2>
     <p>
       "Ask its storekeeper to let you in from their Shop screen. This page will then open by itself."
     </p>
@@ -44,7 +45,7 @@ view Directory() {
     <ul class="list">
       for shop in (@directory else []) {
         <li>
-          <div>{shop.name}<small>{shop.town}</small></div>
+          <div>{isolated(shop.name)}<small>{isolated(shop.town)}</small></div>
           <button
             aria-label="Ask to join {shop.name}"
             on.click={await Server.crew.ask_to_join(shop.id)}

@@ -1,5 +1,7 @@
 // The board, which has every shop's bars, and the rack, which has the person's own shop's.
-import extra/data_table
+import locale
+import extra/data_table { FilterOption }
+import ../../share/direction { isolated }
 import ../../src/bars
 import ../../src/marks
 import ../../src/shops
@@ -7,6 +9,13 @@ import ./bar_forms { NewBarForm }
 import ./bar_table { BarTable }
 import ./layout { Shell }
 import ./steel_text { kg }
+
+// A filter would otherwise list these as they were written, and not isolated.
+fn options_for(names: [Text]) -> List<FilterOption> {
+  var distinct = Set.of(names).into_list()
+  locale.sort_by(edit distinct, name => name)
+  distinct.map(name => FilterOption { value: name, label: isolated(name) })
+}
 
 view BoardScreen() at "/bars" in Shell {
   live listings = await Server.bars.board()
@@ -26,8 +35,8 @@ view BoardScreen() at "/bars" in Shell {
       listings={@listings}
       marks={@marks}
       more_columns={[
-        data_table.column("shop", "Shop", filter: true),
-        data_table.column("town", "Town", filter: true),
+        data_table.column("shop", "Shop", options: options_for(@listings.map(it => it.shop.name))),
+        data_table.column("town", "Town", options: options_for(@listings.map(it => it.shop.town))),
       ]}
       label="Bars on the board"
       empty="No bars are listed. Storekeepers list them from their rack."
@@ -47,7 +56,7 @@ view RackScreen() at "/rack" in Shell {
       <h1>"Our rack"</h1>
       weight = kg(@offered.sum(it => it.stock.kilograms()))
       <p>
-        "{@shop.details.name} has {@offered.size.with_noun("bar", "bars")} on the board, weighing {weight}."
+        "{isolated(@shop.details.name)} has {@offered.size.with_noun("bar", "bars")} on the board, weighing {weight}."
       </p>
     </hgroup>
     if @shop.may_edit { <NewBarForm/> }
