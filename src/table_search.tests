@@ -135,6 +135,7 @@ test "any other search finds neither more nor less for a row's units and number"
     tab = open_twelve(screen)
     if screen is :rack {
       expect found(tab, "shelf m") == [5] and found(tab, "bar 12 en8") == [12]
+      expect found(tab, "mm").is_empty()
     } else {
       expect found(tab, "try bar 11") == [2] and found(tab, "tie bar 2").size == 12
       expect found(tab, "12").is_empty()

@@ -24,9 +24,7 @@ pub fn tell(db: State, edit tx: Tx, asker_id: Str, request_id: Str, bar_number: 
   add(edit tx, Warning { request_id, bar_number, to })
 }
 
-pub fn add(edit tx: Tx, warning: Warning) {
-  Warnings {}.add(edit tx, warning.to.user_id, warning)
-}
+pub fn add(edit tx: Tx, warning: Warning) { Warnings {}.add(edit tx, warning.to.user_id, warning) }
 
 fn asking_shop_id(db: State, request_id: Str) -> Text {
   db.requests.get(request_id)?.owner else panic("a request is never removed")

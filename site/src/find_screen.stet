@@ -85,7 +85,10 @@ view FindScreen(
             <select name="grade" value={grade?.name else ""} required><GradeOptions/></select>
           </label>
         </div>
-        <OtherGradesField key={(grade, copy also, @searches_made)} named={also.filter(it => it != grade)}/>
+        <OtherGradesField
+          key={(grade, copy also, @searches_made)}
+          named={also.filter(it => it != grade)}
+        />
         <h2>"Finished size"</h2>
         <div class="pair">
           <SizeField

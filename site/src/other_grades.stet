@@ -27,7 +27,12 @@ pub view OtherGradesField(named: List<Grade>) {
       on.change={@chosen = value}
     />
     if not @left.is_empty() {
-      <input type="hidden" name="other_grades" value={@left_grade?.name else ""} form-problem={if @left_grade is none { "Pick a grade from the list." }}/>
+      <input
+        type="hidden"
+        name="other_grades"
+        value={@left_grade?.name else ""}
+        form-problem={if @left_grade is none { "Pick a grade from the list." }}
+      />
     }
     <small id="other-grades-hint" class="muted">
       "Up to three that are approved for this shaft"

@@ -19,5 +19,7 @@ pub fn keeps(search: BarSearch?, bar_number: Int) -> Bool {
 
 // A row's units are searched only for a size, or "shelf M" would find every shelf.
 pub fn has_units(search: Str) -> Bool {
-  search.contains("Ø") or search.contains("ø") or search.lower_ascii().bytes.words().list().has("mm")
+  lower = search.replace("Ø", "ø").lower_ascii()
+  has_unit = lower.contains("ø") or lower.bytes.words().list().has("mm")
+  has_unit and lower.bytes.any(it => it.is_digit())
 }
