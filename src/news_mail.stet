@@ -70,9 +70,8 @@ fn save(edit _db: State, edit tx: Tx, letter: Letter, _sent: ()) {
 // gave up.
 pub fn revive_warnings_at_start() {
   queued = database.jobs()
-  most = queued.count(Letters {}) + queued.count_given_up(Letters {})
   database.change(rules.no_caller(), (_, tx) => {
-    for job in queued.stuck(Letters {}, most: most) {
+    for job in queued.stuck(Letters {}, most: Int.max_value()) {
       warning = job.value.as_warning() else continue
       if Letters {}.cancel(edit tx, job) { warning_mail.add(edit tx, warning) }
     }
