@@ -1,5 +1,5 @@
-// The steps that set a bar's length. They're apart from the exports that take them, since a release
-// doesn't let claims prove a guard in a file that has exports.
+// The steps that set or copy a bar's length. They're apart from the exports that take them, since a
+// release doesn't let claims prove a guard in a file that has exports.
 import ../share/sizes { Stretch }
 import ./bar_rows { Bar, Cut }
 import ./bars { BarDetails }
@@ -10,6 +10,13 @@ must only panic explicitly
 pub fn listed(shop_id: Str, details: BarDetails, now: Moment) -> Bar {
   BarDetails { grade, diameter, length, place, note } = details
   Bar { shop_id, grade, diameter, length, uncut_length: length, place, note, listed_at: now }
+}
+
+pub fn details_of(bar: Bar) -> BarDetails {
+  proved require bar.length > 0
+
+  Bar { grade, diameter, length, place, note, .. } = bar
+  BarDetails { grade, diameter, length, place, note }
 }
 
 pub fn corrected(bar: Bar, details: BarDetails) -> Bar {

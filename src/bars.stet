@@ -7,7 +7,7 @@ import ../share/sizes { Diameter, Length, Stretch, mm }
 import ./access { Member }
 import ./attendance { is_attended }
 import ./bar_rows { Bar, Note, Place }
-import ./bar_steps
+import ./bar_steps { details_of }
 import ./shops
 import ./state { State }
 import ./word_of_bars { tell_of_bar }
@@ -127,13 +127,6 @@ fn check_keeps_promises(bar: Bar, details: BarDetails) {
       "A cut has been agreed, so this bar's grade and diameter are fixed. If they're wrong, retire it as wrongly described."
     )
   }
-}
-
-fn details_of(bar: Bar) -> BarDetails {
-  require bar.length > 0
-
-  Bar { grade, diameter, length, place, note, .. } = bar
-  BarDetails { grade, diameter, length, place, note }
 }
 
 export mutation set_held_back(
