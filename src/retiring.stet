@@ -74,6 +74,7 @@ export mutation retire(user: User, now: Now, edit db: State, edit tx: Tx, seen: 
     Dealing { asking_shop_id, request, .. } = access.request_to_answer(db, user, id)
     (closed, news) = close(request, now)
     db.requests.put(id, Private(asking_shop_id, Request { ..closed, is_warned: true }))
+    prove is_closed_with_warning(old db, db, id)
     if closed.status is :called_off and request.ask.need_id is some(need_id) {
       need_steps.move_on(edit db, need_id, :met(id), :open)
     }
