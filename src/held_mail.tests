@@ -1,4 +1,5 @@
 // Mail that can't be sent for a while, because the relay is down or a setting is wrong.
+import test_tabs { css }
 import server/scenarios { checkpoint, day, kill, mail_relay_address, set_peer, start, wait }
 import ./account { signed_in }
 import ./crew { hired, post_of }
@@ -58,6 +59,40 @@ test "a warning outlasts a month's outage and a wrong setting, and finds the sho
     set_peer("smtp", :ok)
     wait(1h)
     expect mailed(since) == ["sam"] and first_lines_to("sam", since) == [warning]
+  })
+}
+
+test "a held-up warning waits until its shop has someone, and is then sent just once" {
+  set_time_limit(2m)
+  play(() => {
+    (Neighbors { kay, .. }, since) = (with_collected_piece(), checkpoint())
+    set_peer("smtp", :down)
+    kay.send(retiring_of(kay, 1))
+    for name in ["mia", "sam"] { set_disabled(name, true) }
+    set_peer("smtp", :ok)
+    wait(day * 5)
+    expect mailed(since).is_empty()
+    set_disabled("sam", false)
+    wait(1h)
+    expect mailed(since) == ["sam"] and first_lines_to("sam", since) == [warning]
+    set_disabled("mia", false)
+    wait(day)
+    expect mailed(since) == ["sam"]
+  })
+}
+
+test "a shop that has nobody when the bar is retired is never mailed, but sees the warning"
+    with test_tabs {
+  play(() => {
+    (Neighbors { kay, .. }, since) = (with_collected_piece(), checkpoint())
+    for name in ["mia", "sam"] { set_disabled(name, true) }
+    kay.send(retiring_of(kay, 1))
+    set_disabled("sam", false)
+    wait(day)
+    expect mailed(since).is_empty()
+    tab = signed_in("sam").open_tab("/requests?show=history")
+    expect tab.has_text(css("tbody"), "EN8 Ø90 × 610 mm from bar 1")
+    expect tab.is_visible("The bar was wrongly described.")
   })
 }
 

@@ -4,7 +4,9 @@ import ./account { joined, sign_in_by_form, signed_in }
 import ./bars
 import ./crew { hired }
 import ./main { play }
-import ./mills { Mills, ask_for, asking, length_of, list_bar, race, two_mills }
+import ./mills {
+  Mills, Neighbors, ask_for, asking, length_of, list_bar, neighbors, race, two_mills,
+}
 import ./request_lists
 import ./search { pump_search }
 import ./shops { set_up_shop }
@@ -105,6 +107,18 @@ test "two halves don't come from one bar, since the owner's saw takes some" {
       and e.message.contains("already been agreed")
     expect mia.send(Server.requests.withdraw(first)) fails e
       and e.message.contains("already been agreed")
+  })
+}
+
+test "a request can't be agreed while its bar is off the board, and can once it's put back" {
+  play(() => {
+    Neighbors { kay, mia, .. } = neighbors()
+    agreeing = Server.requests.agree(ask_for(mia, 1, 610), "")
+    kay.send(Server.bars.set_held_back(1, true))
+    expect kay.send(agreeing) fails e and e.message == "This bar has been taken off the board."
+    kay.send(Server.bars.set_held_back(1, false))
+    kay.send(agreeing)
+    expect mia.send(Server.bars.board()).first_where(it => it.number == 1)?.stock.length == 387
   })
 }
 

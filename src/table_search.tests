@@ -4,7 +4,7 @@ import server/scenarios
 import ../share/sizes { Diameter, Length, Millimeters }
 import ./bars { BarDetails }
 import ./main { play }
-import ./mills { Mills, Neighbors, asking, deal, list_bar, neighbors, two_mills }
+import ./mills { Mills, Neighbors, ask_for, asking, deal, list_bar, neighbors, two_mills }
 import ./needs { asking_for, saving }
 import ./retiring { retiring_of }
 import ./requests
@@ -41,6 +41,30 @@ test "History finds just the pieces of the bar that a mail names" {
     expect tab.has_text(css("tbody"), "EN8 Ø90 × 400 mm from bar 1")
     expect found(tab, "bar 4") == [4] and tab.is_visible("The bar was wrongly described.")
     expect found(tab, "bar 2").is_empty() and tab.has_text(css("main"), "No results")
+  })
+}
+
+test "the board finds a size beside other words, but doesn't search a mark" {
+  play(() => {
+    Neighbors { mia, .. } = neighbors()
+    _ = ask_for(mia, 1, 610)
+    board = mia.open_tab("/bars")
+    expect board.texts(css(".waiting-mark .badge")) == ["1 waiting, 610 mm"]
+    expect found(board, "610 mm").is_empty() and found(board, "ø80 MM") == [2, 3, 4]
+    expect found(board, "en8 Ø80 mm") == [4] and found(board, "east 800 mm") == [4]
+  })
+}
+
+test "History finds a whole bar that was called off by its length, and not by what was asked" {
+  play(() => {
+    Neighbors { eve, mia, .. } = neighbors()
+    _ = deal(mia, asking(mia, 4, 798), eve, :called_off, "")
+    expect mia.send(Server.bars.one(4)).availability is :used_up
+    tab = mia.open_tab("/requests?show=history")
+    expect tab.has_text(css("tbody"), "EN8 Ø80 × 800 mm from bar 4")
+    expect tab.texts(css(".outcome")) == ["Called off"]
+    expect found(tab, "800 mm") == [4] and found(tab, "798").is_empty()
+    expect list_bar(eve, 80, 800) == 6
   })
 }
 
