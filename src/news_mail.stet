@@ -1,15 +1,12 @@
 // Mail about a request, since nobody in a repair shop watches a screen all day. It says only which
 // bar it's about, and leaves the rest to the page, which knows who may still see that.
-import error
 import json { Json }
 import logging
-import smtp
 import server/backend { Tx }
 import server/jobs
-import server/mail
 import server/rules
 import ./access { Side }
-import ./mail_settings
+import ./mail_delivery
 import ./stand_ins { Addressee }
 import ./state { database, State }
 import ./warning_mail { Warning }
@@ -115,34 +112,6 @@ fn send(letter: Letter, key: Str) {
   if letter.as_warning() is not none { return }
   member = database.members().get(letter.user_id) else return
   if member.disabled or not still_holds(database.state(), letter) { return }
-  deliver_news(member.name, letter.news, letter.bar_number, key)
-}
-
-// Call these in a job's handler. They fail while a setting for mail is wrong, as they do in an
-// outage, so the job is tried again.
-pub fn deliver_news(to: Str, news: News, bar_number: Int, key: Str) {
-  subject = subject_of(news, bar_number)
-  link: Href = "{site_url()}/requests?show={tray_for(news)}"
-  deliver(to, subject, "{subject}.\n\n{link}\n", key)
-}
-
-pub fn site_url() -> Href {
-  mail_settings.site_url() catch e { fail held_up_by(e) }
-}
-
-pub fn deliver(to: Str, subject: Str, text: Str, key: Str) {
-  mailer = mail_settings.mailer() catch e { fail held_up_by(e) }
-  address = smtp.Address.parse_international(to) else fail jobs.give_up(error.other("bad address"))
-  message = smtp.Mail {
-    sender: smtp.Mailbox { name: "Steel Offcut Exchange", address: mailer.sender },
-    to: [smtp.Mailbox { name: "", address }],
-    subject,
-    text,
-  }
-
-  jobs.require_sent(mail.try_send_smtp(mailer.relay, key, message))
-}
-
-fn held_up_by(wrong_setting: error.Error) -> error.Error {
-  error.other("mail is waiting until a setting is put right: {wrong_setting}")
+  link: Href = "{mail_delivery.site_url()}/requests?show={tray_for(letter.news)}"
+  mail_delivery.send_link(member.name, subject_of(letter.news, letter.bar_number), link, key)
 }

@@ -1,3 +1,4 @@
+import error
 import tasks
 import server/saved_state
 import server/scenarios {

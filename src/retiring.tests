@@ -68,6 +68,7 @@ test "retiring calls off, declines and warns, and mails each asker" {
     expect since.outgoing_calls("MAIL").size == 3
     expect first_lines_to("sam", since).sorted() == [was_called_off, was_declined]
     expect first_lines_to("eve", since) == [was_collected]
+    expect since.outgoing_calls("MAIL").all(it => it.body.contains("/requests?show=history"))
     for secret in [" Mill", "Pump shaft", "Come at four", "Bring a truck"] {
       expect since.places_reached(secret).is_empty()
     }

@@ -5,7 +5,7 @@ import server/backend { Tx }
 import server/jobs
 import ./account
 import ./crew { Job, Post }
-import ./news_mail
+import ./mail_delivery
 import ./state { database, State }
 
 // It's worded when the change is made, since names and jobs may be different by the time it's sent.
@@ -79,5 +79,5 @@ pub fn send_all() {
 fn send(notice: Notice, key: Str) {
   member = database.members().get(notice.user_id) else return
   text: Text = "{notice.text}\n\nYou're being told because you worked there at the time.\n"
-  news_mail.deliver(member.name, "Staff have changed your shop's people", text, key)
+  mail_delivery.send(member.name, "Staff have changed your shop's people", text, key)
 }

@@ -3,7 +3,7 @@
 import json { Json }
 import server/backend { Tx }
 import server/jobs
-import ./news_mail
+import ./mail_delivery
 import ./stand_ins { Addressee }
 import ./state { database, State }
 
@@ -49,7 +49,10 @@ fn send(job: jobs.Job<Warning>) -> List<Addressee> {
   // They take turns, so that an address that the relay refuses doesn't hold up the others.
   reader = readers.remove(job.earlier_tries % readers.size)
   address = database.members().get(reader.user_id)?.name else panic("every worker has an account")
-  news_mail.deliver_news(address, :retired_once_collected, bar_number, job.idempotency_key)
+  subject: Text =
+    "Check the piece of bar {bar_number} that you collected, as the bar was wrongly described"
+  link: Href = "{mail_delivery.site_url()}/requests?show=history"
+  mail_delivery.send_link(address, subject, link, job.idempotency_key)
   readers
 }
 

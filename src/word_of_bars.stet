@@ -7,7 +7,7 @@ import ../share/searches { Search }
 import ./access { OpenNeed }
 import ./attendance { is_attended }
 import ./bar_rows { Bar }
-import ./news_mail
+import ./mail_delivery
 import ./ranking { Candidate }
 import ./stand_ins { Addressee }
 import ./state { database, State }
@@ -82,8 +82,8 @@ fn send(word: Word, key: Str) -> Outcome {
   need = access.open_need(db, word.need_id) else return :dropped
   if not word.to.is_there(db, need.shop_id) { return :pass_on }
   subject: Text = "Bar {word.bar_number} would do for a shaft that your shop needs"
-  link: Href = "{news_mail.site_url()}/needs/{word.need_id}"
-  news_mail.deliver(member.name, subject, "{subject}.\n\n{link}\n", key)
+  link: Href = "{mail_delivery.site_url()}/needs/{word.need_id}"
+  mail_delivery.send_link(member.name, subject, link, key)
   :sent
 }
 
