@@ -15,6 +15,7 @@ import server/private_rows
 import server/saved_state
 import ./access
 import ./attendance
+import ./letter_queue
 import ./need_steps
 import ./news_mail
 import ./people
@@ -58,7 +59,7 @@ fn main() {
     earlier_pages.remember(edit page, database.upload_folder().path)
     people.add_first_admin()
     attendance.copy_accounts_at_start()
-    news_mail.revive_warnings_at_start()
+    letter_queue.revive_warnings_at_start()
 
     // Up to four cores serve requests. They share what's provided above, and each has its own
     // copy of anything that's created inside this call (stet doc SERVICE.cores).

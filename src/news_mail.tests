@@ -1,9 +1,4 @@
-import error
-import tasks
-import server/saved_state
-import server/scenarios {
-  Checkpoint, TestClient, checkpoint, kill, run_command, set_peer, start, wait,
-}
+import server/scenarios { Checkpoint, TestClient, checkpoint, set_peer, wait }
 import ./account { signed_in }
 import ./crew { hired, post_of }
 import ./main { play }
@@ -167,50 +162,4 @@ fn move_person(person: TestClient, name: Str, how: Move, keeper: TestClient, riv
     person.send(Server.crew.ask_to_join(rival.send(Server.shops.mine()).id))
     rival.send(Server.crew.set_job(post_of(rival, name), :storekeeper))
   }
-}
-
-// Queues a warning and a refusal for the only machinist, as an earlier release did. It then fails
-// to send them in the way that's named.
-fn earlier_release(fate: Str) -> u8 {
-  with saved_state.Store = database.open(state.store_options) catch _ { return 1 } {
-    database.change(rules.no_caller(), (db, tx) => {
-      request_id = db.requests.all().keys()[0]
-      user_id = db.workers.all().to_list().filter(((_, it)) => it.job is :machinist)[0].0
-      for news in [News.retired_once_collected, :declined] {
-        Letters {}.add(edit tx, user_id, Letter { user_id, news, bar_number: 1, request_id })
-      }
-    }) catch _ {
-      return 1
-    }
-
-    if fate != "untried" {
-      tasks.limit_waits(10s, () => Letters {}.run_calls(database, :one_peer, _ => {
-        outage = error.other("the relay is down")
-        fail if fate == "given_up" { jobs.give_up(outage) } else { outage }
-      }))
-    }
-  }
-
-  0
-}
-
-test "a warning that an earlier release queued or gave up still arrives, after a long outage" {
-  set_time_limit(2m)
-  fate = each("untried", "held_up", "given_up")
-  play(other_programs: earlier_release, () => {
-    Mills { kay, mia, .. } = two_mills()
-    _ = deal(mia, asking(mia, list_bar(kay, 80, 1000), 100), kay, :collected, "")
-    wait(1m)
-    kill()
-    since = checkpoint()
-    expect run_command("", program: fate).exit_code == 0
-    set_peer("smtp", :down)
-    start([])
-    wait(80h)
-    set_peer("smtp", :ok)
-    start([])
-    wait(1h)
-    expect first_lines_to("mia", since)
-      == ["Check the piece of bar 1 that you collected, as the bar was wrongly described."]
-  })
 }

@@ -11,9 +11,10 @@ import ./access { Dealing }
 import ./attendance { is_attended }
 import ./bar_rows { Bar, Cut }
 import ./bar_steps
+import ./letter_queue { News }
 import ./need_spec { is_rival, is_withdrawn_for }
 import ./need_steps
-import ./news_mail { News }
+import ./news_mail
 import ./outlook
 import ./request_limit
 import ./request_rows { Ask, Purpose, Request, Status }

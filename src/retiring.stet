@@ -6,8 +6,8 @@ import ./access { Dealing }
 import ./bar_rows { Bar }
 import ./need_spec { frees_its_need, only_reopens }
 import ./need_steps
-import ./news_mail { News }
-import ./request_rows { Request }
+import ./news_mail
+import ./request_rows { Ask, Request }
 import ./request_spec { is_closed_with_warning, is_untouched, may_answer, relies_on }
 import ./shop_rows { Worker }
 import ./state { State }
@@ -72,7 +72,7 @@ export mutation retire(user: User, now: Now, edit db: State, edit tx: Tx, seen: 
 
     prove not ids[..done].has(id)
     Dealing { asking_shop_id, request, .. } = access.request_to_answer(db, user, id)
-    (closed, news) = close(request, now)
+    closed = close(request, now)
     db.requests.put(id, Private(asking_shop_id, Request { ..closed, is_warned: true }))
     prove is_closed_with_warning(old db, db, id)
     if closed.status is :called_off and request.ask.need_id is some(need_id) {
@@ -80,11 +80,7 @@ export mutation retire(user: User, now: Now, edit db: State, edit tx: Tx, seen: 
     }
 
     prove is_closed_with_warning(old db, db, id) and may_answer(old db, user.id, id)
-    if news is :retired_once_collected {
-      warning_mail.tell(db, edit tx, request.ask.asker_id, id, number)
-    } else {
-      news_mail.tell(edit tx, request.ask.asker_id, news, id, number)
-    }
+    tell_asker(db, edit tx, id, request)
   }
 
   // The rules' proof can't get from the rows to their count.
@@ -92,12 +88,23 @@ export mutation retire(user: User, now: Now, edit db: State, edit tx: Tx, seen: 
 }
 
 // A piece that has been collected keeps its date and its reply.
-fn close(request: Request, now: Moment) -> (Request, News) {
+fn close(request: Request, now: Moment) -> Request {
   ended = Request { ..request, reply: "", updated_at: now }
   match request.status {
-    :waiting => (Request { ..ended, status: :declined }, :retired_while_waiting)
-    :agreed => (Request { ..ended, status: :called_off }, :retired_once_agreed)
-    :collected => (copy request, :retired_once_collected)
+    :waiting => Request { ..ended, status: :declined }
+    :agreed => Request { ..ended, status: :called_off }
+    :collected => copy request
+    :declined | :withdrawn | :called_off => panic("such a request doesn't rely on its bar")
+  }
+}
+
+// `was` is the request as it stood before its bar was retired.
+fn tell_asker(db: State, edit tx: Tx, id: Str, was: Request) {
+  Ask { asker_id, bar_number, .. } = was.ask
+  match was.status {
+    :waiting => news_mail.tell(edit tx, asker_id, :retired_while_waiting, id, bar_number)
+    :agreed => news_mail.tell(edit tx, asker_id, :retired_once_agreed, id, bar_number)
+    :collected => warning_mail.tell(db, edit tx, asker_id, id, bar_number)
     :declined | :withdrawn | :called_off => panic("such a request doesn't rely on its bar")
   }
 }
