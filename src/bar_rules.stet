@@ -4,8 +4,28 @@ import ./bar_rows { Bar }
 import ./shop_rules { is_storekeeper }
 import ./state { State }
 
+pub fn apply(before: State, after: State, edit tx: Tx) {
+  only_keepers_edit_bars = tx.keeps_rule(
+    "only its shop's storekeeper lists or changes a bar",
+    only_storekeepers_edit(before, after, tx),
+  )
+  proved require only_keepers_edit_bars
+
+  cuts_add_up = tx.keeps_rule(
+    "a cut takes its piece and the saw's width, and is never undone",
+    metal_is_accounted_for(before, after),
+  )
+  proved require cuts_add_up
+
+  retired_bars_stay_so = tx.keeps_rule(
+    "a bar is retired for good, and leaves nobody relying on it",
+    retirement_is_final(before, after),
+  )
+  proved require retired_bars_stay_so
+}
+
 // Nobody can delete a bar, or move it to another shop.
-pub fn only_storekeepers_edit(before: State, after: State, tx: Tx) -> Bool {
+fn only_storekeepers_edit(before: State, after: State, tx: Tx) -> Bool {
   after.bars.all_changes(before.bars, (_, old_bar, new_bar) => {
     bar = new_bar else return false
     if old_bar is some(was) and was.shop_id != bar.shop_id { return false }
@@ -13,7 +33,7 @@ pub fn only_storekeepers_edit(before: State, after: State, tx: Tx) -> Bool {
   })
 }
 
-pub fn metal_is_accounted_for(before: State, after: State) -> Bool {
+fn metal_is_accounted_for(before: State, after: State) -> Bool {
   after.bars.all_changes(before.bars, (_, old_bar, new_bar) => {
     bar = new_bar else return false
     was = old_bar else return bar.cuts.is_empty()
@@ -40,7 +60,7 @@ fn has_one_more_cut(before: State, was: Bar, bar: Bar) -> Bool {
 }
 
 // Only a bar that has a cut is retired, and only once nobody is left relying on it.
-pub fn retirement_is_final(before: State, after: State) -> Bool {
+fn retirement_is_final(before: State, after: State) -> Bool {
   after.bars.all_changes(before.bars, (number, old_bar, new_bar) => {
     if old_bar?.is_retired == true { return false }
     if new_bar?.is_retired != true { return true }

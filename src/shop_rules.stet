@@ -5,6 +5,44 @@ import ./shop_rows { Worker }
 import ./staff_mail
 import ./state { State }
 
+pub fn apply(before: State, after: State, edit tx: Tx) {
+  only_keepers_edit_shops =
+    tx.keeps_rule("only its storekeeper changes a shop", only_storekeepers_edit(before, after, tx))
+  proved require only_keepers_edit_shops
+
+  tx.guard_rule(
+    "no shop takes a name that looks like another's",
+    new_names_stand_apart(before, after),
+  )
+
+  nobody_is_self_promoted = tx.keeps_rule(
+    "nobody lets themselves in or promotes themselves",
+    nobody_promotes_themselves(before, after, tx),
+  )
+  proved require nobody_is_self_promoted
+
+  only_managers_change_people = tx.keeps_rule(
+    "only a storekeeper or staff changes a shop's people",
+    only_managers_change_others(before, after, tx),
+  )
+  proved require only_managers_change_people
+
+  tx.guard_rule(
+    "staff don't change another shop's people without mail to that shop",
+    staff_tell_the_shop(before, after, tx),
+  )
+
+  shops_keep_a_storekeeper =
+    tx.keeps_rule("a shop always has a storekeeper", each_has_a_storekeeper(before, after))
+  proved require shops_keep_a_storekeeper
+
+  shops_stay_attended = tx.keeps_rule(
+    "a shop's last storekeeper who can sign in keeps that job",
+    keeps_one_who_can_sign_in(before, after, tx),
+  )
+  proved require shops_stay_attended
+}
+
 pub fn is_storekeeper(db: State, user_id: Str, shop_id: Str) -> Bool {
   db.workers.get(user_id) == Worker { shop_id, job: :storekeeper }
 }
@@ -16,14 +54,14 @@ fn is_unused(db: State, shop_id: Str) -> Bool {
     and db.requests.count_by(it => it.closed, shop_id) == 0
 }
 
-pub fn only_storekeepers_edit(before: State, after: State, tx: Tx) -> Bool {
+fn only_storekeepers_edit(before: State, after: State, tx: Tx) -> Bool {
   after.shops.all_changes(before.shops, (id, old_shop, new_shop) => {
     if new_shop is none and not is_unused(after, id) { return false }
     old_shop is none or is_storekeeper(before, tx.user_id, id)
   })
 }
 
-pub fn new_names_stand_apart(before: State, after: State) -> Bool {
+fn new_names_stand_apart(before: State, after: State) -> Bool {
   after.shops.all_new_values(
     before.shops,
     shop => shop.name,
@@ -31,7 +69,7 @@ pub fn new_names_stand_apart(before: State, after: State) -> Bool {
   )
 }
 
-pub fn nobody_promotes_themselves(before: State, after: State, tx: Tx) -> Bool {
+fn nobody_promotes_themselves(before: State, after: State, tx: Tx) -> Bool {
   after.workers.all_changes(before.workers, (id, _, new_worker) => {
     worker = new_worker else return true
     is_founder = not before.shops.has(worker.shop_id)
@@ -43,7 +81,7 @@ pub fn nobody_promotes_themselves(before: State, after: State, tx: Tx) -> Bool {
 }
 
 // A manager can't put someone in a shop either, since that person has to ask first.
-pub fn only_managers_change_others(before: State, after: State, tx: Tx) -> Bool {
+fn only_managers_change_others(before: State, after: State, tx: Tx) -> Bool {
   after.workers.all_changes(before.workers, (id, old_worker, new_worker) => {
     if id == tx.user_id { return true }
     was = old_worker else return false
@@ -52,7 +90,7 @@ pub fn only_managers_change_others(before: State, after: State, tx: Tx) -> Bool 
   })
 }
 
-pub fn staff_tell_the_shop(before: State, after: State, tx: Tx) -> Bool {
+fn staff_tell_the_shop(before: State, after: State, tx: Tx) -> Bool {
   if tx.role < Role.staff.rank() { return true }
   after.workers.all_changes(before.workers, (id, old_worker, _) => {
     was = old_worker else return true
@@ -62,7 +100,7 @@ pub fn staff_tell_the_shop(before: State, after: State, tx: Tx) -> Bool {
   })
 }
 
-pub fn each_has_a_storekeeper(before: State, after: State) -> Bool {
+fn each_has_a_storekeeper(before: State, after: State) -> Bool {
   starts_with_one = after.shops.all_changes(before.shops, (id, old_shop, _) => {
     old_shop is not none or after.workers.count_by(it => it.storekeepers, id) > 0
   })
@@ -85,7 +123,7 @@ pub fn has_one_who_can_sign_in(db: State, tx: Tx, shop_id: Str) -> Bool {
 }
 
 // Staff can still disable a shop's last storekeeper, which changes no worker.
-pub fn keeps_one_who_can_sign_in(before: State, after: State, tx: Tx) -> Bool {
+fn keeps_one_who_can_sign_in(before: State, after: State, tx: Tx) -> Bool {
   after.workers.all_changes(before.workers, (id, old_worker, _) => {
     was = old_worker else return true
     if was.job is not :storekeeper or is_disabled(tx, id) { return true }
