@@ -113,7 +113,7 @@ pub fn bar(db: State, _viewer: Member, number: Int) -> Bar {
 }
 
 pub fn board(db: State, _viewer: Member) -> List<(Int, Bar)> {
-  only_attended(db, db.bars.all_by(it => it.on_board).to_list())
+  only_attended(db, db.bars.all_by(it => it.offered).to_list())
 }
 
 spec fn is_on_board(db: State, saved: Bar) -> Bool {
@@ -128,7 +128,7 @@ pub fn board_of_grade(db: State, _viewer: Member, grade: Grade) -> List<(Int, Ba
     }
   }
 
-  only_attended(db, db.bars.all_with_key(it => it.on_board, grade.name).to_list())
+  only_attended(db, db.bars.all_with_key(it => it.offered, grade.name).to_list())
 }
 
 pub fn board_of_grades(db: State, viewer: Member, grades: [Grade]) -> List<(Int, Bar)> {

@@ -38,12 +38,16 @@ pub fn Bar.availability(self, is_shop_attended: Bool) -> Availability {
   if @is_held_back { :held_back } else if is_shop_attended { :on_board } else { :unattended }
 }
 
-// `on_board` is by the grade's name. It can't tell whether a shop is attended, so access.stet does.
-pub data BarIndexes { shop: store.Index<Text>, on_board: store.Index<Text> }
+// Whether its own shop offers it. It's on the board if that shop is also attended.
+pub fn Bar.is_offered(self) -> Bool { @length > 0 and not @is_held_back and not @is_retired }
+
+// `offered` is by the grade's name. An index can't tell whether a shop is attended, so access.stet
+// does.
+pub data BarIndexes { shop: store.Index<Text>, offered: store.Index<Text> }
 
 pub BarIndexes is store.Indexes<Int, Bar> {
   fn add_keys(edit self, _number: Int, bar: Bar) {
     @shop.add(bar.shop_id)
-    if bar.availability(true) is :on_board { @on_board.add(bar.grade.name) }
+    if bar.is_offered() { @offered.add(bar.grade.name) }
   }
 }

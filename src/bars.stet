@@ -43,13 +43,13 @@ pub fn listing(
   viewer: Member,
   number: Int,
   bar: Bar,
-  is_shop_attended: Bool,
+  availability: Availability,
 ) -> Listing {
   may_edit = viewer.keeps_store_of(bar.shop_id) and bar.length > 0 and not bar.is_retired
   Listing {
     number,
     stock: bar.stock(),
-    availability: bar.availability(is_shop_attended),
+    availability,
     place: bar.place,
     note: bar.note,
     listed_at: bar.listed_at,
@@ -61,20 +61,22 @@ pub fn listing(
 
 export query board(user: User, db: State) -> List<Listing> {
   viewer = access.member(db, user)
-  access.board(db, viewer).map(((number, bar)) => listing(db, viewer, number, bar, true))
+  access.board(db, viewer).map(((number, bar)) => listing(db, viewer, number, bar, :on_board))
 }
 
 // All of the user's shop's bars, on the board or not, apart from those that are retired.
 export query rack(user: User, db: State) -> List<Listing> {
   viewer = access.member(db, user)
   is_shop_attended = is_attended(db, viewer.shop_id)
-  access.rack(db, viewer).map(((number, bar)) => listing(db, viewer, number, bar, is_shop_attended))
+  access.rack(db, viewer).map(((number, bar)) => {
+    listing(db, viewer, number, bar, bar.availability(is_shop_attended))
+  })
 }
 
 export query one(user: User, db: State, number: Int) -> Listing {
   viewer = access.member(db, user)
   bar = access.bar(db, viewer, number)
-  listing(db, viewer, number, bar, is_attended(db, bar.shop_id))
+  listing(db, viewer, number, bar, bar.availability(is_attended(db, bar.shop_id)))
 }
 
 // This leaves out who each piece went to, which is private to them.

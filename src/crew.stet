@@ -3,7 +3,7 @@ import calls { Seen }
 import server/backend { Tx, User }
 import ./access
 import ./account
-import ./attendance { is_attended }
+import ./attendance { can_sign_in_by_account, is_attended, is_attended_by_accounts }
 import ./shop_rows { Worker }
 import ./staff_mail
 import ./state { database, State }
@@ -116,20 +116,18 @@ fn tell_shop(db: State, user: User, edit tx: Tx, was: Post, job: Job?) {
   for id in access.crew_to_tell(db, user, was.shop_id) { staff_mail.tell(edit tx, id, text) }
 }
 
-// Call this once someone's post has changed. Failing here undoes that.
+// Call this once someone's post has changed. Failing here undoes that. It goes by the accounts, as
+// the rule that it keeps does.
 fn check_has_storekeeper(db: State, tx: Tx, was: Post) {
   if db.workers.count_by(it => it.storekeepers, was.shop_id) == 0 {
     fail calls.invalid("A shop needs a storekeeper. Give someone else that job first.")
   }
 
   // Other posts can change while no storekeeper can sign in, or staff couldn't appoint a new one.
-  if was.job is not :storekeeper or not can_sign_in(tx, was.user_id) { return }
-  keepers = db.workers.all_with_key(it => it.storekeepers, was.shop_id).keys()
-  if not keepers.any(keeper => can_sign_in(tx, keeper)) {
+  if was.job is not :storekeeper or not can_sign_in_by_account(tx, was.user_id) { return }
+  if not is_attended_by_accounts(db, tx, was.shop_id) {
     fail calls.invalid(
       "A shop needs a storekeeper who can sign in. Give someone else that job first."
     )
   }
 }
-
-fn can_sign_in(tx: Tx, user_id: Str) -> Bool { tx.members.get(user_id)?.disabled != true }

@@ -113,7 +113,7 @@ fn suggestion(db: State, viewer: access.Member, fit: ranking.Fit) -> Suggestion 
 
   number = fit.candidate.number
   Suggestion {
-    listing: bars.listing(db, viewer, number, access.bar(db, viewer, number), true),
+    listing: bars.listing(db, viewer, number, access.bar(db, viewer, number), :on_board),
     split: fit.split,
     shaved_kilograms: cutting.kilograms(fit.shaved),
   }

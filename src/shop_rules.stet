@@ -116,7 +116,8 @@ fn each_has_a_storekeeper(before: State, after: State) -> Bool {
 
 fn is_disabled(tx: Tx, user_id: Str) -> Bool { tx.members.get(user_id)?.disabled == true }
 
-// This goes by the accounts themselves, and not by the copy in `State.disabled`.
+// This goes by the accounts themselves, and not by the copy in `State.disabled`. It doesn't call
+// attendance.stet, or a slip there would change the rule too.
 pub fn has_one_who_can_sign_in(db: State, tx: Tx, shop_id: Str) -> Bool {
   keepers = db.workers.all_with_key(it => it.storekeepers, shop_id).keys()
   keepers.any(keeper => not is_disabled(tx, keeper))

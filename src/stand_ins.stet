@@ -2,6 +2,7 @@
 // sign in then stand in for them.
 import json { Json }
 import server/backend { Tx }
+import ./attendance { can_sign_in, working_storekeepers }
 import ./state { State }
 
 // `passed_over` has whoever caused the mail, and the stand-ins who have been given it already.
@@ -18,12 +19,11 @@ pub fn addressees(db: State, tx: Tx, shop_id: Str, user_id: Str) -> List<Address
 pub fn Addressee.is_there(self, db: State, shop_id: Str) -> Bool {
   worker = db.workers.get(@user_id) else return false
   has_job = if @is_stand_in { worker.job is :storekeeper } else { worker.job is not :applicant }
-  worker.shop_id == shop_id and has_job and not db.disabled.has(@user_id)
+  worker.shop_id == shop_id and has_job and can_sign_in(db, @user_id)
 }
 
 pub fn Addressee.or_stand_ins(self, db: State, shop_id: Str) -> List<Addressee> {
   if @is_there(db, shop_id) { return [copy self] }
-  keepers = db.workers.all_with_key(it => it.storekeepers, shop_id).keys()
-  chosen = keepers.filter(id => not db.disabled.has(id) and not @passed_over.has(id))
+  chosen = working_storekeepers(db, shop_id).filter(id => not @passed_over.has(id))
   chosen.map(id => Addressee { user_id: id, is_stand_in: true, passed_over: @passed_over + chosen })
 }

@@ -35,7 +35,7 @@ pub fn tell_of_bar(edit db: State, edit tx: Tx, number: Int, was: Bar?, bar: Bar
 }
 
 fn is_offered_for(bar: Bar, search: Search) -> Bool {
-  bar.availability(true) is :on_board and search.shortfall(bar.stock()) is none
+  bar.is_offered() and search.shortfall(bar.stock()) is none
 }
 
 // Call this once a shop's people or their accounts have changed, with whether it was attended
@@ -46,7 +46,7 @@ pub fn tell_of_shop(edit db: State, edit tx: Tx, shop_id: Str, was_attended: Boo
   candidates = db.bars
     .all_with_key(it => it.shop, shop_id)
     .to_list()
-    .filter(((_, bar)) => bar.availability(true) is :on_board)
+    .filter(((_, bar)) => bar.is_offered())
     .map(((number, bar)) => Candidate { number, stock: bar.stock(), saw_width })
   for need in access.open_needs(db) {
     if ranking.best(candidates, need.search) is some(fit) {
