@@ -1,13 +1,13 @@
 // A table of bars, for the board and for a shop's own rack.
 import fields
-import extra/data_table { Column, DataTable, Query }
+import extra/data_table { Column, DataTable }
 import ../../share/cutting { Stock }
 import ../../share/direction { isolated }
 import ../../share/sizes { Millimeters, mm }
 import ../../src/bars { Availability, Listing }
 import ../../src/marks { Mark }
 import ./steel_text { kg }
-import ./table_search { BarSearch }
+import ./table_search { bar_search }
 import ./waiting_mark { WaitingMark }
 
 pub table availability_name(availability: Availability) -> Str {
@@ -29,14 +29,19 @@ pub data BarRow {
   town: Text,
   place: Text,
   status: Text,
-  found_by: Text,
+
+  // These two are searched, but never drawn.
+  echo: Text,  // table_search.stet explains this.
+  written_sizes: Text,
 }
 
 pub BarRow is fields.Fields
 
 fn diameter_text(diameter: Millimeters) -> Text { "Ø{mm(diameter)}" }
 
-fn to_row(listing: Listing, for_bar: BarSearch?, has_units: Bool) -> BarRow {
+// The table sees a diameter and a length as bare numbers, so `written_sizes` has them with their
+// units. That's only in a search for a size, or "shelf M" would find every row by its "mm".
+fn to_row(listing: Listing, echo: Str, is_for_size: Bool) -> BarRow {
   Stock { diameter, length, .. } = listing.stock
   BarRow {
     number: listing.number,
@@ -49,11 +54,8 @@ fn to_row(listing: Listing, for_bar: BarSearch?, has_units: Bool) -> BarRow {
     town: listing.shop.town,
     place: listing.place,
     status: availability_name(listing.availability),
-    found_by: if has_units {
-      "{diameter_text(diameter)} {mm(length)}"
-    } else {
-      for_bar?.text else ""
-    },
+    echo,
+    written_sizes: if is_for_size { "{diameter_text(diameter)} {mm(length)}" } else { "" },
   }
 }
 
@@ -64,24 +66,21 @@ pub view BarTable(
   label: Str,
   empty: Str,
 ) {
-  var query = Query {}
-  live for_bar = table_search.for_bar(@query.search)
-  live has_units = table_search.has_units(@query.search)
-  live kept = listings.filter(it => table_search.keeps(@for_bar, it.number))
+  live search = bar_search()
   live columns = [
-    data_table.column("name", "Bar", also_shows: ["found_by"]),
+    data_table.column("name", "Bar", also_shows: ["echo", "written_sizes"]),
     data_table.column("grade", "Grade", filter: true),
     data_table.column("diameter", "Diameter"),
     data_table.column("length", "Length"),
     data_table.column("weight", "Weight", searchable: false),
   ] + more_columns
   live table = data_table.table(
-    @kept.map(it => to_row(it, @for_bar, @has_units)),
+    @search.rows(listings, it => it.number, (it, echo) => to_row(it, echo, @search.is_for_size)),
     row => row.name,
     @columns,
-    @query,
+    @search.query,
     default_sort: "grade,diameter",
-    on.query: @query = value,
+    on.query: @search.set_query(value),
   )
 
   <DataTable table={@table} label={label} empty={empty}>

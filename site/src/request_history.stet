@@ -1,11 +1,11 @@
 // The requests that are over.
 import fields
 import locale
-import extra/data_table { DataTable, Query }
+import extra/data_table { DataTable }
 import ../../share/direction { isolated }
 import ../../src/request_lists { Cause, ShownRequest, Status }
 import ./steel_text { kg, stock_name }
-import ./table_search { BarSearch }
+import ./table_search { bar_search }
 
 pub data PastRequest {
   id: Text,
@@ -19,7 +19,7 @@ pub data PastRequest {
   cause: Text,
   reply: Text,
   ended: Moment,
-  found_by: Text,
+  echo: Text,  // This is searched, but never drawn, as table_search.stet explains.
 }
 
 pub PastRequest is fields.Fields
@@ -38,7 +38,7 @@ table cause_text(cause: Cause) -> Str {
   :need_cancelled => "The need was cancelled."
 }
 
-fn to_row(request: ShownRequest, for_bar: BarSearch?) -> PastRequest {
+fn to_row(request: ShownRequest, echo: Str) -> PastRequest {
   PastRequest {
     id: request.id,
     steel: stock_name(request.piece),
@@ -51,7 +51,7 @@ fn to_row(request: ShownRequest, for_bar: BarSearch?) -> PastRequest {
     cause: request.cause.map(it => cause_text(it)) else "",
     reply: request.reply,
     ended: request.updated_at,
-    found_by: for_bar?.text else "",
+    echo,
   }
 }
 
@@ -79,11 +79,9 @@ pub view History() {
 
 // `requests` is none while they're loading.
 pub view PastRequests(requests: List<ShownRequest>?) {
-  var query = Query {}
-  live for_bar = table_search.for_bar(@query.search)
-  live kept = requests.map(all => all.filter(it => table_search.keeps(@for_bar, it.bar_number)))
+  live search = bar_search()
   live columns = [
-    data_table.column("steel", "Steel", cell_class: "wrap", also_shows: ["purpose", "found_by"]),
+    data_table.column("steel", "Steel", cell_class: "wrap", also_shows: ["purpose", "echo"]),
     data_table.column("supplier", "From", cell_class: "wrap"),
     data_table.column("asker", "For", cell_class: "wrap"),
     data_table.column("outcome", "Outcome", filter: true, cell_class: "wrap", also_shows: [
@@ -94,12 +92,12 @@ pub view PastRequests(requests: List<ShownRequest>?) {
     data_table.column("ended", "Date"),
   ]
   live table = data_table.table(
-    @kept.map(all => all.map(it => to_row(it, @for_bar))),
+    requests.map(all => @search.rows(all, it => it.bar_number, to_row)),
     row => row.id,
     @columns,
-    @query,
+    @search.query,
     default_sort: "-ended",
-    on.query: @query = value,
+    on.query: @search.set_query(value),
   )
 
   <DataTable table={@table} label="Past requests" empty="No request has ended yet.">
