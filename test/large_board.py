@@ -2,29 +2,16 @@
 """Runs the built server with no mail settings, a board of 3,000 bars, the largest sizes, a
 bar that's retired with 2,000 requests, as many needs, grades and requests as are allowed, and a
 mark on every bar."""
-import http.client
-import json
 import os
-import subprocess
 import time
-import uuid
+
+from served import PASSWORD, Person, serving
 
 BARS = 3000
 REQUESTS = 2000
-ADMIN = {"email": "admin@example.com", "password": "a-long-password"}
-headers = {"content-type": "application/json", "origin": os.environ["URL"].rstrip("/")}
-connection = http.client.HTTPConnection("127.0.0.1", int(os.environ["PORT"]), timeout=30)
-
-
-def call(name, **arguments):
-    once = {"idempotency-key": str(uuid.uuid4())}
-    connection.request("POST", f"/_calls/{name}", json.dumps(arguments), headers | once)
-    reply = connection.getresponse()
-    body = reply.read()
-    assert reply.status == 200, (name, reply.status, body)
-    if cookies := reply.headers.get_all("set-cookie"):
-        headers["cookie"] = "; ".join(cookie.split(";")[0] for cookie in cookies)
-    return json.loads(body)
+PORT = int(os.environ["PORT"])
+admin = Person(PORT, "admin")
+call = admin.call
 
 
 def timed(name, **arguments):
@@ -34,16 +21,7 @@ def timed(name, **arguments):
     return result
 
 
-def wait_for_server():
-    for _ in range(300):
-        try:
-            return connection.connect()
-        except ConnectionRefusedError:
-            time.sleep(0.1)
-
-
 def fill_and_search():
-    call("account/sign_in", **ADMIN)
     call("shops/set_up", details={"name": "North", "town": "Karad", "phone": "1", "saw_width": 20})
     for i in range(BARS):
         diameter = (100_000 - i) / 100
@@ -107,16 +85,10 @@ def mark_every_bar():
     assert marks[BARS] == {"count": 2, "total": 24_000, "is_short": True}
 
 
-settings = {"ADMIN_EMAIL": ADMIN["email"], "ADMIN_PASSWORD": ADMIN["password"]}
-with open("server.log", "w") as log:
-    server = subprocess.Popen([os.environ["PROGRAM"]], env=os.environ | settings, stderr=log)
-    try:
-        wait_for_server()
-        fill_and_search()
-        flood_and_retire()
-        keep_needs()
-        mark_every_bar()
-    finally:
-        connection.close()
-        server.terminate()
-        server.wait()
+settings = {"ADMIN_EMAIL": admin.email, "ADMIN_PASSWORD": PASSWORD}
+with serving(os.environ["PROGRAM"], PORT, "server.log", **settings):
+    admin.sign_in()
+    fill_and_search()
+    flood_and_retire()
+    keep_needs()
+    mark_every_bar()
