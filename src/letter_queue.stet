@@ -31,8 +31,7 @@ Letters is jobs.Queue {
   Value = SavedLetter
 }
 
-pub fn add(edit tx: Tx, letter: Letter) {
-  Letter { user_id, news, bar_number, request_id } = letter
+pub fn add(edit tx: Tx, user_id: Str, news: News, request_id: Str, bar_number: Int) {
   saved = SavedLetter { user_id, news: news.saved_as, bar_number, request_id }
   Letters {}.add(edit tx, user_id, saved)
 }

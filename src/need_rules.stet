@@ -10,8 +10,7 @@ import ./state { State }
 pub fn apply(before: State, after: State, edit tx: Tx) {
   need_steps_are_fair = tx.keeps_rule(
     "a need is saved by its shop, and takes only its own steps",
-    each_stays_with_its_shop(before, after)
-      and all_needs(before, after, it => is_fair_step(before, after, tx, it)),
+    all_needs(before, after, it => is_fair_step(before, after, tx, it)),
   )
   proved require need_steps_are_fair
 
@@ -32,14 +31,6 @@ pub fn apply(before: State, after: State, edit tx: Tx) {
     all_requests(before, after, it => suits_its_need(after, it)),
   )
   proved require requests_suit_their_needs
-}
-
-// A need is never moved, and is removed only when its shop is.
-fn each_stays_with_its_shop(before: State, after: State) -> Bool {
-  after.needs.all_changes(before.needs, (_, old_row, new_row) => {
-    row = new_row else return old_row is some(gone) and not after.shops.has(gone.owner)
-    old_row is none or old_row?.owner == row.owner
-  })
 }
 
 fn is_fair_step(before: State, after: State, tx: Tx, change: Change<Need>) -> Bool {

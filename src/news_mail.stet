@@ -9,7 +9,7 @@ import ./state { database, State }
 // The mail is sent once this change has been saved. Nobody is told of what they did themselves.
 pub fn tell(edit tx: Tx, user_id: Str, news: News, request_id: Str, bar_number: Int) {
   if user_id != tx.user_id {
-    letter_queue.add(edit tx, Letter { user_id, news, bar_number, request_id })
+    letter_queue.add(edit tx, user_id, news, request_id, bar_number)
   }
 }
 

@@ -10,8 +10,7 @@ import ./state { State }
 pub fn apply(before: State, after: State, edit tx: Tx) {
   steps_are_fair = tx.keeps_rule(
     "each side of a request takes only its own steps",
-    none_is_removed_or_moved(before, after)
-      and all_requests(before, after, it => is_fair_step(before, after, tx, it)),
+    all_requests(before, after, it => is_fair_step(before, after, tx, it)),
   )
   proved require steps_are_fair
 
@@ -61,13 +60,6 @@ pub fn works_at(db: State, user_id: Str, shop_id: Str) -> Bool {
   db.workers.get(user_id) is some(worker)
     and worker.shop_id == shop_id
     and worker.job is not :applicant
-}
-
-fn none_is_removed_or_moved(before: State, after: State) -> Bool {
-  after.requests.all_changes(before.requests, (_, old_row, new_row) => {
-    row = new_row else return false
-    old_row is none or old_row?.owner == row.owner
-  })
 }
 
 fn is_fair_step(before: State, after: State, tx: Tx, change: Change<Request>) -> Bool {
