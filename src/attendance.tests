@@ -5,7 +5,7 @@ import ./account { signed_in }
 import ./bars
 import ./crew { Post, hired, post_of }
 import ./main { play }
-import ./mills { ask_for, asking, list_bar, race, three_keepers }
+import ./mills { ask_for, asking, list_bar, race, set_disabled, three_keepers }
 import ./people { id_of }
 import ./ranking { pump_shaft }
 import ./request_lists
@@ -17,7 +17,7 @@ with scenarios
 
 test "a shop's bars leave the board while its only storekeeper is disabled" with test_tabs {
   play(() => {
-    ((_, sam, eve), admin) = (three_keepers(), signed_in("admin"))
+    (_, sam, eve) = three_keepers()
     _ = ask_for(sam, list_bar(eve, 80, 1000), 100)
     eve.send(Server.bars.set_held_back(list_bar(eve, 80, 1000), true))
     (finder, form) = (sam.open_tab(pump_search), sam.open_tab("/bars/1"))
@@ -26,7 +26,7 @@ test "a shop's bars leave the board while its only storekeeper is disabled" with
     form.type("What it's for", "Juice pump")
     form.set_network(:late_request(2s))
     form.click("Send the request")
-    admin.send(Server.people.set_disabled(id_of(admin, "eve"), true))
+    set_disabled("eve", true)
     wait(15s)
     expect finder.is_visible("No bar will do") and sam.send(Server.bars.board()).is_empty()
     expect form.has_text(css("body"), "East Mill has no storekeeper who can sign in")
@@ -38,7 +38,7 @@ test "a shop's bars leave the board while its only storekeeper is disabled" with
     tab.click("Withdraw")
     expect tab.is_visible("We asked (0)")
 
-    admin.send(Server.people.set_disabled(id_of(admin, "eve"), false))
+    set_disabled("eve", false)
     wait(15s)
     expect finder.texts(css(".suggestion small")).first() == "Bar 1 at East Mill, Sangli"
     expect sam.send(Server.bars.board()).map(it => it.number) == [1]
@@ -61,7 +61,7 @@ test "whatever staff do, a shop's bars are on offer just while a storekeeper can
     eve.send(Server.requests.agree(ask_for(sam, 1, 100), ""))
     _ = ask_for(sam, 1, 100)
 
-    ids = [id_of(admin, "eve"), id_of(admin, "ed")]
+    names = ["eve", "ed"]
     var is_keeper = [true, false], is_enabled = [true, true]
 
     // Disabling Eve first gets more runs to a shop that has nobody.
@@ -69,10 +69,10 @@ test "whatever staff do, a shop's bars are on offer just while a storekeeper can
       match step {
         :disable(who) | :enable(who) => {
           is_enabled[who] = step is :enable(_)
-          admin.send(Server.people.set_disabled(ids[who], not is_enabled[who]))
+          set_disabled(names[who], not is_enabled[who])
         }
         :promote(who) | :demote(who) => {
-          post = Post { user_id: ids[who], shop_id, job: job_of(is_keeper[who]) }
+          post = Post { user_id: id_of(admin, names[who]), shop_id, job: job_of(is_keeper[who]) }
           change = Server.crew.set_job(Seen.of(post), job_of(step is :promote(_)))
           if admin.post_call(change).status() == 200 { is_keeper[who] = step is :promote(_) }
         }
@@ -116,9 +116,9 @@ test "bars stay if a second storekeeper can sign in, and come back when staff ap
     _ = (hired(eve, "ed", :storekeeper), hired(eve, "abe", :applicant))
     _ = [list_bar(eve, 80, 1000), list_bar(sam, 80, 1000)]
     (applicant, shown) = (post_of(eve, "abe"), sam.send(Server.bars.board()))
-    admin.send(Server.people.set_disabled(id_of(admin, "eve"), true))
+    set_disabled("eve", true)
     expect shown.size == 2 and sam.send(Server.bars.board()) == shown
-    admin.send(Server.people.set_disabled(id_of(admin, "ed"), true))
+    set_disabled("ed", true)
     expect sam.send(Server.bars.board()).map(it => it.number) == [2]
     admin.send(Server.crew.set_job(applicant, :storekeeper))
     expect sam.send(Server.bars.board()) == shown
@@ -127,9 +127,9 @@ test "bars stay if a second storekeeper can sign in, and come back when staff ap
 
 test "a server that starts with a full disk still knows who is disabled" {
   play(() => {
-    ((_, sam, eve), admin) = (three_keepers(), signed_in("admin"))
+    (_, sam, eve) = three_keepers()
     _ = list_bar(eve, 80, 1000)
-    admin.send(Server.people.set_disabled(id_of(admin, "eve"), true))
+    set_disabled("eve", true)
     kill()
     set_disk_fault(:full, optional: true)
     start([])

@@ -2,9 +2,8 @@ import test_tabs { css }
 import server/scenarios { TestClient, becomes_true }
 import ./account { joined, signed_in }
 import ./main { play }
-import ./mills { ask_for, list_bar, race }
+import ./mills { ask_for, list_bar, race, set_disabled }
 import ./shops { set_up_shop }
-import ./people
 
 with scenarios
 
@@ -139,7 +138,7 @@ test "a storekeeper can't leave the shop to one whose account is disabled" {
     kay = joined("kay")
     north = set_up_shop(kay, "North Mill")
     _ = (hired(kay, "kit", :storekeeper), list_bar(kay, 80, 1000))
-    signed_in("admin").send(Server.people.set_disabled(post_of(kay, "kit").value.user_id, true))
+    set_disabled("kit", true)
     expect kay.send(Server.crew.leave(north)) fails e and e.message.contains("needs a storekeeper")
   })
 }
@@ -158,9 +157,9 @@ test "whichever storekeeper goes, and however, a shop keeps one who can sign in 
     (kay, admin) = (joined("kay"), signed_in("admin"))
     north = set_up_shop(kay, "North Mill")
     _ = hired(kay, "kit", :storekeeper)
-    (kays_post, kits_post) = (post_of(kay, "kay"), post_of(kay, "kit"))
-    admin.send(Server.people.set_disabled(kays_post.value.user_id, is_kay_disabled))
-    admin.send(Server.people.set_disabled(kits_post.value.user_id, is_kit_disabled))
+    kays_post = post_of(kay, "kay")
+    set_disabled("kay", is_kay_disabled)
+    set_disabled("kit", is_kit_disabled)
     reply = match loss {
       :leaves => kay.post_call(Server.crew.leave(north))
       :removed => admin.post_call(Server.crew.remove(kays_post))

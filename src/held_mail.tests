@@ -3,17 +3,14 @@ import test_tabs { css }
 import server/scenarios { checkpoint, day, kill, mail_relay_address, set_peer, start, wait }
 import ./account { signed_in }
 import ./crew { hired, post_of }
+import ./mailboxes { first_lines_to, mailed, warning_about }
 import ./main { play }
-import ./mills { Neighbors, ask_for, asking, deal, list_bar, neighbors }
+import ./mills { Neighbors, ask_for, asking, deal, list_bar, neighbors, set_disabled }
 import ./needs { saving }
-import ./news_mail { first_lines_to }
 import ./retiring { retiring_of }
-import ./stand_ins { mailed, set_disabled }
 import ./requests
 
 with scenarios
-
-const warning = "Check the piece of bar 1 that you collected, as the bar was wrongly described."
 
 // Mia has collected 610 mm of Kay's bar 1, and the mail about that has been sent.
 fn with_collected_piece() -> Neighbors {
@@ -36,7 +33,7 @@ test "mail waits for the sender's address, which the log says, and is then sent 
       start(["MAIL_FROM=app@example.com"])
       wait(11m)
       expect mailed(since) == ["eve", "mia"]
-      expect first_lines_to("mia", since) == [warning]
+      expect first_lines_to("mia", since) == [warning_about(1)]
       expect first_lines_to("eve", since) == ["You've been asked for a length of bar 4."]
     }
   })
@@ -58,7 +55,7 @@ test "a warning outlasts a month's outage and a wrong setting, and finds the sho
     wait(day * 21)
     set_peer("smtp", :ok)
     wait(1h)
-    expect mailed(since) == ["sam"] and first_lines_to("sam", since) == [warning]
+    expect mailed(since) == ["sam"] and first_lines_to("sam", since) == [warning_about(1)]
   })
 }
 
@@ -74,7 +71,7 @@ test "a held-up warning waits until its shop has someone, and is then sent just 
     expect mailed(since).is_empty()
     set_disabled("sam", false)
     wait(1h)
-    expect mailed(since) == ["sam"] and first_lines_to("sam", since) == [warning]
+    expect mailed(since) == ["sam"] and first_lines_to("sam", since) == [warning_about(1)]
     set_disabled("mia", false)
     wait(day)
     expect mailed(since) == ["sam"]
@@ -154,7 +151,7 @@ test "whatever holds mail up, each kind is sent once afterward, unless it's been
     lasting: List<Text> = ["eve", "mia", "ned"]
     all: List<Text> = ["eve", "kay", "mia", "mia", "mia", "ned", "sam"]
     expect mailed(since) == if hours < 72 { all } else { lasting }
-    expect first_lines_to("mia", since).has(warning)
+    expect first_lines_to("mia", since).has(warning_about(1))
   })
 }
 

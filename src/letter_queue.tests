@@ -1,9 +1,9 @@
 import tasks
 import server/saved_state
 import server/scenarios { checkpoint, kill, run_command, set_peer, start, wait }
+import ./mailboxes { first_lines_to, warning_about }
 import ./main { play }
 import ./mills { Mills, asking, deal, list_bar, two_mills }
-import ./news_mail { first_lines_to }
 
 with scenarios
 
@@ -66,7 +66,6 @@ test "a warning that an earlier release queued or gave up still arrives, after a
     set_peer("smtp", :ok)
     start([])
     wait(1h)
-    expect first_lines_to("mia", since)
-      == ["Check the piece of bar 1 that you collected, as the bar was wrongly described."]
+    expect first_lines_to("mia", since) == [warning_about(1)]
   })
 }

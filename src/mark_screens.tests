@@ -1,11 +1,11 @@
 import calls { Edit }
 import test_tabs { BrowserTab, css }
 import server/scenarios { checkpoint, wait }
+import ./mailboxes { first_lines_to }
 import ./main { play }
 import ./marks { two_bars }
 import ./mills { Neighbors, ask_for, length_of }
 import ./needs { Reason, asking_for }
-import ./news_mail { first_lines_to }
 import ./ranking { pump_shaft }
 import ./requests
 import ./search { pump_search }

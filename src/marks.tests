@@ -5,7 +5,8 @@ import ./bars { BarDetails }
 import ./crew { hired }
 import ./main { play }
 import ./mills {
-  Mills, Neighbors, ask_for, asking, deal, length_of, list_bar, race, three_keepers, two_mills,
+  Mills, Neighbors, ask_for, asking, correct, deal, length_of, list_bar, race, three_keepers,
+  two_mills,
 }
 import ./needs { asking_for, saving }
 import ./request_rows { Status }
@@ -59,9 +60,8 @@ test "a request counts even if it can't be agreed just now" {
   play(() => {
     Neighbors { kay, eve, mia, .. } = two_bars()
     _ = [ask_for(mia, 1, 610), ask_for(mia, 2, 610)]
-    was = BarDetails { grade: :en8, diameter: 80, length: 1000 }
     kay.send(Server.bars.set_held_back(1, true))
-    _ = kay.send(Server.bars.correct(1, Edit.of(was, BarDetails { ..was, grade: :en9 })))
+    correct(kay, 1, bar => { bar.grade = :en9 })
     kay.send(Server.requests.agree(ask_for(eve, 2, 2000), ""))
     expect mark_on(mia, 1) == enough(1, 610) and mark_on(mia, 2) == short(1, 610)
   })

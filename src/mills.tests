@@ -1,12 +1,14 @@
-// The people and the steps that most scenes start with.
-import calls { ExportCall, Seen }
+// The people and the steps that most scenes start with. In any test file, a helper with a name like
+// `asking` or `saving` only builds a call, while one with a name like `ask_for` sends it.
+import calls { Edit, ExportCall, Seen }
 import tasks
 import server/scenarios { Call, DiskFault, Reply, TestClient, set_disk_fault, wait }
 import ../share/grades { Grade }
 import ../share/sizes { Diameter, Length, Stretch }
-import ./account { joined }
+import ./account { joined, signed_in }
 import ./bars { BarDetails }
 import ./crew { hired }
+import ./people { id_of }
 import ./shops { set_up_shop }
 import ./request_rows { Status }
 import ./requests
@@ -50,6 +52,12 @@ pub fn neighbors() -> Neighbors {
   Neighbors { kay, eve, mia: hired(sam, "mia"), sam }
 }
 
+// Has the admin disable or enable someone's account.
+pub fn set_disabled(name: Str, is_disabled: Bool) {
+  admin = signed_in("admin")
+  admin.send(Server.people.set_disabled(id_of(admin, name), is_disabled))
+}
+
 pub fn list_bar(
   keeper: TestClient,
   diameter: Diameter,
@@ -57,6 +65,13 @@ pub fn list_bar(
   grade: Grade = :en8,
 ) -> Int {
   keeper.send(Server.bars.add(BarDetails { grade, diameter, length }))
+}
+
+pub fn correct(keeper: TestClient, number: Int, make_edit: fn(edit BarDetails)) {
+  was = keeper.send(Server.bars.one(number)).editable else panic("it isn't theirs")
+  var details = copy was
+  make_edit(edit details)
+  _ = keeper.send(Server.bars.correct(number, Edit.of(was, details)))
 }
 
 pub fn length_of(member: TestClient, number: Int) -> Stretch {

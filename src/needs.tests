@@ -1,9 +1,9 @@
 import calls { ExportCall }
 import server/scenarios { TestClient, checkpoint, kill, start, stored_rows, wait }
 import ./account { joined }
+import ./mailboxes { first_lines_to, warning_about }
 import ./main { play }
 import ./mills { Neighbors, ask_for, choosing, length_of, list_bar, neighbors, race }
-import ./news_mail { first_lines_to }
 import ./request_lists
 import ./retiring { retiring_of }
 import ./ranking { pump_shaft }
@@ -186,8 +186,7 @@ test "a need is open again if its piece is called off, and finished for good onc
     eve.send(retiring_of(eve, 4))
     wait(1m)
     expect since.outgoing_calls("MAIL").size == 1
-      and first_lines_to("sam", since)
-        == ["Check the piece of bar 4 that you collected, as the bar was wrongly described."]
+      and first_lines_to("sam", since) == [warning_about(4)]
     expect status_of(sam, id) == :finished(last)
     expect endings(sam, id) == [:withdrawn, :called_off, :withdrawn, :called_off, :collected]
     expect sam.send(Server.needs.cancel(id)) fails e and e.message == "This need is finished."

@@ -1,18 +1,13 @@
 import server/scenarios { Checkpoint, TestClient, checkpoint, set_peer, wait }
-import ./account { signed_in }
 import ./crew { hired, post_of }
+import ./mailboxes { first_lines_to }
 import ./main { play }
-import ./mills { Mills, ask_for, asking, deal, list_bar, two_mills }
-import ./people
+import ./mills { Mills, ask_for, asking, deal, list_bar, set_disabled, two_mills }
 import ./request_rows { Status }
 import ./requests
 import ./shops { set_up_shop }
 
 with scenarios
-
-pub fn first_lines_to(name: Str, since: Checkpoint) -> List<Text> {
-  since.outgoing_calls("MAIL {name}@example.com").map(call => Text(call.body.lines()[0]))
-}
 
 test "the storekeeper hears of a request, and the asker of its answer" {
   play(() => {
@@ -74,7 +69,7 @@ test "no asker is mailed who is waiting to be let in again, works elsewhere now,
         sam.send(Server.crew.remove(post))
         _ = set_up_shop(mia, "East Mill")
       }
-      :disabled => signed_in("admin").send(Server.people.set_disabled(post.value.user_id, true))
+      :disabled => set_disabled("mia", true)
     }
 
     kay.send(Server.requests.agree(id, ""))

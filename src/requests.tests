@@ -5,20 +5,13 @@ import ./bars
 import ./crew { hired }
 import ./main { play }
 import ./mills {
-  Mills, Neighbors, ask_for, asking, length_of, list_bar, neighbors, race, two_mills,
+  Mills, Neighbors, ask_for, asking, correct, length_of, list_bar, neighbors, race, two_mills,
 }
 import ./request_lists
 import ./search { pump_search }
 import ./shops { set_up_shop }
 
 with scenarios
-
-fn correct(keeper: TestClient, number: Int, make_edit: fn(edit bars.BarDetails)) {
-  was = keeper.send(Server.bars.one(number)).editable else panic("it isn't theirs")
-  var details = copy was
-  make_edit(edit details)
-  _ = keeper.send(Server.bars.correct(number, calls.Edit.of(was, details)))
-}
 
 test "a request holds no metal, and is settled only once" {
   play(() => {

@@ -3,13 +3,13 @@ import test_tabs { css, role }
 import server/backend { fake_user }
 import server/saved_state
 import server/scenarios { TestClient, checkpoint, kill, set_peer, start, wait }
-import ./account { signed_in }
 import ./crew { hired, post_of }
-import ./news_mail { first_lines_to }
-import ./people
 import ./request_rows { Status }
+import ./mailboxes { first_lines_to, warning_about }
 import ./main { play }
-import ./mills { Mills, ask_for, asking, deal, length_of, list_bar, race, three_keepers, two_mills }
+import ./mills {
+  Mills, ask_for, asking, deal, length_of, list_bar, race, set_disabled, three_keepers, two_mills,
+}
 import ./bars { BarDetails }
 import ./request_lists { with_slivers }
 import ./requests
@@ -46,9 +46,6 @@ fn deal_from_wrong_bar(kay: TestClient, sam: TestClient, eve: TestClient) -> Tex
 const was_declined = "Your request for bar 1 was declined, as the bar was wrongly described."
 const was_called_off = "Your piece of bar 1 has been called off, as the bar was wrongly described."
 
-const was_collected =
-  "Check the piece of bar 1 that you collected, as the bar was wrongly described."
-
 test "retiring calls off, declines and warns, and mails each asker" {
   play(() => {
     (kay, sam, eve) = three_keepers()
@@ -67,7 +64,7 @@ test "retiring calls off, declines and warns, and mails each asker" {
 
     expect since.outgoing_calls("MAIL").size == 3
     expect first_lines_to("sam", since).sorted() == [was_called_off, was_declined]
-    expect first_lines_to("eve", since) == [was_collected]
+    expect first_lines_to("eve", since) == [warning_about(1)]
     expect since.outgoing_calls("MAIL").all(it => it.body.contains("/requests?show=history"))
     for secret in [" Mill", "Pump shaft", "Come at four", "Bring a truck"] {
       expect since.places_reached(secret).is_empty()
@@ -180,12 +177,12 @@ test "the warning isn't mailed to whoever retired the bar, and goes on from an a
     set_peer("smtp", :down)
     kay.send(retiring_of(kay, number))
     sam.send(Server.crew.remove(post_of(sam, "mia")))
-    signed_in("admin").send(Server.people.set_disabled(post_of(sam, "ned").value.user_id, true))
+    set_disabled("ned", true)
     wait(1m)
     set_peer("smtp", :ok)
     wait(20m)
     expect since.outgoing_calls("MAIL").size == 3
-      and first_lines_to("sam", since) == [was_collected, was_collected, was_collected]
+      and first_lines_to("sam", since) == List.filled(3, warning_about(1))
   })
 }
 

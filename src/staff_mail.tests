@@ -4,9 +4,9 @@ import server/scenarios {
 }
 import ./account { joined, mailed_code, signed_in }
 import ./crew { Job, Post, hired }
+import ./mailboxes { first_lines_to }
 import ./main { play }
 import ./mills { race }
-import ./news_mail { first_lines_to }
 import ./people { id_of, invited }
 import ./reset
 import ./shops { set_up_shop }

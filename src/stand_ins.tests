@@ -1,29 +1,12 @@
 import server/scenarios { Checkpoint, TestClient, checkpoint, set_peer, wait }
-import ./account { signed_in }
 import ./crew { hired, post_of }
+import ./mailboxes { mailed }
 import ./main { play }
-import ./mills { Mills, asking, deal, list_bar, two_mills }
-import ./people { id_of }
+import ./mills { Mills, asking, deal, list_bar, set_disabled, two_mills }
 import ./retiring { retiring_of }
 import ./shops
 
 with scenarios
-
-// Who has been mailed since then, once for each mail. It has to be one of these people.
-pub fn mailed(since: Checkpoint) -> List<Text> {
-  var names = List<Text>()
-  for name in ["eve", "kay", "kit", "mia", "ned", "sam", "sid", "sue"] {
-    for _ in since.outgoing_calls("MAIL {name}@example.com") { names.push(name) }
-  }
-
-  expect names.size == since.outgoing_calls("MAIL").size
-  names
-}
-
-pub fn set_disabled(name: Str, is_disabled: Bool) {
-  admin = signed_in("admin")
-  admin.send(Server.people.set_disabled(id_of(admin, name), is_disabled))
-}
 
 fn collect(asker: TestClient, keeper: TestClient) {
   _ = deal(asker, asking(asker, list_bar(keeper, 80, 1000), 100), keeper, :collected, "")

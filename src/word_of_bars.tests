@@ -2,17 +2,15 @@ import calls { Edit }
 import test_tabs { css }
 import server/scenarios { Checkpoint, TestClient, checkpoint, kill, set_peer, start, wait }
 import ../share/cutting { Shaft }
-import ../share/sizes { Diameter, Length }
 import ./account { signed_in }
 import ./bars { BarDetails }
 import ./crew { hired, post_of }
+import ./mailboxes { first_lines_to, mailed }
 import ./main { play }
-import ./mills { Neighbors, list_bar, neighbors, race }
+import ./mills { Neighbors, correct, list_bar, neighbors, race, set_disabled }
 import ./needs { Reason, asking_for, saving }
-import ./news_mail { first_lines_to }
 import ./ranking { pump_shaft }
 import ./requests
-import ./stand_ins { mailed, set_disabled }
 
 with scenarios
 
@@ -20,11 +18,6 @@ with scenarios
 fn save_roller(member: TestClient) -> Text {
   roller = Shaft { ..pump_shaft, grade: :en24, diameter: 100, length: 900 }
   member.send(Server.needs.save(roller, [], Reason { purpose: "Roller" }))
-}
-
-fn correct(keeper: TestClient, number: Int, diameter: Diameter, length: Length) {
-  was = keeper.send(Server.bars.one(number)).editable else never
-  _ = keeper.send(Server.bars.correct(number, Edit.of(was, BarDetails { ..was, diameter, length })))
 }
 
 // The bars that someone has had word of since then.
@@ -42,7 +35,7 @@ test "word comes when a bar starts to fit, once an hour, and to a stand-in until
     (id, since) = (save_roller(mia), checkpoint())
     expect list_bar(kay, 104, 2000, grade: :en24) == 6 and heard("mia", since).is_empty()
     wait(10m)
-    correct(kay, 6, 105, 2000)
+    correct(kay, 6, bar => { bar.diameter = 105 })
     expect heard("mia", since) == [6]
     expect since.outgoing_calls("MAIL")[0].body.lines()[1..].join("").trim()
       == "https://app.example/needs/{id}"
@@ -52,7 +45,7 @@ test "word comes when a bar starts to fit, once an hour, and to a stand-in until
     expect tab.texts(css(".suggestion a")) == ["EN24 Ø105 × 2000 mm", "EN24 Ø110 × 910 mm"]
     tab.close()
     wait(45m)
-    correct(kay, 6, 105, 1900)
+    correct(kay, 6, bar => { bar.length = 1900 })
     wait(5m)
     eve.send(Server.bars.set_held_back(7, true))
     expect heard("mia", since) == [6]
@@ -103,7 +96,7 @@ test "there's no word of a bar that's off the board, or was on it already, or wh
     Neighbors { kay, eve, mia, .. } = neighbors()
     (id, since) = (mia.send(saving()), checkpoint())
     kay.send(Server.bars.set_held_back(5, true))
-    correct(kay, 5, 80, 2000)
+    correct(kay, 5, bar => { bar.diameter = 80 })
     kay.send(Server.bars.set_held_back(1, false))
     piece = mia.send(asking_for(mia, id, 4))
     eve.send(Server.requests.agree(piece, ""))
