@@ -7,7 +7,7 @@ import ./account { joined, mailed_code, signed_in }
 import ./crew { hired, post_of }
 import ./main { play }
 import ./mills { Mills, ask_for, asking, list_bar, two_mills }
-import ./needs { asking_for, saving, try_to_ask_for }
+import ./needs { asking_for_need, saving, try_to_ask_for_need }
 import ./people { id_of, invited }
 import ./reset { use_a_link }
 import ./shops { set_up_shop }
@@ -54,7 +54,7 @@ test "only staff can tell what a member's email address is" with scenarios {
       outsider.send(Server.reset.send_link("ann@example.com"))
       use_a_link(outsider)
       try_to_retire(outsider, 1)
-      try_to_ask_for(outsider, "guess", 1)
+      try_to_ask_for_need(outsider, "guess", 1)
     }
   })
 }
@@ -72,7 +72,7 @@ test "a third shop and the admin can't tell that one shop has asked another for 
     for outsider in outsiders {
       use_a_link(outsider)
       try_to_retire(outsider, number)
-      try_to_ask_for(outsider, "guess", number)
+      try_to_ask_for_need(outsider, "guess", number)
     }
   })
 }
@@ -146,7 +146,7 @@ fn keep_needs(keeper: TestClient, machinist: TestClient, name: Str) {
   (first, second) = (list_bar(keeper, 80, 2000), list_bar(keeper, 80, 2000))
   ids = List.filled_by(3, _ => machinist.send(saving("{name} roller")))
   keeper.send(Server.needs.cancel(ids[0]))
-  _ = machinist.send(asking_for(machinist, ids[1], first))
-  keeper.send(Server.requests.agree(machinist.send(asking_for(machinist, ids[1], second)), ""))
-  _ = machinist.send(asking_for(machinist, ids[2], first))
+  _ = machinist.send(asking_for_need(machinist, ids[1], first))
+  keeper.send(Server.requests.agree(machinist.send(asking_for_need(machinist, ids[1], second)), ""))
+  _ = machinist.send(asking_for_need(machinist, ids[2], first))
 }

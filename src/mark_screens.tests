@@ -5,7 +5,7 @@ import ./mailboxes { first_lines_to }
 import ./main { play }
 import ./marks { two_bars }
 import ./mills { Neighbors, ask_for, length_of }
-import ./needs { Reason, asking_for }
+import ./needs { Reason, asking_for_need }
 import ./ranking { pump_shaft }
 import ./requests
 import ./search { pump_search }
@@ -121,7 +121,7 @@ test "meeting a need clears the marks of its other requests, in a search that's 
   play(() => {
     Neighbors { kay, sam, mia, .. } = two_bars()
     id = mia.send(Server.needs.save(pump_shaft, [], Reason { purpose: "Pump shaft" }))
-    asked = [1, 2].map(number => mia.send(asking_for(mia, id, number)))
+    asked = [1, 2].map(number => mia.send(asking_for_need(mia, id, number)))
     (need_tab, search_tab) = (mia.open_tab("/needs/{id}"), sam.open_tab(pump_search))
     for number in [1, 2] {
       expect mark_of(need_tab, number) == ["1 waiting, 610 mm"]

@@ -8,7 +8,7 @@ import ./mills {
   Mills, Neighbors, ask_for, asking, correct, deal, length_of, list_bar, race, three_keepers,
   two_mills,
 }
-import ./needs { asking_for, saving }
+import ./needs { asking_for_need, saving }
 import ./request_rows { Status }
 import ./requests
 import ./retiring { retiring_of }
@@ -71,7 +71,7 @@ test "a need's requests stop counting once it's cancelled" {
   play(() => {
     Neighbors { kay, mia, .. } = two_bars()
     id = mia.send(saving())
-    _ = [mia.send(asking_for(mia, id, 1)), ask_for(mia, 1, 100)]
+    _ = [mia.send(asking_for_need(mia, id, 1)), ask_for(mia, 1, 100)]
     expect mark_on(kay, 1) == enough(2, 710)
     mia.send(Server.needs.cancel(id))
     expect mark_on(kay, 1) == enough(1, 100)

@@ -2,7 +2,7 @@ import test_tabs { css }
 import server/scenarios { wait }
 import ./main { play }
 import ./mills { Neighbors, neighbors }
-import ./needs { ask_three_times, asking_for, saving }
+import ./needs { ask_three_times, asking_for_need, saving }
 import ./request_lists
 import ./requests
 import ./search { pump_search }
@@ -60,7 +60,7 @@ test "a waiting request leads to its need, which is cancelled once that's confir
   play(() => {
     Neighbors { kay, sam, mia, .. } = neighbors()
     id = mia.send(saving())
-    _ = mia.send(asking_for(mia, id, 1))
+    _ = mia.send(asking_for_need(mia, id, 1))
     tab = sam.open_tab("/requests?show=outgoing")
     tab.click("See its need")
     tab.click("Cancel this need")

@@ -18,7 +18,7 @@ pub fn saving(purpose: Str = "Pump shaft", is_urgent: Bool = false) -> ExportCal
 }
 
 // The call that asks for a length of a bar for a need, as the member sees that bar now.
-pub fn asking_for(
+pub fn asking_for_need(
   member: TestClient,
   id: Str,
   number: Int,
@@ -28,7 +28,7 @@ pub fn asking_for(
 }
 
 // An outsider asks for a need that isn't theirs.
-pub fn try_to_ask_for(outsider: TestClient, id: Str, number: Int) {
+pub fn try_to_ask_for_need(outsider: TestClient, id: Str, number: Int) {
   seen = Seen.of(Choice { number, grade: :en8, diameter: 80 })
   expect outsider.send(Server.needs.ask(id, seen, 610)) fails _
 }
@@ -36,10 +36,10 @@ pub fn try_to_ask_for(outsider: TestClient, id: Str, number: Int) {
 // Mia saves the need, and asks for 610 mm of bars 1, 2 and 4. Returns its id, and then theirs.
 pub fn ask_three_times(mia: TestClient) -> (Text, List<Text>) {
   id = mia.send(saving())
-  (copy id, [1, 2, 4].map(number => mia.send(asking_for(mia, id, number))))
+  (copy id, [1, 2, 4].map(number => mia.send(asking_for_need(mia, id, number))))
 }
 
-fn endings(member: TestClient, id: Str) -> List<request_lists.Status> {
+fn request_statuses(member: TestClient, id: Str) -> List<request_lists.Status> {
   member.send(Server.request_lists.for_need(id)).map(it => it.status)
 }
 
@@ -106,14 +106,14 @@ test "one agreement meets the need and withdraws its other requests, with no mai
     expect kay.send(Server.requests.agree(asked[0], "")) fails e
       and e.message == "That request has been withdrawn."
     is_met = "A piece has already been agreed for this need."
-    expect mia.send(asking_for(mia, id, 4)) fails e and e.message == is_met
+    expect mia.send(asking_for_need(mia, id, 4)) fails e and e.message == is_met
     expect sam.send(Server.needs.cancel(id)) fails e and e.message == is_met
     wait(1m)
     expect since.outgoing_calls("MAIL").size == 1
       and first_lines_to("mia", since) == ["Your piece of bar 2 has been agreed."]
 
     // The shop's other requests have nothing to do with it.
-    expect endings(sam, other_id) == [:waiting, :waiting, :waiting]
+    expect request_statuses(sam, other_id) == [:waiting, :waiting, :waiting]
     kay.send(Server.requests.agree(plain, ""))
   })
 }
@@ -129,7 +129,7 @@ test "of two storekeepers who agree at once, exactly one cuts their bar" {
     outcome = (
       replies.map(it => it.status()),
       [1, 2, 4].map(number => length_of(mia, number)),
-      endings(mia, id),
+      request_statuses(mia, id),
     )
     expect outcome == ([200, 400], [387, 700, 800], [:agreed, :withdrawn, :withdrawn])
       or outcome == ([400, 200], [1000, 700, 187], [:withdrawn, :withdrawn, :agreed])
@@ -144,8 +144,12 @@ test "a need that's cancelled as a piece is agreed ends up with no cut, or met w
       sam.new_call(Server.needs.cancel(id)),
       kay.new_call(Server.requests.agree(asked[0], "")),
     ])
-    outcome =
-      (replies.map(it => it.status()), status_of(mia, id), length_of(mia, 1), endings(mia, id))
+    outcome = (
+      replies.map(it => it.status()),
+      status_of(mia, id),
+      length_of(mia, 1),
+      request_statuses(mia, id),
+    )
     expect outcome == ([200, 400], :cancelled, 1000, [:withdrawn, :withdrawn, :withdrawn])
       or outcome == ([400, 200], :met(asked[0]), 387, [:agreed, :withdrawn, :withdrawn])
   })
@@ -155,10 +159,12 @@ test "a request that's made as the need is met doesn't stay waiting" {
   play(() => {
     Neighbors { kay, sam, mia, .. } = neighbors()
     id = mia.send(saving())
-    first = mia.send(asking_for(mia, id, 1))
-    replies =
-      race([sam.new_call(asking_for(sam, id, 4)), kay.new_call(Server.requests.agree(first, ""))])
-    outcome = (replies.map(it => it.status()), endings(mia, id))
+    first = mia.send(asking_for_need(mia, id, 1))
+    replies = race([
+      sam.new_call(asking_for_need(sam, id, 4)),
+      kay.new_call(Server.requests.agree(first, "")),
+    ])
+    outcome = (replies.map(it => it.status()), request_statuses(mia, id))
     expect outcome == ([200, 200], [:agreed, :withdrawn]) or outcome == ([400, 200], [:agreed])
   })
 }
@@ -170,13 +176,13 @@ test "a need is open again if its piece is called off, and finished for good onc
     eve.send(Server.requests.agree(asked[1], ""))
     eve.send(Server.requests.call_off(asked[1]))
     expect status_of(mia, id) is :open and length_of(mia, 2) == 87
-    expect endings(mia, id) == [:withdrawn, :called_off, :withdrawn]
+    expect request_statuses(mia, id) == [:withdrawn, :called_off, :withdrawn]
 
-    kay.send(Server.requests.agree(sam.send(asking_for(sam, id, 1)), ""))
+    kay.send(Server.requests.agree(sam.send(asking_for_need(sam, id, 1)), ""))
     kay.send(retiring_of(kay, 1))
     expect status_of(mia, id) is :open
 
-    last = mia.send(asking_for(mia, id, 4))
+    last = mia.send(asking_for_need(mia, id, 4))
     eve.send(Server.requests.agree(last, ""))
     eve.send(Server.requests.hand_over(last))
     expect status_of(mia, id) == :finished(last)
@@ -188,7 +194,8 @@ test "a need is open again if its piece is called off, and finished for good onc
     expect since.outgoing_calls("MAIL").size == 1
       and first_lines_to("sam", since) == [warning_about(4)]
     expect status_of(sam, id) == :finished(last)
-    expect endings(sam, id) == [:withdrawn, :called_off, :withdrawn, :called_off, :collected]
+    expect request_statuses(sam, id)
+      == [:withdrawn, :called_off, :withdrawn, :called_off, :collected]
     expect sam.send(Server.needs.cancel(id)) fails e and e.message == "This need is finished."
   })
 }
@@ -199,24 +206,25 @@ test "a request for a need has to suit it, and only five wait, one for each bar"
     (sixth, seventh, eighth) =
       (list_bar(kay, 80, 900), list_bar(kay, 80, 900), list_bar(kay, 80, 900))
     id = mia.send(saving("Juice pump", is_urgent: true))
-    first = mia.send(asking_for(mia, id, 1))
-    check_refused(mia, asking_for(mia, id, each(3, 5)), "can't be made from this bar")
-    check_refused(mia, asking_for(mia, id, 4, length: 609.99), "needs at least 610 mm")
-    check_refused(sam, asking_for(sam, id, 1, length: 700), "already waiting")
-    for number in [2, 4, sixth, seventh] { _ = sam.send(asking_for(sam, id, number)) }
-    check_refused(mia, asking_for(mia, id, eighth), "can have 5 requests waiting")
+    first = mia.send(asking_for_need(mia, id, 1))
+    check_refused(mia, asking_for_need(mia, id, each(3, 5)), "can't be made from this bar")
+    check_refused(mia, asking_for_need(mia, id, 4, length: 609.99), "needs at least 610 mm")
+    check_refused(sam, asking_for_need(sam, id, 1, length: 700), "already waiting")
+    for number in [2, 4, sixth, seventh] { _ = sam.send(asking_for_need(sam, id, number)) }
+    check_refused(mia, asking_for_need(mia, id, eighth), "can have 5 requests waiting")
     expect eve.send(Server.request_lists.open()).map(it => (it.purpose[..], it.is_urgent))
       == [("Juice pump", true), ("Juice pump", true)]
 
     kay.send(Server.requests.decline(first, ""))
-    _ = mia.send(asking_for(mia, id, eighth))
-    expect endings(mia, id) == [:declined, :waiting, :waiting, :waiting, :waiting, :waiting]
+    _ = mia.send(asking_for_need(mia, id, eighth))
+    expect request_statuses(mia, id)
+      == [:declined, :waiting, :waiting, :waiting, :waiting, :waiting]
     wait(1m)
     since = checkpoint()
     sam.send(Server.needs.cancel(id))
     expect mia.send(Server.request_lists.for_need(id))[1..].map(it => (it.status, it.cause))
       == List.filled(5, (:withdrawn, some(:need_cancelled)))
-    check_refused(mia, asking_for(mia, id, 1), "has been cancelled")
+    check_refused(mia, asking_for_need(mia, id, 1), "has been cancelled")
     expect since.outgoing_calls("MAIL").is_empty()
   })
 }
@@ -235,8 +243,8 @@ test "a need's requests count toward the fifty a day, and are refused after them
     mia = neighbors().mia
     id = mia.send(saving())
     for _ in 0..49 { _ = ask_for(mia, 4, 10) }
-    _ = mia.send(asking_for(mia, id, 2))
-    check_refused(mia, asking_for(mia, id, 4), "50 requests of another in 24 hours")
+    _ = mia.send(asking_for_need(mia, id, 2))
+    check_refused(mia, asking_for_need(mia, id, 4), "50 requests of another in 24 hours")
   })
 }
 
@@ -244,7 +252,7 @@ test "a shop with thirty needs open or met saves another only once one is finish
   play(() => {
     Neighbors { kay, sam, mia, .. } = neighbors()
     ids = List.filled_by(30, _ => mia.send(saving()))
-    piece = mia.send(asking_for(mia, ids[0], 1))
+    piece = mia.send(asking_for_need(mia, ids[0], 1))
     kay.send(Server.requests.agree(piece, ""))
     check_refused(sam, saving(), "can have 30 needs")
     _ = kay.send(saving())

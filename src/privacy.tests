@@ -8,7 +8,7 @@ import ./main { play }
 import ./mills {
   Mills, Neighbors, ask_for, asking, choosing, deal, length_of, list_bar, neighbors, two_mills,
 }
-import ./needs { ask_three_times, saving, try_to_ask_for }
+import ./needs { ask_three_times, saving, try_to_ask_for_need }
 import ./people { invited }
 import ./ranking { pump_shaft }
 import ./request_lists { ShownRequest }
@@ -37,7 +37,7 @@ fn pry(outsiders: [TestClient], number: Int) {
   for outsider in outsiders {
     use_a_link(outsider)
     try_to_retire(outsider, number)
-    try_to_ask_for(outsider, "guess", number)
+    try_to_ask_for_need(outsider, "guess", number)
   }
 }
 
@@ -100,7 +100,7 @@ test "no other shop can tell that there's a need, or that its request is for one
     for outsider in outsiders {
       use_a_link(outsider)
       try_to_retire(outsider, number)
-      try_to_ask_for(outsider, id, number)
+      try_to_ask_for_need(outsider, id, number)
     }
   })
 }

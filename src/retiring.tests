@@ -27,7 +27,8 @@ pub fn try_to_retire(outsider: TestClient, number: Int) {
   expect outsider.send(Server.retiring.retire(Seen.of(Retirement { number, touched: 1 }))) fails _
 }
 
-fn endings(member: TestClient) -> List<(Status, Bool)> {
+// Each closed request's status, and whether it has the warning.
+fn outcomes_in_history(member: TestClient) -> List<(Status, Bool)> {
   member.send(Server.request_lists.closed()).map(it => (it.status, it.is_warned))
 }
 
@@ -55,11 +56,11 @@ test "retiring calls off, declines and warns, and mails each asker" {
     (earlier, since) = (eve.send(Server.request_lists.closed()), checkpoint())
     kay.send(retiring_of(kay, 1))
     wait(1m)
-    expect endings(sam) == [(:called_off, true), (:declined, true)]
+    expect outcomes_in_history(sam) == [(:called_off, true), (:declined, true)]
     expect sam.send(Server.request_lists.closed()).all(it => it.reply.is_empty())
     expect eve.send(Server.request_lists.closed())
       == [request_lists.ShownRequest { ..earlier[0], is_warned: true }, earlier[1]]
-    expect endings(kay)
+    expect outcomes_in_history(kay)
       == [(:called_off, true), (:collected, true), (:declined, true), (:withdrawn, false)]
 
     expect since.outgoing_calls("MAIL").size == 3
@@ -110,7 +111,7 @@ test "only its storekeeper retires a bar, even one that's used up, but not one w
     }
 
     kay.send(retiring_of(kay, 1))
-    expect endings(sam) == [(:called_off, true)]
+    expect outcomes_in_history(sam) == [(:called_off, true)]
 
     uncut = Retirement { number: list_bar(kay, 80, 500), touched: 0 }
     expect kay.send(Server.retiring.preview(uncut.number)) is none
@@ -158,7 +159,7 @@ test "a request that's agreed as its bar is retired ends up called off or declin
     replies = race([kay.new_call(retiring_of(kay, number)), kit.new_call(agreeing)])
     was_agreed = replies[1].status() == 200
     expect replies[0].status() == 200
-    expect endings(sam)
+    expect outcomes_in_history(sam)
       == [(:called_off, true), (if was_agreed { :called_off } else { :declined }, true)]
     expect length_of(sam, number) == if was_agreed { 294 } else { 397 }
   })

@@ -5,7 +5,7 @@ import ../share/sizes { Diameter, Length, Millimeters }
 import ./bars { BarDetails }
 import ./main { play }
 import ./mills { Mills, Neighbors, ask_for, asking, deal, list_bar, neighbors, two_mills }
-import ./needs { asking_for, saving }
+import ./needs { asking_for_need, saving }
 import ./retiring { retiring_of }
 import ./requests
 
@@ -80,12 +80,12 @@ fn open_twelve(screen: Screen) -> BrowserTab {
   for number in 1..=12 {
     _ = kay.send(Server.bars.add(BarDetails {
       grade: if number % 2 == 0 { :en8 } else { :aisi_1045 },
-      diameter: diameter_of(number),
-      length: length_of(number),
+      diameter: diameter_to_list(number),
+      length: length_to_list(number),
       place: if number == 5 { "Shelf M" } else { "Shelf 1" },
     }))
 
-    id = mia.send(asking_for(mia, need, number))
+    id = mia.send(asking_for_need(mia, need, number))
     if number % 2 == 0 {
       kay.send(Server.requests.decline(id, "Try bar {13 - number}"))
     } else {
@@ -101,8 +101,8 @@ fn open_twelve(screen: Screen) -> BrowserTab {
   }
 }
 
-fn diameter_of(number: Int) -> Diameter { Millimeters(93 - number) + 0.5 }
-fn length_of(number: Int) -> Length { Millimeters(1013 - number) }
+fn diameter_to_list(number: Int) -> Diameter { Millimeters(93 - number) + 0.5 }
+fn length_to_list(number: Int) -> Length { Millimeters(1013 - number) }
 
 test "each table finds every row by its sizes, and just that row by its bar" {
   set_time_limit(2m)

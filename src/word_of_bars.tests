@@ -8,7 +8,7 @@ import ./crew { hired, post_of }
 import ./mailboxes { first_lines_to, mailed }
 import ./main { play }
 import ./mills { Neighbors, correct, list_bar, neighbors, race, set_disabled }
-import ./needs { Reason, asking_for, saving }
+import ./needs { Reason, asking_for_need, saving }
 import ./ranking { pump_shaft }
 import ./requests
 
@@ -98,7 +98,7 @@ test "there's no word of a bar that's off the board, or was on it already, or wh
     kay.send(Server.bars.set_held_back(5, true))
     correct(kay, 5, bar => { bar.diameter = 80 })
     kay.send(Server.bars.set_held_back(1, false))
-    piece = mia.send(asking_for(mia, id, 4))
+    piece = mia.send(asking_for_need(mia, id, 4))
     eve.send(Server.requests.agree(piece, ""))
     _ = list_bar(kay, 80, 610)
     eve.send(Server.requests.call_off(piece))
@@ -172,7 +172,7 @@ test "held-up word is sent only if the need is still open, and to whoever is the
     meanwhile = Meanwhile.all[each(0..Meanwhile.all.size)]
     match meanwhile {
       :nothing => {}
-      :met => kay.send(Server.requests.agree(mia.send(asking_for(mia, id, 1)), ""))
+      :met => kay.send(Server.requests.agree(mia.send(asking_for_need(mia, id, 1)), ""))
       :cancelled => sam.send(Server.needs.cancel(id))
       :saver_removed => sam.send(Server.crew.remove(post_of(sam, "mia")))
     }
