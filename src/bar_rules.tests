@@ -1,7 +1,7 @@
 import ./bar_rows { Bar, Cut }
 import ./request_rows { Status }
 import ./roles { Role }
-import ./state {
+import ./sample_rows {
   broken_rule, cut_for, is_allowed, north_bar, retired_bar, rule_against_cut, sample_state,
   set_request, set_warned,
 }

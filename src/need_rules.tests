@@ -2,7 +2,7 @@ import server/private_rows { Private }
 import ./need_rows { Brief }
 import ./request_rows { Status }
 import ./roles { Role }
-import ./state {
+import ./sample_rows {
   broken_rule, cut_for, employ, force_cut, is_allowed, north_bar, sample_state, sams_ask,
   sams_brief, set_need, set_request,
 }

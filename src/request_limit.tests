@@ -7,7 +7,7 @@ import ./main { play }
 import ./mills { ask_for, asking, list_bar, race, three_keepers }
 import ./request_rows { Ask, Request, Status }
 import ./requests
-import ./state { sample_state, sams_ask, set_request }
+import ./sample_rows { sample_state, sams_ask, set_request }
 
 with scenarios
 

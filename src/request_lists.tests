@@ -10,7 +10,7 @@ import ./mills { Mills, ask_for, asking, length_of, list_bar, two_mills }
 import ./request_rows { Ask }
 import ./requests
 import ./search
-import ./state { cut_for, north_bar, sample_state, sams_ask, set_request }
+import ./sample_rows { cut_for, north_bar, sample_state, sams_ask, set_request }
 import ./to_do
 
 with scenarios

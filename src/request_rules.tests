@@ -3,7 +3,7 @@ import ../share/sizes { Length }
 import ./bar_rows { Bar }
 import ./request_rows { Ask, Status }
 import ./roles { Role }
-import ./state {
+import ./sample_rows {
   broken_rule, cut_for, employ, force_cut, is_allowed, north_bar, retired_bar, rule_against_cut,
   sample_state, sams_ask, set_request, set_warned,
 }

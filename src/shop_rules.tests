@@ -2,10 +2,10 @@ import server/members
 import server/saved_state
 import ./bar_rows { Bar }
 import ./request_rows { Ask }
-import ./state {
-  broken_rule, database, employ, is_allowed, north_bar, sample_state, sams_ask, set_request,
-  shop_named,
+import ./sample_rows {
+  broken_rule, employ, is_allowed, north_bar, sample_state, sams_ask, set_request, shop_named,
 }
+import ./state { database }
 
 test "only its storekeeper changes a shop, and nobody removes one that's in use" {
   expect is_allowed("kay", db => db.shops.put("north", shop_named("Far North")))

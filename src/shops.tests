@@ -6,7 +6,7 @@ import server/scenarios { TestClient }
 import ../share/sizes { SawWidth }
 import ./account { join_by_form, joined }
 import ./main { play }
-import ./state { broken_rule, sample_state, shop_named }
+import ./sample_rows { broken_rule, sample_state, shop_named }
 
 with scenarios
 
